@@ -1,0 +1,26 @@
+# Notes
+
+## Open questions about the spec
+1. **What if a reserved copy goes missing, or turns out to be misdescribed?** The spec wants every
+   correction to repair the listings, and a reserved set never to change without its buyer. Here the
+   seller's report waits beside the copy. Meanwhile its set is labeled `in_question` and the sale
+   can't go ahead. The buyer is shown the repaired set, and accepts it or cancels. A copy that's
+   reserved by itself is treated in the same way.
+2. **How long does a reservation last?** The spec doesn't say. It never ends by itself. The buyer may
+   cancel at any time, but the seller only after seven days. If sellers could cancel at once, they
+   could change any reserved set. If they never could, a silent buyer would hold their stock forever.
+3. **Can a copy be in two sets?** Here it's in at most one, and may be on sale by itself as well.
+4. **Does a copy lose its place when only its condition is corrected?** Here it doesn't. It's still
+   the right volume, so it stays, and the set's stated condition follows.
+5. **Whose loose copies would complete a set?** The answer lists the seller's own spares and, apart
+   from those, other sellers' loose copies that are on sale. A repair only uses the seller's own.
+
+## Rules that must always hold
+1. A copy that I've reserved can't be reserved by or sold to anyone else, through any listing.
+2. A set that's called complete has exactly one of each volume, all from the same edition.
+3. A set's stated condition is that of its worst volume.
+4. A set that I've reserved is never changed without my agreement, and I get what I agreed to.
+5. When a copy leaves my set, the set is repaired in the way that I chose.
+6. Nobody else changes my stock, and only its buyer and seller see a reservation.
+
+## Other rules
