@@ -52,6 +52,11 @@ pub fn accounts_for_staff(staff: Staff<Text>) -> sql.Writable<Accounts, sql.Ever
   Accounts.whole().for_staff(staff)
 }
 
+pub data Member is Json, Row { id: Int, name: Text }
+
+// Members deal with each other, so each may see the others' names.
+pub fn members() -> sql.Rows<Member> { Accounts.whole().any_owner_read<Member>("true") }
+
 pub type Works {}
 Works is tables.Shared { name = "work" }
 
@@ -60,5 +65,14 @@ pub Works is row_ids.Table {
   fn column() -> row_ids.Column { Works.whole().ids_in("id") }
 }
 
+pub type Editions {}
+Editions is tables.Shared { name = "edition" }
+
+pub Editions is row_ids.Table {
+  Key = Int
+  fn column() -> row_ids.Column { Editions.whole().ids_in("id") }
+}
+
 // All members share the catalog. Any of them may add to it.
 pub fn works() -> sql.Writable<Works, sql.Everyone> { Works.rows() }
+pub fn editions() -> sql.Writable<Editions, sql.Everyone> { Editions.rows() }

@@ -1,16 +1,26 @@
-// The catalog of works, which all members share. An entry never changes once it's added, since
-// other sellers' stock may refer to it.
+// The catalog of works and their editions, which all members share. An entry never changes once
+// it's added, since other sellers' stock may refer to it.
 import error
 import json { Json }
 import sql { Row }
 import unicode
-import server/db { Tx }
+import server/db { Page, Tx }
 import server/http { Created, SignedIn }
+import server/owned
 import server/row_ids { Id }
 import server/verbs { Verbs }
-import ./access { Works }
+import ./access { Editions, Works }
+import ./books { Volume }
 
-pub fn add_routes(edit router: http.Router<Text>) { router.change("POST /works", add_work) }
+pub fn add_routes(edit router: http.Router<Text>) {
+  router.change("POST /works", add_work)
+  router.read("GET /works", list_works)
+  router.change("POST /works/:id/editions", add_edition)
+  router.query("GET /works/:id/editions", list_editions)
+}
+
+// A list's `after` and `limit`, from the query string.
+pub type Paging = owned.Wanted<100>
 
 // Two of these have to fit in one entry of a Postgres index, which holds about 2,700 bytes.
 type Line = Text
@@ -26,4 +36,43 @@ fn add_work(_: SignedIn<Text>, edit tx: Tx, new: NewWork) -> Created<Work> {
     on conflict (title, author) do nothing returning *
     """)
   Created(added else fail error.conflict("The catalog has that work.", code: "already_cataloged"))
+}
+
+data WorkFilter is http.Query { search: Text? = none }
+
+fn list_works(_: SignedIn<Text>, filter: WorkFilter, paging: Paging) -> Page<Work> {
+  var rows = access.works().read_only()
+  if filter.search is some(words) {
+    pattern = "%{db.escape_like(words)}%"
+    rows = rows.where("(title ilike {pattern} or author ilike {pattern})")
+  }
+
+  db.page<Work>(rows, "id", paging.page())
+}
+
+// The imprint tells a work's editions apart, as in "Blackwood, 1871".
+data NewEdition is Json { imprint: Line, volume_count: Volume }
+
+pub data Edition is Json, Row {
+  id: Id<Editions>,
+  work_id: Int,
+  imprint: Text,
+  volume_count: Volume,
+}
+
+fn add_edition(_: SignedIn<Text>, edit tx: Tx, id: Int, new: NewEdition) -> Created<Edition> {
+  work = error.found(tx.find<Work>(access.works(), id))
+  added = tx.execute_one<Edition>("""
+    insert into {access.editions()} (work_id, imprint, volume_count)
+    values ({work.id}, {new.imprint}, {new.volume_count})
+    on conflict (work_id, imprint, volume_count) do nothing returning *
+    """)
+  Created(
+    added else fail error.conflict("The catalog has that edition.", code: "already_cataloged")
+  )
+}
+
+fn list_editions(_: SignedIn<Text>, edit tx: Tx, id: Int, paging: Paging) -> Page<Edition> {
+  work = error.found(tx.find<Work>(access.works(), id))
+  tx.page<Edition>(access.editions().where("work_id = {work.id}"), "id", paging.page())
 }

@@ -16,3 +16,34 @@ test "a work is cataloged once, whoever adds it" {
     expect bo.post("/works", `{"title":"","author":"George Eliot"}`).status() == 400
   })
 }
+
+test "works are found by part of a title or an author" {
+  with_server(() => {
+    ann = add_member("ann")
+    _ = ann.post("/works", middlemarch)
+    _ = ann.post("/works", `{"title":"Clarissa","author":"Samuel Richardson"}`)
+    expect ann.get("/works").int_at("items.size") == 2
+    for words in ["middle", "ELIOT"] {
+      found = ann.get("/works?search={words}")
+      expect found.int_at("items.size") == 1 and found.text_at("items.0.title") == "Middlemarch"
+    }
+
+    expect ann.get("/works?search=%25").int_at("items.size") == 0
+  })
+}
+
+test "an edition belongs to a work, and has 1 to 500 volumes" {
+  with_server(() => {
+    ann = add_member("ann")
+    path = "/works/{ann.post("/works", middlemarch).int_at("id")}/editions"
+    first = `{"imprint":"Blackwood, 1871","volume_count":4}`
+    expect ann.post(path, first).status() == 201
+    expect is_refused(ann.post(path, first), "already_cataloged")
+    expect ann.post(path, `{"imprint":"Harper","volume_count":0}`).status() == 400
+    expect ann.post(path, `{"imprint":"Harper","volume_count":501}`).status() == 400
+    expect ann.post("/works/99/editions", first).status() == 404
+
+    listed = ann.get(path)
+    expect listed.int_at("items.size") == 1 and listed.int_at("items.0.volume_count") == 4
+  })
+}

@@ -32,5 +32,16 @@ pub Migrations is db.Schema {
           unique (title, author))
         """,
     ),
+    db.step(
+      "create_edition",
+      """
+        create table edition (
+          id bigserial primary key,
+          work_id bigint not null references work,
+          imprint text not null,
+          volume_count bigint not null check (volume_count >= 1),
+          unique (work_id, imprint, volume_count))
+        """,
+    ),
   ]
 }

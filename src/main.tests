@@ -16,3 +16,11 @@ test "only staff hand out tokens, and a new token ends the last one" {
     expect ann.post("/works", work).status() == 401
   })
 }
+
+test "a member can look up another's name, and nothing more" {
+  with_server(() => {
+    (ann, _) = (add_member("ann"), add_member("bo"))
+    expect ann.get("/accounts/3").body == `{"id":3,"name":"bo"}`
+    expect ann.get("/accounts/4").status() == 404
+  })
+}
