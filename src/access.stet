@@ -76,3 +76,12 @@ pub Editions is row_ids.Table {
 // All members share the catalog. Any of them may add to it.
 pub fn works() -> sql.Writable<Works, sql.Everyone> { Works.rows() }
 pub fn editions() -> sql.Writable<Editions, sql.Everyone> { Editions.rows() }
+
+pub type Books {}
+
+Books is tables.OfMember {
+  name = "book"
+  member_column = "seller_id"
+}
+
+pub fn books_of(seller: auth.Owner) -> sql.Writable<Books> { Books.writable(seller) }

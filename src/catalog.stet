@@ -76,3 +76,9 @@ fn list_editions(_: SignedIn<Text>, edit tx: Tx, id: Int, paging: Paging) -> Pag
   work = error.found(tx.find<Work>(access.works(), id))
   tx.page<Edition>(access.editions().where("work_id = {work.id}"), "id", paging.page())
 }
+
+// Looks up the edition that a request's body names.
+pub fn edition_named(edit tx: Tx, id: Int) -> Edition {
+  tx.find<Edition>(access.editions(), id)
+    else fail error.bad_request("There's no such edition.", "no_such_edition")
+}

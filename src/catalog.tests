@@ -1,9 +1,9 @@
-import keys
+import keys { KeyChecks }
 import server/scenarios
 import ./scene { add_member, is_refused, test_keys, with_server }
 
 with scenarios
-with Keys, keys.KeyChecks = test_keys()
+with Keys, KeyChecks = test_keys()
 
 const middlemarch = `{"title":"Middlemarch","author":"George Eliot"}`
 

@@ -1,5 +1,6 @@
 // The tables, and the rules that the database keeps by itself.
 import server/db
+import server/db_group
 import server/idempotency_sql
 
 pub type Migrations {}
@@ -41,6 +42,24 @@ pub Migrations is db.Schema {
           imprint text not null,
           volume_count bigint not null check (volume_count >= 1),
           unique (work_id, imprint, volume_count))
+        """,
+    ),
+    db_group.create_table,
+    db.step(
+      "create_book",
+      """
+        alter table edition add unique (work_id, id);
+        create table book (
+          id bigserial primary key,
+          seller_id bigint not null references account,
+          work_id bigint not null,
+          edition_id bigint not null,
+          volume bigint not null check (volume >= 1),
+          condition text not null,
+          is_missing boolean not null,
+          price bigint check (price >= 0),
+          foreign key (work_id, edition_id) references edition (work_id, id));
+        create index book_by_shelf on book (seller_id, work_id, id)
         """,
     ),
   ]

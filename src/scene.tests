@@ -32,3 +32,21 @@ pub fn add_member(name: Str) -> TestClient {
 pub fn is_refused(reply: Reply, code: Str) -> Bool {
   reply.status() == 409 and reply.text_at("code") == code
 }
+
+pub fn add_work(title: Str) -> Int {
+  admin()
+    .post("/works", json.object().put("title", title).put("author", "Anon").finish())
+    .int_at("id")
+}
+
+pub fn add_edition(work_id: Int, volume_count: Int, imprint: Str = "Murray, 1816") -> Int {
+  body = json.object().put("imprint", imprint).put("volume_count", volume_count).finish()
+  admin().post("/works/{work_id}/editions", body).int_at("id")
+}
+
+// The copy is on sale by itself, for 1000.
+pub fn stock(seller: TestClient, edition_id: Int, volume: Int, condition: Str = "good") -> Int {
+  body =
+    json.object().put("edition_id", edition_id).put("volume", volume).put("condition", condition)
+  seller.post("/copies", body.put("price", 1000).finish()).int_at("id")
+}
