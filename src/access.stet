@@ -85,3 +85,12 @@ Books is tables.OfMember {
 }
 
 pub fn books_of(seller: auth.Owner) -> sql.Writable<Books> { Books.writable(seller) }
+
+pub type Sets {}
+
+Sets is tables.OfMember {
+  name = "book_set"
+  member_column = "seller_id"
+}
+
+pub fn sets_of(seller: auth.Owner) -> sql.Writable<Sets> { Sets.writable(seller) }

@@ -2,15 +2,13 @@
 import error
 import format { Flat }
 import json { Json }
-import sql { Row }
 import server/db { Page, Tx }
 import server/http { Created, SignedIn }
 import server/verbs { Verbs }
 import ./access
 import ./books { Condition, Facts, Price, Volume }
-import ./catalog { Edition, Paging }
-import ./shelf { Book }
-import ./store
+import ./catalog { Paging }
+import ./store { BookRow }
 
 pub fn add_routes(edit router: http.Router<Text>) {
   router.change("POST /copies", add_copy)
@@ -21,13 +19,17 @@ pub fn add_routes(edit router: http.Router<Text>) {
   router.change("DELETE /copies/:id", remove_copy)
 }
 
-pub data BookRow is Row { id: Int, seller_id: Int, work_id: Int, book: Book }
-
-data CopyView { id: Int, work_id: Int, facts: Flat<Facts>, price: Price? }
+data CopyView { id: Int, work_id: Int, facts: Flat<Facts>, price: Price?, set_id: Int? }
 CopyView is Json { writes_null = true }
 
 fn view(row: BookRow) -> CopyView {
-  CopyView { id: row.id, work_id: row.work_id, facts: Flat(row.book.facts), price: row.book.price }
+  CopyView {
+    id: row.id,
+    work_id: row.work_id,
+    facts: Flat(row.book.facts),
+    price: row.book.price,
+    set_id: row.book.set_id,
+  }
 }
 
 // Someone else's copy gets 404, as if it didn't exist.

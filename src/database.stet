@@ -62,5 +62,27 @@ pub Migrations is db.Schema {
         create index book_by_shelf on book (seller_id, work_id, id)
         """,
     ),
+    db.step(
+      "create_book_set",
+      """
+        alter table edition add unique (work_id, id, volume_count);
+        create table book_set (
+          id bigserial primary key,
+          seller_id bigint not null references account,
+          work_id bigint not null,
+          edition_id bigint not null,
+          volume_count bigint not null,
+          price bigint not null check (price >= 0),
+          unique (seller_id, work_id, id, edition_id),
+          foreign key (work_id, edition_id, volume_count)
+            references edition (work_id, id, volume_count));
+        alter table book
+          add set_id bigint,
+          add constraint one_of_each_volume unique (set_id, volume) deferrable initially deferred,
+          add constraint not_missing_from_set check (set_id is null or not is_missing),
+          add constraint from_the_sets_edition foreign key (seller_id, work_id, set_id, edition_id)
+            references book_set (seller_id, work_id, id, edition_id) deferrable initially deferred
+        """,
+    ),
   ]
 }

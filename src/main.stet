@@ -14,11 +14,13 @@ import ./accounts
 import ./catalog
 import ./copies
 import ./database
+import ./sets
 
 fn add_routes(edit router: http.Router<Text>) {
   accounts.add_routes(edit router)
   catalog.add_routes(edit router)
   copies.add_routes(edit router)
+  sets.add_routes(edit router)
   router.health("/healthz", () => true)
 }
 

@@ -50,3 +50,9 @@ pub fn stock(seller: TestClient, edition_id: Int, volume: Int, condition: Str = 
     json.object().put("edition_id", edition_id).put("volume", volume).put("condition", condition)
   seller.post("/copies", body.put("price", 1000).finish()).int_at("id")
 }
+
+// The set is on sale for 5000.
+pub fn offer_set(seller: TestClient, edition_id: Int, copy_ids: [Int]) -> Reply {
+  body = json.object().put("edition_id", edition_id).put("copy_ids", copy_ids).put("price", 5000)
+  seller.post("/sets", body.finish())
+}

@@ -1,59 +1,95 @@
 // A shelf is one seller's stock of one work, in all of its editions. No sale or correction reaches
 // beyond one shelf, so the rules are plain functions on this value, and `Shelf.apply` is the only
 // way to change it.
+part shelf/stock, shelf/sets, shelf/listings
+
+import json { Json }
 import sql { Row }
-import ./books { Facts, Price }
+import ./books { Condition, Facts, Price, Volume }
 
 // Each change loads its whole shelf, so a shelf's size is limited.
 pub const max_books = 2000
+pub const max_sets = 2000
 
 pub data Book is Row {
   facts: Facts,
-  price: Price?,  // It's on sale by itself if it has one.
+  price: Price?,        // It's on sale by itself if it has one.
+  set_id: Int? = none,  // It's loose if it has none.
 }
 
-// The keys are the rows' ids. A book that's sold leaves the shelf.
-pub data Shelf { books: Map<Int, Book> = Map() }
+// A set's label and condition aren't stored. They're worked out from its books, so they can't be
+// out of date.
+pub data BookSet is Row {
+  edition_id: Int,
+  volume_count: Volume,  // The edition's, which never changes.
+  price: Price,
+}
+
+// The keys are the rows' ids. What's sold leaves the shelf.
+pub data Shelf { sets: Map<Int, BookSet> = Map(), books: Map<Int, Book> = Map() }
 
 pub type Command =
   | add_book(id: Int, facts: Facts, price: Price?)
   | edit_book(id: Int, facts: Facts, price: Price?)
   | sell_book(id: Int)
   | remove_book(id: Int)
+  | add_set(id: Int, set: BookSet, book_ids: List<Int>)
+  | break_up_set(id: Int)
 
 pub table Refusal | status: u16 | message: Literal {
-  not_found       | 404         | "There's no such copy or set."
+  not_found       | 404         | "There's no such copy or set of this work."
   shelf_full      | 409         | "You have too many copies or sets of this work."
   missing         | 409         | "The copy is missing."
+  in_another_set  | 409         | "The copy is in another set."
+  wrong_edition   | 409         | "A set's copies all have to be from its edition."
+  repeated_volume | 409         | "A set can have only one copy of each volume."
+  empty_set       | 409         | "A set needs at least one copy."
 }
 
+// ## What always holds
+
+fn BookSet.suits(self, facts: Facts) -> Bool {
+  facts.edition_id == @edition_id and facts.volume <= @volume_count and not facts.is_missing
+}
+
+fn Shelf.suits_its_set(self, book: Book) -> Bool {
+  set_id = book.set_id else return true
+  @sets.get(set_id) is some(set) and set.suits(book.facts)
+}
+
+fn Book.has_same_place_as(self, other: Book) -> Bool {
+  @set_id is not none and @set_id == other.set_id and @facts.volume == other.facts.volume
+}
+
+fn Shelf.repeats_no_volume(self) -> Bool {
+  every id, book in @books {
+    every other_id, other in @books { other_id == id or not book.has_same_place_as(other) }
+  }
+}
+
+pub fn Shelf.is_sound(self) -> Bool {
+  @repeats_no_volume() and every _, book in @books { @suits_its_set(book) }
+}
+
+// ## Changes
+
+// A command that's refused may leave the shelf partly changed, so don't save it then.
 pub fn Shelf.apply(edit self, command: Command) {
   match command {
     :add_book(id, facts, price) => @add_book(id, facts, price)
     :edit_book(id, facts, price) => @edit_book(id, facts, price)
     :sell_book(id) => @sell_book(id)
     :remove_book(id) => @remove_book(id)
+    :add_set(id, set, book_ids) => @add_set(id, set, book_ids)
+    :break_up_set(id) => @break_up_set(id)
   }
 }
 
 fn Shelf.book(self, id: Int) -> Book { @books.get(id) else fail Refusal.not_found }
+fn Shelf.set(self, id: Int) -> BookSet { @sets.get(id) else fail Refusal.not_found }
 
-fn Shelf.add_book(edit self, id: Int, facts: Facts, price: Price?) {
-  if @books.has(id) { panic("a new book's id is already in use") }
-  if @books.size >= max_books { fail Refusal.shelf_full }
-  @books[id] = Book { facts, price }
+fn Shelf.has_volume(self, set_id: Int, volume: Int) -> Bool {
+  @books.any((_, book) => book.set_id == set_id and book.facts.volume == volume)
 }
 
-fn Shelf.edit_book(edit self, id: Int, facts: Facts, price: Price?) {
-  @books[id] = Book { ..@book(id), facts, price }
-}
-
-fn Shelf.sell_book(edit self, id: Int) {
-  if @book(id).facts.is_missing { fail Refusal.missing }
-  @remove_book(id)
-}
-
-fn Shelf.remove_book(edit self, id: Int) {
-  _ = @book(id)
-  @books.swap_remove(id)
-}
+fn Shelf.is_empty_set(self, set_id: Int) -> Bool { @books.all((_, book) => book.set_id != set_id) }

@@ -1,32 +1,49 @@
 // Keeps shelves in the database. Every change to a seller's stock goes through `change`.
 import error
+import sql { Row }
 import server/auth { Owner }
 import server/db { Tx }
 import server/db_group
 import ./access
-import ./shelf { Command, Shelf }
+import ./shelf { Book, BookSet, Command, Shelf }
+
+pub data BookRow is Row { id: Int, seller_id: Int, work_id: Int, book: Book }
+pub data SetRow is Row { id: Int, seller_id: Int, work_id: Int, set: BookSet }
 
 fn shelf_tables(edit shelf: Shelf, edit tables: db_group.Tables) {
+  tables.rows("book_set (seller_id, work_id, id)", edit shelf.sets)
   tables.rows("book (seller_id, work_id, id)", edit shelf.books)
 }
 
 // Locks the seller's shelf of this work, applies the command, and returns the shelf as it's saved.
 pub fn change(edit tx: Tx, seller: Owner, work_id: Int, command: Command) -> Shelf {
-  key = db_group.owned_tables(access.books_of(seller)).key(["{work_id}"])
-  (_, saved) = db_group.update(
-    edit tx,
-    key,
-    Shelf {},
-    shelf_tables,
-    _ => true,
-    shelf => {
-      shelf.apply(command) catch refusal {
-        fail error.new(refusal.status, "{refusal.message}", code: "{refusal}")
-      }
-    },
-  )
+  key = db_group.owned_tables(access.sets_of(seller))
+    .with_table(access.books_of(seller))
+    .key(["{work_id}"])
+  (_, saved) = db_group.update(edit tx, key, Shelf {}, shelf_tables, Shelf.is_sound, shelf => {
+    shelf.apply(command) catch refusal {
+      fail error.new(refusal.status, "{refusal.message}", code: "{refusal}")
+    }
+  })
 
   saved
 }
 
 pub fn new_book_id(edit tx: Tx) -> Int { db_group.next_id(edit tx, "book (id)") }
+pub fn new_set_id(edit tx: Tx) -> Int { db_group.next_id(edit tx, "book_set (id)") }
+
+fn shelf_of(sets: [SetRow], books: [BookRow]) -> Shelf {
+  Shelf {
+    sets: Map.of(sets, row => (row.id, row.set)),
+    books: Map.of(books, row => (row.id, row.book)),
+  }
+}
+
+// Returns these sets with the books that are in them, which is enough to describe them.
+pub fn with_their_books(edit tx: Tx, seller: Owner, sets: [SetRow]) -> Shelf {
+  ids = sets.map(row => row.id)
+  shelf_of(
+    sets,
+    tx.all<BookRow>("select * from {access.books_of(seller)} where set_id = any({ids})"),
+  )
+}

@@ -1,0 +1,89 @@
+// The routes by which sellers keep their own sets.
+import error
+import json { Json }
+import server/db { Page, Tx }
+import server/http { Created, SignedIn }
+import server/verbs { Verbs }
+import ./access
+import ./books { Condition, Price, Volume, max_volumes }
+import ./catalog { Paging }
+import ./shelf { BookSet, Item, Label, Shelf }
+import ./store { SetRow }
+
+pub fn add_routes(edit router: http.Router<Text>) {
+  router.change("POST /sets", add_set)
+  router.query("GET /sets", list_sets)
+  router.query("GET /sets/:id", show_set)
+  router.change("DELETE /sets/:id", break_up_set)
+}
+
+data SetView {
+  id: Int,
+  work_id: Int,
+  edition_id: Int,
+  volume_count: Volume,
+  price: Price,
+  label: Label,
+  condition: Condition?,
+  missing_volumes: List<Int>,
+  copies: List<Item>,
+}
+
+SetView is Json { writes_null = true }
+
+fn view(stock: Shelf, work_id: Int, id: Int) -> SetView {
+  (set, described) = (stock.sets[id], stock.describe(id))
+  SetView {
+    id,
+    work_id,
+    edition_id: set.edition_id,
+    volume_count: set.volume_count,
+    price: set.price,
+    label: described.label,
+    condition: described.condition,
+    missing_volumes: described.missing_volumes,
+    copies: described.items,
+  }
+}
+
+// Someone else's set gets 404, as if it didn't exist.
+fn own_set(edit tx: Tx, seller: SignedIn<Text>, id: Int) -> SetRow {
+  error.found(tx.find<SetRow>(access.sets_of(seller.owner()), id))
+}
+
+type CopyIds = List<Int> where it.size <= max_volumes
+
+data NewSet is Json { edition_id: Int, copy_ids: CopyIds, price: Price }
+
+fn add_set(seller: SignedIn<Text>, edit tx: Tx, new: NewSet) -> Created<SetView> {
+  edition = catalog.edition_named(edit tx, new.edition_id)
+  set = BookSet { edition_id: new.edition_id, volume_count: edition.volume_count, price: new.price }
+  id = store.new_set_id(edit tx)
+  saved = store.change(edit tx, seller.owner(), edition.work_id, :add_set(id, set, new.copy_ids))
+  Created(view(saved, edition.work_id, id))
+}
+
+data SetFilter is http.Query { work_id: Int? = none }
+
+fn list_sets(
+  seller: SignedIn<Text>,
+  edit tx: Tx,
+  filter: SetFilter,
+  paging: Paging,
+) -> Page<SetView> {
+  var rows = access.sets_of(seller.owner()).read_only()
+  if filter.work_id is some(work_id) { rows = rows.where("work_id = {work_id}") }
+  page = tx.page<SetRow>(rows, "id", paging.page())
+  stock = store.with_their_books(edit tx, seller.owner(), page.items)
+  Page { items: page.items.map(row => view(stock, row.work_id, row.id)), next: page.next }
+}
+
+fn show_set(seller: SignedIn<Text>, edit tx: Tx, id: Int) -> SetView {
+  row = own_set(edit tx, seller, id)
+  view(store.with_their_books(edit tx, seller.owner(), [row]), row.work_id, id)
+}
+
+fn break_up_set(seller: SignedIn<Text>, edit tx: Tx, id: Int) {
+  row = own_set(edit tx, seller, id)
+  _ = store.change(edit tx, seller.owner(), row.work_id, :break_up_set(id))
+}

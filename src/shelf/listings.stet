@@ -1,0 +1,53 @@
+// What's said of a book or a set that's on offer.
+part of shelf
+
+// One book, as a buyer is told of it.
+pub data Item is Json { id: Int, edition_id: Int, volume: Volume, condition: Condition }
+
+pub type Label = complete | incomplete
+
+pub data Description {
+  label: Label,
+  condition: Condition?,  // A set with no books has none.
+  missing_volumes: List<Int>,
+  items: List<Item>,  // In order of volume.
+}
+
+fn Book.as_item(self, id: Int) -> Item {
+  Item { id, edition_id: @facts.edition_id, volume: @facts.volume, condition: @facts.condition }
+}
+
+fn Shelf.items_in(self, set_id: Int) -> List<Item> {
+  var items = List<Item>()
+  for id, book in @books {
+    if book.set_id == set_id { items.push(book.as_item(id)) }
+  }
+
+  items.sorted_by(item => item.volume)
+}
+
+fn missing_volumes(items: [Item], volume_count: Volume) -> List<Int> {
+  var missing = List<Int>()
+  for volume in 1..volume_count + 1 {
+    if not items.any(item => item.volume == volume) { missing.push(volume) }
+  }
+
+  missing
+}
+
+fn worst_condition(items: [Item]) -> Condition? {
+  items.min_by(item => item.condition.rank)?.condition
+}
+
+pub fn Shelf.describe(self, set_id: Int) -> Description {
+  require @sets.has(set_id)
+
+  items = @items_in(set_id)
+  missing = missing_volumes(items, @sets[set_id].volume_count)
+  Description {
+    label: if missing.is_empty() { :complete } else { :incomplete },
+    condition: worst_condition(items),
+    missing_volumes: missing,
+    items,
+  }
+}
