@@ -84,5 +84,13 @@ pub Migrations is db.Schema {
             references book_set (seller_id, work_id, id, edition_id) deferrable initially deferred
         """,
     ),
+    db.step(
+      "add_repair_choice",
+      """
+        alter table book_set
+          add on_loss text not null default 'relabel',
+          add is_listed boolean not null default true
+        """,
+    ),
   ]
 }

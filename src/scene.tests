@@ -52,7 +52,12 @@ pub fn stock(seller: TestClient, edition_id: Int, volume: Int, condition: Str = 
 }
 
 // The set is on sale for 5000.
-pub fn offer_set(seller: TestClient, edition_id: Int, copy_ids: [Int]) -> Reply {
+pub fn offer_set(
+  seller: TestClient,
+  edition_id: Int,
+  copy_ids: [Int],
+  on_loss: Str = "fill_or_relabel",
+) -> Reply {
   body = json.object().put("edition_id", edition_id).put("copy_ids", copy_ids).put("price", 5000)
-  seller.post("/sets", body.finish())
+  seller.post("/sets", body.put("on_loss", on_loss).finish())
 }

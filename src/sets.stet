@@ -7,7 +7,7 @@ import server/verbs { Verbs }
 import ./access
 import ./books { Condition, Price, Volume, max_volumes }
 import ./catalog { Paging }
-import ./shelf { BookSet, Item, Label, Shelf }
+import ./shelf { BookSet, Item, Label, OnLoss, Shelf, Status }
 import ./store { SetRow }
 
 pub fn add_routes(edit router: http.Router<Text>) {
@@ -23,6 +23,8 @@ data SetView {
   edition_id: Int,
   volume_count: Volume,
   price: Price,
+  on_loss: OnLoss,
+  status: Status,
   label: Label,
   condition: Condition?,
   missing_volumes: List<Int>,
@@ -39,6 +41,8 @@ fn view(stock: Shelf, work_id: Int, id: Int) -> SetView {
     edition_id: set.edition_id,
     volume_count: set.volume_count,
     price: set.price,
+    on_loss: set.on_loss,
+    status: stock.set_status(id),
     label: described.label,
     condition: described.condition,
     missing_volumes: described.missing_volumes,
@@ -53,11 +57,12 @@ fn own_set(edit tx: Tx, seller: SignedIn<Text>, id: Int) -> SetRow {
 
 type CopyIds = List<Int> where it.size <= max_volumes
 
-data NewSet is Json { edition_id: Int, copy_ids: CopyIds, price: Price }
+data NewSet is Json { edition_id: Int, copy_ids: CopyIds, price: Price, on_loss: OnLoss }
 
 fn add_set(seller: SignedIn<Text>, edit tx: Tx, new: NewSet) -> Created<SetView> {
-  edition = catalog.edition_named(edit tx, new.edition_id)
-  set = BookSet { edition_id: new.edition_id, volume_count: edition.volume_count, price: new.price }
+  NewSet { edition_id, price, on_loss, .. } = new
+  edition = catalog.edition_named(edit tx, edition_id)
+  set = BookSet { edition_id, volume_count: edition.volume_count, price, on_loss }
   id = store.new_set_id(edit tx)
   saved = store.change(edit tx, seller.owner(), edition.work_id, :add_set(id, set, new.copy_ids))
   Created(view(saved, edition.work_id, id))

@@ -1,7 +1,7 @@
 // A shelf is one seller's stock of one work, in all of its editions. No sale or correction reaches
 // beyond one shelf, so the rules are plain functions on this value, and `Shelf.apply` is the only
 // way to change it.
-part shelf/stock, shelf/sets, shelf/listings
+part shelf/stock, shelf/sets, shelf/repairs, shelf/listings
 
 import json { Json }
 import sql { Row }
@@ -23,6 +23,8 @@ pub data BookSet is Row {
   edition_id: Int,
   volume_count: Volume,  // The edition's, which never changes.
   price: Price,
+  on_loss: OnLoss,
+  is_listed: Bool = true,
 }
 
 // The keys are the rows' ids. What's sold leaves the shelf.

@@ -6,6 +6,8 @@ pub data Item is Json { id: Int, edition_id: Int, volume: Volume, condition: Con
 
 pub type Label = complete | incomplete
 
+pub type Status = available | withdrawn
+
 pub data Description {
   label: Label,
   condition: Condition?,  // A set with no books has none.
@@ -50,4 +52,10 @@ pub fn Shelf.describe(self, set_id: Int) -> Description {
     missing_volumes: missing,
     items,
   }
+}
+
+pub fn Shelf.set_status(self, id: Int) -> Status {
+  require @sets.has(id)
+
+  if @sets[id].is_listed { :available } else { :withdrawn }
 }

@@ -8,9 +8,9 @@ fn Shelf.add_book(edit self, id: Int, facts: Facts, price: Price?) {
 }
 
 fn Shelf.edit_book(edit self, id: Int, facts: Facts, price: Price?) {
-  book = @book(id)
-  @books[id] = Book { facts, price }
-  if book.set_id is some(set_id) and @objection(id, set_id) is none { @books[id].set_id = set_id }
+  _ = @book(id)
+  @books[id].price = price
+  if @restate(id, facts) is some(vacancy) { @repair_all([vacancy]) }
 }
 
 fn Shelf.sell_book(edit self, id: Int) {
@@ -19,6 +19,7 @@ fn Shelf.sell_book(edit self, id: Int) {
 }
 
 fn Shelf.remove_book(edit self, id: Int) {
-  _ = @book(id)
+  vacancy = @book(id).vacancy(id)
   @books.swap_remove(id)
+  if vacancy is some(gap) { @repair(gap) }
 }

@@ -1,0 +1,73 @@
+// Repairs a set when one of its books is sold, goes missing or turns out to be another volume.
+part of shelf
+
+// What the seller wants done when a book leaves the set. A set that stays on sale with a gap is
+// labeled incomplete.
+pub table OnLoss   | fills: Bool | withdraws: Bool {
+  fill_or_relabel  | true        | false
+  fill_or_withdraw | true        | true
+  relabel          | false       | false
+  withdraw         | false       | true
+}
+
+pub OnLoss is Json
+pub OnLoss is Row
+
+// The place in a set that a book has just left.
+data Vacancy { book_id: Int, set_id: Int, volume: Volume }
+
+fn Book.vacancy(self, id: Int) -> Vacancy? {
+  Vacancy { book_id: id, set_id: try @set_id, volume: @facts.volume }
+}
+
+fn fills_same_place(before: Facts, after: Facts) -> Bool {
+  not after.is_missing and after.edition_id == before.edition_id and after.volume == before.volume
+}
+
+// Records a book's true facts. Unless only its condition is different, it leaves its set.
+fn Shelf.restate(edit self, id: Int, facts: Facts) -> Vacancy? {
+  edit book = @books[id]
+  vacancy = if fills_same_place(book.facts, facts) { none } else { book.vacancy(id) }
+  book.facts = facts
+  if vacancy is not none { book.set_id = none }
+  vacancy
+}
+
+fn Book.is_spare(self) -> Bool { @set_id is none and not @facts.is_missing }
+
+// Returns the spare in the best condition, and of those the one that has been in stock longest.
+fn Shelf.best_spare(self, edition_id: Int, volume: Volume) -> Int? {
+  var best: (Int, Int)? = none
+  for id, book in @books {
+    if book.is_spare() and book.facts.edition_id == edition_id and book.facts.volume == volume {
+      order = (-book.facts.condition.rank, id)
+      if not (best is some(other) and other < order) { best = order }
+    }
+  }
+
+  best?.1
+}
+
+fn Shelf.repair(edit self, vacancy: Vacancy) {
+  Vacancy { set_id, volume, .. } = vacancy
+  if @has_volume(set_id, volume) { return }
+
+  set = @sets[set_id]
+  if set.on_loss.fills and @best_spare(set.edition_id, volume) is some(spare_id) {
+    @books[spare_id].set_id = set_id
+  } else if set.on_loss.withdraws or @is_empty_set(set_id) {
+    @sets[set_id].is_listed = false
+  }
+}
+
+// A book that turned out to be another volume goes back, if its set lacks that one. That comes
+// first, so that two books whose numbers were swapped need no spares.
+fn Shelf.repair_all(edit self, vacancies: [Vacancy]) {
+  for vacancy in vacancies {
+    if @objection(vacancy.book_id, vacancy.set_id) is none {
+      @books[vacancy.book_id].set_id = vacancy.set_id
+    }
+  }
+
+  for vacancy in vacancies { @repair(vacancy) }
+}
