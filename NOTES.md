@@ -33,3 +33,5 @@
 - A spare that arrives later, or a missing copy that's found, doesn't join a set by itself.
 - A correction can move a copy to another edition of its work. For another work, remove the copy
   and add it again.
+- When sets are combined, the one in the path remains, with its own `on_loss`, and stays withdrawn
+  if it was. If both have a volume in the same condition, it keeps its own copy.

@@ -5,15 +5,18 @@ import server/db { Page, Tx }
 import server/http { Created, SignedIn }
 import server/verbs { Verbs }
 import ./access
-import ./books { Condition, Price, Volume, max_volumes }
+import ./books { Condition, Price, Volume }
 import ./catalog { Paging }
-import ./shelf { BookSet, Item, Label, OnLoss, Shelf, Status }
+import ./shelf { BookSet, Command, CopyIds, Item, Label, OnLoss, SetEdit, Shelf, Status }
 import ./store { SetRow }
 
 pub fn add_routes(edit router: http.Router<Text>) {
   router.change("POST /sets", add_set)
   router.query("GET /sets", list_sets)
   router.query("GET /sets/:id", show_set)
+  router.change("PATCH /sets/:id", edit_set)
+  router.change("POST /sets/:id/combine", combine_sets)
+  router.change("POST /sets/:id/sale", sell_set)
   router.change("DELETE /sets/:id", break_up_set)
 }
 
@@ -55,8 +58,6 @@ fn own_set(edit tx: Tx, seller: SignedIn<Text>, id: Int) -> SetRow {
   error.found(tx.find<SetRow>(access.sets_of(seller.owner()), id))
 }
 
-type CopyIds = List<Int> where it.size <= max_volumes
-
 data NewSet is Json { edition_id: Int, copy_ids: CopyIds, price: Price, on_loss: OnLoss }
 
 fn add_set(seller: SignedIn<Text>, edit tx: Tx, new: NewSet) -> Created<SetView> {
@@ -86,6 +87,29 @@ fn list_sets(
 fn show_set(seller: SignedIn<Text>, edit tx: Tx, id: Int) -> SetView {
   row = own_set(edit tx, seller, id)
   view(store.with_their_books(edit tx, seller.owner(), [row]), row.work_id, id)
+}
+
+fn edit_set(seller: SignedIn<Text>, edit tx: Tx, id: Int, patch: http.Patch<SetEdit>) -> SetView {
+  row = own_set(edit tx, seller, id)
+  BookSet { price, on_loss, is_listed, .. } = row.set
+  copy_ids = store.with_their_books(edit tx, seller.owner(), [row]).books.keys()
+  change = patch.applied_to(SetEdit { copy_ids, price, on_loss, is_listed })
+  view(store.change(edit tx, seller.owner(), row.work_id, :edit_set(id, change)), row.work_id, id)
+}
+
+// The price is required, or the whole would go on sale at the price of a part.
+data Combination is Json { other_set_id: Int, price: Price }
+
+fn combine_sets(seller: SignedIn<Text>, edit tx: Tx, id: Int, wanted: Combination) -> SetView {
+  row = own_set(edit tx, seller, id)
+  command = Command.combine_sets(id, wanted.other_set_id, wanted.price)
+  view(store.change(edit tx, seller.owner(), row.work_id, command), row.work_id, id)
+}
+
+// Records a sale that was made without a reservation, as over the counter.
+fn sell_set(seller: SignedIn<Text>, edit tx: Tx, id: Int) {
+  row = own_set(edit tx, seller, id)
+  _ = store.change(edit tx, seller.owner(), row.work_id, :sell_set(id))
 }
 
 fn break_up_set(seller: SignedIn<Text>, edit tx: Tx, id: Int) {

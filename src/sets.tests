@@ -1,5 +1,6 @@
+import json
 import keys { KeyChecks }
-import server/scenarios
+import server/scenarios { Reply, TestClient }
 import ./scene {
   add_edition, add_member, add_work, is_refused, offer_set, stock, test_keys, with_server,
 }
@@ -44,5 +45,79 @@ test "a set takes only its seller's loose copies of its edition, one of each vol
     expect bo.delete("/sets/{id}").status() == 404
     expect ann.delete("/sets/{id}").status() == 204
     expect offer_set(ann, edition, [first]).status() == 201
+  })
+}
+
+fn ids_in(set: Reply) -> List<Int> {
+  List.filled_by(set.int_at("copies.size"), i => set.int_at("copies.{i}.id"))
+}
+
+test "a seller changes a set's copies, price and listing in one step" {
+  with_server(() => {
+    (ann, edition) = (add_member("ann"), add_edition(add_work("Emma"), 2))
+    (worn, better, second) =
+      (stock(ann, edition, 1), stock(ann, edition, 1), stock(ann, edition, 2))
+    path = "/sets/{offer_set(ann, edition, [worn]).int_at("id")}"
+    body = json.object().put("copy_ids", [second, better]).put("price", 9000).finish()
+    edited = ann.patch(path, body)
+    expect ids_in(edited) == [better, second] and edited.int_at("price") == 9000
+    expect ann.get("/copies/{worn}").json_at("set_id") == "null"
+
+    // A refused edit changes nothing.
+    clash = json.object().put("copy_ids", [worn, better]).put("price", 1).finish()
+    expect is_refused(ann.patch(path, clash), "repeated_volume")
+    expect is_refused(ann.patch(path, `{"copy_ids":[]}`), "empty_set")
+    expect ann.get(path).body == edited.body
+
+    expect ann.patch(path, `{"is_listed":false}`).text_at("status") == "withdrawn"
+    expect ann.patch(path, `{"is_listed":true}`).body == edited.body
+  })
+}
+
+fn combine(seller: TestClient, id: Int, other_id: Int) -> Reply {
+  body = json.object().put("other_set_id", other_id).put("price", 8000).finish()
+  seller.post("/sets/{id}/combine", body)
+}
+
+test "combined sets keep the better copy of each volume, and the rest become loose" {
+  with_server(() => {
+    (ann, edition) = (add_member("ann"), add_edition(add_work("Clarissa"), 4))
+    these = [stock(ann, edition, 1), stock(ann, edition, 2, "poor"), stock(ann, edition, 3)]
+    those = [stock(ann, edition, 2), stock(ann, edition, 3), stock(ann, edition, 4)]
+    id = offer_set(ann, edition, these).int_at("id")
+    other_id = offer_set(ann, edition, those).int_at("id")
+
+    combined = combine(ann, id, other_id)
+    expect ids_in(combined) == [these[0], those[0], these[2], those[2]]
+    expect combined.text_at("label") == "complete" and combined.int_at("price") == 8000
+    expect ann.get("/sets/{other_id}").status() == 404
+    for spare in [these[1], those[1]] {
+      expect ann.get("/copies/{spare}").json_at("set_id") == "null"
+    }
+  })
+}
+
+test "a set is only combined with another of the same seller and edition" {
+  with_server(() => {
+    (ann, bo, emma) = (add_member("ann"), add_member("bo"), add_work("Emma"))
+    (edition, reprint) = (add_edition(emma, 2), add_edition(emma, 2, "Reprint"))
+    id = offer_set(ann, edition, [stock(ann, edition, 1)]).int_at("id")
+    reprinted = offer_set(ann, reprint, [stock(ann, reprint, 2)]).int_at("id")
+    expect is_refused(combine(ann, id, reprinted), "wrong_edition")
+    expect is_refused(combine(ann, id, id), "same_set")
+    expect combine(ann, id, offer_set(bo, edition, [stock(bo, edition, 2)]).int_at("id")).status()
+      == 404
+  })
+}
+
+test "a set that's sold takes its copies with it, and leaves the spares" {
+  with_server(() => {
+    (ann, edition) = (add_member("ann"), add_edition(add_work("Emma"), 2))
+    id = offer_set(ann, edition, [stock(ann, edition, 1), stock(ann, edition, 2)]).int_at("id")
+    spare = stock(ann, edition, 1)
+    expect ann.post("/sets/{id}/sale", "").status() == 204
+    left = ann.get("/copies")
+    expect left.int_at("items.size") == 1 and left.int_at("items.0.id") == spare
+    expect ann.get("/sets").int_at("items.size") == 0
   })
 }

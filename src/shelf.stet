@@ -5,7 +5,7 @@ part shelf/stock, shelf/sets, shelf/repairs, shelf/listings
 
 import json { Json }
 import sql { Row }
-import ./books { Condition, Facts, Price, Volume }
+import ./books { Condition, Facts, Price, Volume, max_volumes }
 
 // Each change loads its whole shelf, so a shelf's size is limited.
 pub const max_books = 2000
@@ -36,6 +36,9 @@ pub type Command =
   | sell_book(id: Int)
   | remove_book(id: Int)
   | add_set(id: Int, set: BookSet, book_ids: List<Int>)
+  | edit_set(id: Int, change: SetEdit)
+  | combine_sets(id: Int, other_id: Int, price: Price)
+  | sell_set(id: Int)
   | break_up_set(id: Int)
 
 pub table Refusal | status: u16 | message: Literal {
@@ -45,7 +48,8 @@ pub table Refusal | status: u16 | message: Literal {
   in_another_set  | 409         | "The copy is in another set."
   wrong_edition   | 409         | "A set's copies all have to be from its edition."
   repeated_volume | 409         | "A set can have only one copy of each volume."
-  empty_set       | 409         | "A set needs at least one copy."
+  empty_set       | 409         | "A set that's on sale needs at least one copy."
+  same_set        | 409         | "A set can't be combined with itself."
 }
 
 // ## What always holds
@@ -83,6 +87,9 @@ pub fn Shelf.apply(edit self, command: Command) {
     :sell_book(id) => @sell_book(id)
     :remove_book(id) => @remove_book(id)
     :add_set(id, set, book_ids) => @add_set(id, set, book_ids)
+    :edit_set(id, change) => @edit_set(id, change)
+    :combine_sets(id, other_id, price) => @combine_sets(id, other_id, price)
+    :sell_set(id) => @sell_set(id)
     :break_up_set(id) => @break_up_set(id)
   }
 }
@@ -90,8 +97,13 @@ pub fn Shelf.apply(edit self, command: Command) {
 fn Shelf.book(self, id: Int) -> Book { @books.get(id) else fail Refusal.not_found }
 fn Shelf.set(self, id: Int) -> BookSet { @sets.get(id) else fail Refusal.not_found }
 
-fn Shelf.has_volume(self, set_id: Int, volume: Int) -> Bool {
-  @books.any((_, book) => book.set_id == set_id and book.facts.volume == volume)
+// Returns the id of the book that's this volume of a set.
+fn Shelf.holder(self, set_id: Int, volume: Int) -> Int? {
+  for id, book in @books {
+    if book.set_id == set_id and book.facts.volume == volume { return id }
+  }
+
+  none
 }
 
 fn Shelf.is_empty_set(self, set_id: Int) -> Bool { @books.all((_, book) => book.set_id != set_id) }

@@ -50,7 +50,7 @@ fn Shelf.best_spare(self, edition_id: Int, volume: Volume) -> Int? {
 
 fn Shelf.repair(edit self, vacancy: Vacancy) {
   Vacancy { set_id, volume, .. } = vacancy
-  if @has_volume(set_id, volume) { return }
+  if @holder(set_id, volume) is not none { return }
 
   set = @sets[set_id]
   if set.on_loss.fills and @best_spare(set.edition_id, volume) is some(spare_id) {

@@ -8,28 +8,77 @@ fn Shelf.objection(self, id: Int, set_id: Int) -> Refusal? {
   if book.set_id is not none { return :in_another_set }
   if book.facts.is_missing { return :missing }
   if not set.suits(book.facts) { return :wrong_edition }
-  if @has_volume(set_id, book.facts.volume) { return :repeated_volume }
+  if @holder(set_id, book.facts.volume) is not none { return :repeated_volume }
   none
+}
+
+fn Shelf.join(edit self, id: Int, set_id: Int) {
+  if @objection(id, set_id) is some(refusal) { fail refusal }
+  @books[id].set_id = set_id
+}
+
+// Makes these the set's books. Any others that it had become loose.
+fn Shelf.arrange(edit self, set_id: Int, book_ids: [Int]) {
+  for id, edit book in @books {
+    if book.set_id == set_id and not book_ids.has(id) { book.set_id = none }
+  }
+
+  for id in book_ids {
+    if @book(id).set_id != set_id { @join(id, set_id) }
+  }
 }
 
 fn Shelf.add_set(edit self, id: Int, set: BookSet, book_ids: [Int]) {
   if @sets.has(id) { panic("a new set's id is already in use") }
   if @sets.size >= max_sets { fail Refusal.shelf_full }
+  if book_ids.is_empty() { fail Refusal.empty_set }
   @sets[id] = set
-  for book_id in book_ids {
-    if @objection(book_id, id) is some(refusal) { fail refusal }
-    @books[book_id].set_id = id
+  @arrange(id, book_ids)
+}
+
+pub type CopyIds = List<Int> where it.size <= max_volumes
+
+// All that a seller may change about a set.
+pub data SetEdit is Json { copy_ids: CopyIds, price: Price, on_loss: OnLoss, is_listed: Bool }
+
+fn Shelf.edit_set(edit self, id: Int, change: SetEdit) {
+  SetEdit { copy_ids, price, on_loss, is_listed } = change
+  set = @set(id)
+  if is_listed and copy_ids.is_empty() { fail Refusal.empty_set }
+  @sets[id] = BookSet { ..set, price, on_loss, is_listed }
+  @arrange(id, copy_ids)
+}
+
+// Moves the other set's books into this one, and ends the other. If both have a volume, this set
+// gets the better copy, or keeps its own in a tie, and the one that's left over becomes loose.
+fn Shelf.combine_sets(edit self, id: Int, other_id: Int, price: Price) {
+  if id == other_id { fail Refusal.same_set }
+  if @set(id).edition_id != @set(other_id).edition_id { fail Refusal.wrong_edition }
+
+  newcomers = @items_in(other_id)
+  @break_up_set(other_id)
+  for newcomer in newcomers {
+    if @holder(id, newcomer.volume) is some(rival_id) {
+      if @books[rival_id].facts.condition.rank >= newcomer.condition.rank { continue }
+      @books[rival_id].set_id = none
+    }
+
+    @join(newcomer.id, id)
   }
 
+  @sets[id].price = price
+}
+
+fn Shelf.sell_set(edit self, id: Int) {
+  _ = @set(id)
   if @is_empty_set(id) { fail Refusal.empty_set }
+  @books.retain((_, book) => book.set_id != id)
+  @sets.swap_remove(id)
 }
 
 // The set's books stay in stock, as loose ones.
 fn Shelf.break_up_set(edit self, id: Int) {
   _ = @set(id)
-  for _, edit book in @books {
-    if book.set_id == id { book.set_id = none }
-  }
-
+  @arrange(id, [])
   @sets.swap_remove(id)
 }
