@@ -8,6 +8,7 @@ import server/auth
 import server/http { Staff }
 import server/row_ids
 import server/tables
+import ./shelf { Book, BookSet }
 
 // ## Callers
 // Any member may both sell and buy. Staff also manage the accounts.
@@ -94,3 +95,25 @@ Sets is tables.OfMember {
 }
 
 pub fn sets_of(seller: auth.Owner) -> sql.Writable<Sets> { Sets.writable(seller) }
+
+pub data BookRow is Row { id: Int, seller_id: Int, work_id: Int, book: Book }
+pub data SetRow is Row { id: Int, seller_id: Int, work_id: Int, set: BookSet }
+
+pub fn book_rows_of(seller: auth.Owner) -> sql.Rows<BookRow> { "select * from {books_of(seller)}" }
+
+// ## The market
+// Every member sees what's on sale. The rest of a seller's stock is private.
+
+pub fn books_on_sale() -> sql.Rows<BookRow> {
+  Books.whole().any_owner_read<BookRow>("price is not null and not is_missing")
+}
+
+pub fn sets_on_sale() -> sql.Rows<SetRow> { listed_sets() }
+
+fn listed_sets() -> sql.Rows<SetRow> { Sets.whole().any_owner_read<SetRow>("is_listed") }
+
+pub fn books_in_listed_sets() -> sql.Rows<BookRow> {
+  Books.whole().any_owner_read<BookRow>(
+    "exists (select 1 from {listed_sets()} listed where listed.id = book.set_id)"
+  )
+}

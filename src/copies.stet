@@ -5,10 +5,10 @@ import json { Json }
 import server/db { Page, Tx }
 import server/http { Created, SignedIn }
 import server/verbs { Verbs }
-import ./access
+import ./access { BookRow }
 import ./books { Condition, Facts, Price, Volume }
 import ./catalog { Paging }
-import ./store { BookRow }
+import ./store
 
 pub fn add_routes(edit router: http.Router<Text>) {
   router.change("POST /copies", add_copy)

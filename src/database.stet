@@ -92,5 +92,15 @@ pub Migrations is db.Schema {
           add is_listed boolean not null default true
         """,
     ),
+    db.step(
+      "index_listings",
+      """
+        create index book_by_work on book (work_id, id);
+        create index book_by_edition on book (edition_id, volume);
+        create index book_by_seller on book (seller_id, id);
+        create index book_set_by_work on book_set (work_id, id);
+        create index book_set_by_edition on book_set (edition_id, id)
+        """,
+    ),
   ]
 }

@@ -14,6 +14,7 @@ import ./accounts
 import ./catalog
 import ./copies
 import ./database
+import ./market
 import ./sets
 
 fn add_routes(edit router: http.Router<Text>) {
@@ -21,6 +22,7 @@ fn add_routes(edit router: http.Router<Text>) {
   catalog.add_routes(edit router)
   copies.add_routes(edit router)
   sets.add_routes(edit router)
+  market.add_routes(edit router)
   router.health("/healthz", () => true)
 }
 

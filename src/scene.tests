@@ -61,3 +61,7 @@ pub fn offer_set(
   body = json.object().put("edition_id", edition_id).put("copy_ids", copy_ids).put("price", 5000)
   seller.post("/sets", body.put("on_loss", on_loss).finish())
 }
+
+pub fn ids_of(reply: Reply, list: Str = "items") -> List<Int> {
+  List.filled_by(reply.int_at("{list}.size"), i => reply.int_at("{list}.{i}.id"))
+}

@@ -4,11 +4,11 @@ import json { Json }
 import server/db { Page, Tx }
 import server/http { Created, SignedIn }
 import server/verbs { Verbs }
-import ./access
+import ./access { SetRow }
 import ./books { Condition, Price, Volume }
 import ./catalog { Paging }
 import ./shelf { BookSet, Command, CopyIds, Item, Label, OnLoss, SetEdit, Shelf, Status }
-import ./store { SetRow }
+import ./store
 
 pub fn add_routes(edit router: http.Router<Text>) {
   router.change("POST /sets", add_set)
@@ -58,6 +58,10 @@ fn own_set(edit tx: Tx, seller: SignedIn<Text>, id: Int) -> SetRow {
   error.found(tx.find<SetRow>(access.sets_of(seller.owner()), id))
 }
 
+fn with_own_books(edit tx: Tx, seller: SignedIn<Text>, rows: [SetRow]) -> Shelf {
+  store.with_their_books(edit tx, rows, access.book_rows_of(seller.owner()))
+}
+
 data NewSet is Json { edition_id: Int, copy_ids: CopyIds, price: Price, on_loss: OnLoss }
 
 fn add_set(seller: SignedIn<Text>, edit tx: Tx, new: NewSet) -> Created<SetView> {
@@ -80,19 +84,19 @@ fn list_sets(
   var rows = access.sets_of(seller.owner()).read_only()
   if filter.work_id is some(work_id) { rows = rows.where("work_id = {work_id}") }
   page = tx.page<SetRow>(rows, "id", paging.page())
-  stock = store.with_their_books(edit tx, seller.owner(), page.items)
+  stock = with_own_books(edit tx, seller, page.items)
   Page { items: page.items.map(row => view(stock, row.work_id, row.id)), next: page.next }
 }
 
 fn show_set(seller: SignedIn<Text>, edit tx: Tx, id: Int) -> SetView {
   row = own_set(edit tx, seller, id)
-  view(store.with_their_books(edit tx, seller.owner(), [row]), row.work_id, id)
+  view(with_own_books(edit tx, seller, [row]), row.work_id, id)
 }
 
 fn edit_set(seller: SignedIn<Text>, edit tx: Tx, id: Int, patch: http.Patch<SetEdit>) -> SetView {
   row = own_set(edit tx, seller, id)
   BookSet { price, on_loss, is_listed, .. } = row.set
-  copy_ids = store.with_their_books(edit tx, seller.owner(), [row]).books.keys()
+  copy_ids = with_own_books(edit tx, seller, [row]).books.keys()
   change = patch.applied_to(SetEdit { copy_ids, price, on_loss, is_listed })
   view(store.change(edit tx, seller.owner(), row.work_id, :edit_set(id, change)), row.work_id, id)
 }

@@ -2,7 +2,7 @@ import json
 import keys { KeyChecks }
 import server/scenarios { Reply, TestClient }
 import ./scene {
-  add_edition, add_member, add_work, is_refused, offer_set, stock, test_keys, with_server,
+  add_edition, add_member, add_work, ids_of, is_refused, offer_set, stock, test_keys, with_server,
 }
 
 with scenarios
@@ -48,10 +48,6 @@ test "a set takes only its seller's loose copies of its edition, one of each vol
   })
 }
 
-fn ids_in(set: Reply) -> List<Int> {
-  List.filled_by(set.int_at("copies.size"), i => set.int_at("copies.{i}.id"))
-}
-
 test "a seller changes a set's copies, price and listing in one step" {
   with_server(() => {
     (ann, edition) = (add_member("ann"), add_edition(add_work("Emma"), 2))
@@ -60,7 +56,7 @@ test "a seller changes a set's copies, price and listing in one step" {
     path = "/sets/{offer_set(ann, edition, [worn]).int_at("id")}"
     body = json.object().put("copy_ids", [second, better]).put("price", 9000).finish()
     edited = ann.patch(path, body)
-    expect ids_in(edited) == [better, second] and edited.int_at("price") == 9000
+    expect ids_of(edited, "copies") == [better, second] and edited.int_at("price") == 9000
     expect ann.get("/copies/{worn}").json_at("set_id") == "null"
 
     // A refused edit changes nothing.
@@ -88,7 +84,7 @@ test "combined sets keep the better copy of each volume, and the rest become loo
     other_id = offer_set(ann, edition, those).int_at("id")
 
     combined = combine(ann, id, other_id)
-    expect ids_in(combined) == [these[0], those[0], these[2], those[2]]
+    expect ids_of(combined, "copies") == [these[0], those[0], these[2], those[2]]
     expect combined.text_at("label") == "complete" and combined.int_at("price") == 8000
     expect ann.get("/sets/{other_id}").status() == 404
     for spare in [these[1], those[1]] {

@@ -1,14 +1,11 @@
 // Keeps shelves in the database. Every change to a seller's stock goes through `change`.
 import error
-import sql { Row }
+import sql
 import server/auth { Owner }
 import server/db { Tx }
 import server/db_group
-import ./access
-import ./shelf { Book, BookSet, Command, Shelf }
-
-pub data BookRow is Row { id: Int, seller_id: Int, work_id: Int, book: Book }
-pub data SetRow is Row { id: Int, seller_id: Int, work_id: Int, set: BookSet }
+import ./access { BookRow, SetRow }
+import ./shelf { Command, Shelf }
 
 fn shelf_tables(edit shelf: Shelf, edit tables: db_group.Tables) {
   tables.rows("book_set (seller_id, work_id, id)", edit shelf.sets)
@@ -40,10 +37,7 @@ fn shelf_of(sets: [SetRow], books: [BookRow]) -> Shelf {
 }
 
 // Returns these sets with the books that are in them, which is enough to describe them.
-pub fn with_their_books(edit tx: Tx, seller: Owner, sets: [SetRow]) -> Shelf {
+pub fn with_their_books(edit tx: Tx, sets: [SetRow], books: sql.Rows<BookRow>) -> Shelf {
   ids = sets.map(row => row.id)
-  shelf_of(
-    sets,
-    tx.all<BookRow>("select * from {access.books_of(seller)} where set_id = any({ids})"),
-  )
+  shelf_of(sets, tx.all<BookRow>("select * from {books} member where member.set_id = any({ids})"))
 }

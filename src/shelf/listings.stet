@@ -4,6 +4,9 @@ part of shelf
 // One book, as a buyer is told of it.
 pub data Item is Json { id: Int, edition_id: Int, volume: Volume, condition: Condition }
 
+// Exactly what a buyer would get, and for how much. The copies are in order of volume.
+pub data Terms is Json { price: Price, copies: List<Item> }
+
 pub type Label = complete | incomplete
 
 pub type Status = available | withdrawn
@@ -26,6 +29,15 @@ fn Shelf.items_in(self, set_id: Int) -> List<Item> {
   }
 
   items.sorted_by(item => item.volume)
+}
+
+// Returns none if the book isn't on sale by itself.
+pub fn Book.terms(self, id: Int) -> Terms? { Terms { price: try @price, copies: [@as_item(id)] } }
+
+pub fn Shelf.set_terms(self, id: Int) -> Terms {
+  require @sets.has(id)
+
+  Terms { price: @sets[id].price, copies: @items_in(id) }
 }
 
 fn missing_volumes(items: [Item], volume_count: Volume) -> List<Int> {
