@@ -12,6 +12,7 @@ import server/http
 import ./access { Role }
 import ./accounts
 import ./catalog
+import ./completion
 import ./copies
 import ./database
 import ./market
@@ -22,6 +23,7 @@ fn add_routes(edit router: http.Router<Text>) {
   catalog.add_routes(edit router)
   copies.add_routes(edit router)
   sets.add_routes(edit router)
+  completion.add_routes(edit router)
   market.add_routes(edit router)
   router.health("/healthz", () => true)
 }

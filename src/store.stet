@@ -41,3 +41,10 @@ pub fn with_their_books(edit tx: Tx, sets: [SetRow], books: sql.Rows<BookRow>) -
   ids = sets.map(row => row.id)
   shelf_of(sets, tx.all<BookRow>("select * from {books} member where member.set_id = any({ids})"))
 }
+
+// Returns a whole shelf, for reading.
+pub fn load(edit tx: Tx, seller: Owner, work_id: Int) -> Shelf {
+  sets = tx.all<SetRow>("select * from {access.sets_of(seller)} where work_id = {work_id}")
+  books = tx.all<BookRow>("select * from {access.books_of(seller)} where work_id = {work_id}")
+  shelf_of(sets, books)
+}

@@ -35,17 +35,16 @@ fn Shelf.restate(edit self, id: Int, facts: Facts) -> Vacancy? {
 
 fn Book.is_spare(self) -> Bool { @set_id is none and not @facts.is_missing }
 
-// Returns the spare in the best condition, and of those the one that has been in stock longest.
-fn Shelf.best_spare(self, edition_id: Int, volume: Volume) -> Int? {
-  var best: (Int, Int)? = none
+// Returns the spares of one volume, best first, and then in the order that they were added.
+pub fn Shelf.spares(self, edition_id: Int, volume: Int) -> List<Item> {
+  var items = List<Item>()
   for id, book in @books {
     if book.is_spare() and book.facts.edition_id == edition_id and book.facts.volume == volume {
-      order = (-book.facts.condition.rank, id)
-      if not (best is some(other) and other < order) { best = order }
+      items.push(book.as_item(id))
     }
   }
 
-  best?.1
+  items.sorted_by(item => (-item.condition.rank, item.id))
 }
 
 fn Shelf.repair(edit self, vacancy: Vacancy) {
@@ -53,8 +52,8 @@ fn Shelf.repair(edit self, vacancy: Vacancy) {
   if @holder(set_id, volume) is not none { return }
 
   set = @sets[set_id]
-  if set.on_loss.fills and @best_spare(set.edition_id, volume) is some(spare_id) {
-    @books[spare_id].set_id = set_id
+  if set.on_loss.fills and @spares(set.edition_id, volume).first() is some(spare) {
+    @books[spare.id].set_id = set_id
   } else if set.on_loss.withdraws or @is_empty_set(set_id) {
     @sets[set_id].is_listed = false
   }

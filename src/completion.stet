@@ -1,0 +1,54 @@
+// Tells a seller which loose copies would complete one of their sets.
+import error
+import json { Json }
+import server/db { Tx }
+import server/http { SignedIn }
+import server/verbs { Verbs }
+import ./access { BookRow, SetRow }
+import ./books { Condition }
+import ./market { CopyListing }
+import ./shelf { Item }
+import ./store
+
+pub fn add_routes(edit router: http.Router<Text>) {
+  router.query("GET /sets/:id/completion", show_completion)
+}
+
+// The market's listings have the rest.
+const offers_per_volume = 5
+
+// Both lists have the best copy first.
+data Gap { volume: Int, spares: List<Item>, from_other_sellers: List<CopyListing> }
+data Completion is Json { spares_complete_it: Bool, gaps: List<Gap> }
+
+fn show_completion(seller: SignedIn<Text>, edit tx: Tx, id: Int) -> Completion {
+  row = error.found(tx.find<SetRow>(access.sets_of(seller.owner()), id))
+  stock = store.load(edit tx, seller.owner(), row.work_id)
+  volumes = stock.describe(id).missing_volumes
+  offers = offers_elsewhere(edit tx, row, volumes)
+  gaps = volumes.map(volume => Gap {
+    volume,
+    spares: stock.spares(row.set.edition_id, volume),
+    from_other_sellers: offers
+      .filter(offer => offer.book.facts.volume == volume)
+      .map(market.copy_listing),
+  })
+
+  Completion { spares_complete_it: gaps.all(gap => not gap.spares.is_empty()), gaps }
+}
+
+// Returns the best few loose copies of each volume that other sellers have on sale.
+fn offers_elsewhere(edit tx: Tx, row: SetRow, volumes: [Int]) -> List<BookRow> {
+  best_first = Condition.all.sorted_by(condition => -condition.rank)
+  tx.all<BookRow>("""
+    select * from (
+      select *, row_number() over (
+          partition by volume order by array_position({best_first}::text[], condition), price, id
+        ) as place
+      from {access.books_on_sale()} offer
+      where edition_id = {row.set.edition_id} and volume = any({volumes})
+        and set_id is null and seller_id <> {row.seller_id}
+    ) ranked
+    where place <= {offers_per_volume} order by place
+    """)
+}

@@ -1,0 +1,44 @@
+import keys { KeyChecks }
+import server/scenarios
+import ./scene {
+  add_edition, add_member, add_work, ids_of, offer_set, stock, test_keys, with_server,
+}
+
+with scenarios
+with Keys, KeyChecks = test_keys()
+
+test "each gap lists the seller's own loose copies that would fill it, best first" {
+  with_server(() => {
+    (ann, emma) = (add_member("ann"), add_work("Emma"))
+    (edition, reprint) = (add_edition(emma, 3), add_edition(emma, 3, "Reprint"))
+    path = "/sets/{offer_set(ann, edition, [stock(ann, edition, 1)]).int_at("id")}/completion"
+    (worn, fresh) = (stock(ann, edition, 2, "poor"), stock(ann, edition, 2, "fine"))
+    _ = (stock(ann, edition, 1), stock(ann, reprint, 3))
+    other_set = offer_set(ann, edition, [stock(ann, edition, 3)]).int_at("id")
+
+    answer = ann.get(path)
+    expect answer.int_at("gaps.size") == 2 and answer.json_at("spares_complete_it") == "false"
+    expect answer.int_at("gaps.0.volume") == 2 and ids_of(answer, "gaps.0.spares") == [fresh, worn]
+    expect answer.int_at("gaps.1.volume") == 3 and ids_of(answer, "gaps.1.spares").is_empty()
+    expect ids_of(answer, "gaps.0.from_other_sellers").is_empty()
+
+    _ = ann.delete("/sets/{other_set}")
+    expect ann.get(path).json_at("spares_complete_it") == "true"
+  })
+}
+
+test "each gap lists other sellers' five best loose copies that are on sale" {
+  with_server(() => {
+    (ann, bo, edition) = (add_member("ann"), add_member("bo"), add_edition(add_work("Emma"), 2))
+    path = "/sets/{offer_set(ann, edition, [stock(ann, edition, 1)]).int_at("id")}/completion"
+    _ = offer_set(bo, edition, [stock(bo, edition, 2, "fine")])
+    _ = bo.patch("/copies/{stock(bo, edition, 2, "fine")}", `{"price":null}`)
+    ids = ["poor", "good", "good", "near_fine", "fair", "very_good"].map(
+      c => stock(bo, edition, 2, c)
+    )
+    _ = bo.patch("/copies/{ids[2]}", `{"price":999}`)
+
+    expect ids_of(ann.get(path), "gaps.0.from_other_sellers") == [3, 5, 2, 1, 4].map(i => ids[i])
+    expect bo.get(path).status() == 404
+  })
+}
