@@ -5,7 +5,7 @@ import json { Json }
 import keys
 import sql { Row }
 import server/auth
-import server/http { Staff }
+import server/http { SignedIn, Staff }
 import server/row_ids
 import server/tables
 import ./shelf { Book, BookSet }
@@ -37,6 +37,10 @@ pub fn sign_in(request: http.SignInRequest, admin_token: keys.Key) -> auth.SignI
     owner = Accounts.whole().find_by_token<TokenOwner>("token_hash", hash) else return :unknown
     :found("{owner.id}", Int(owner.role))
   })
+}
+
+pub fn id_of(member: SignedIn<Text>) -> Int {
+  member.id.to_int() else panic("sign_in names each caller by their account's id")
 }
 
 // ## Tables
@@ -104,16 +108,50 @@ pub fn book_rows_of(seller: auth.Owner) -> sql.Rows<BookRow> { "select * from {b
 // ## The market
 // Every member sees what's on sale. The rest of a seller's stock is private.
 
-pub fn books_on_sale() -> sql.Rows<BookRow> {
+// These two include what's reserved for now.
+pub fn listed_books() -> sql.Rows<BookRow> {
   Books.whole().any_owner_read<BookRow>("price is not null and not is_missing")
 }
 
-pub fn sets_on_sale() -> sql.Rows<SetRow> { listed_sets() }
-
-fn listed_sets() -> sql.Rows<SetRow> { Sets.whole().any_owner_read<SetRow>("is_listed") }
+pub fn listed_sets() -> sql.Rows<SetRow> { Sets.whole().any_owner_read<SetRow>("is_listed") }
 
 pub fn books_in_listed_sets() -> sql.Rows<BookRow> {
   Books.whole().any_owner_read<BookRow>(
     "exists (select 1 from {listed_sets()} listed where listed.id = book.set_id)"
   )
 }
+
+// These two have what `Shelf.available_terms` would let a buyer reserve. A reserved set is always a
+// listed one.
+pub fn books_on_sale() -> sql.Rows<BookRow> {
+  Books.whole().any_owner_read<BookRow>("""
+    price is not null and not is_missing and buyer_id is null and not exists (
+      select 1 from {listed_sets()} whole
+      where whole.id = book.set_id and whole.buyer_id is not null)
+    """)
+}
+
+pub fn sets_on_sale() -> sql.Rows<SetRow> {
+  Sets.whole().any_owner_read<SetRow>("""
+    is_listed and buyer_id is null and not exists (
+      select 1 from {books_in_listed_sets()} member
+      where member.set_id = book_set.id and member.buyer_id is not null)
+    """)
+}
+
+// ## Reservations
+
+pub type Reservations {}
+
+Reservations is tables.Shared {
+  name = "reservation"
+  fixed = ["seller_id", "buyer_id"]
+}
+
+pub fn reservations_of(member: SignedIn<Text>) -> sql.Writable<Reservations, sql.Everyone> {
+  Reservations.rows().where_any(["buyer_id = {id_of(member)}", "seller_id = {id_of(member)}"])
+}
+
+// A buyer's request has to reach the seller's shelf. package.stet lets only reservations.stet call
+// this.
+pub fn seller_to_deal_with(seller_id: Int) -> auth.Owner { http.any_owner("{seller_id}") }

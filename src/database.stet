@@ -102,5 +102,27 @@ pub Migrations is db.Schema {
         create index book_set_by_edition on book_set (edition_id, id)
         """,
     ),
+    db.step(
+      "create_reservation",
+      """
+        alter table book add buyer_id bigint;
+        alter table book_set add buyer_id bigint;
+        create table reservation (
+          id bigserial primary key,
+          seller_id bigint not null references account,
+          buyer_id bigint not null references account,
+          work_id bigint not null references work,
+          copy_id bigint,
+          set_id bigint,
+          state text not null,
+          firm_until timestamptz not null,
+          terms jsonb not null,
+          constraint of_one_listing check ((copy_id is null) <> (set_id is null)));
+        create unique index copy_reserved_once on reservation (copy_id) where state = 'open';
+        create unique index set_reserved_once on reservation (set_id) where state = 'open';
+        create index reservation_by_seller on reservation (seller_id, id);
+        create index reservation_by_buyer on reservation (buyer_id, id)
+        """,
+    ),
   ]
 }

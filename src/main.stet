@@ -16,6 +16,7 @@ import ./completion
 import ./copies
 import ./database
 import ./market
+import ./reservations
 import ./sets
 
 fn add_routes(edit router: http.Router<Text>) {
@@ -25,6 +26,7 @@ fn add_routes(edit router: http.Router<Text>) {
   sets.add_routes(edit router)
   completion.add_routes(edit router)
   market.add_routes(edit router)
+  reservations.add_routes(edit router)
   router.health("/healthz", () => true)
 }
 

@@ -65,3 +65,21 @@ pub fn offer_set(
 pub fn ids_of(reply: Reply, list: Str = "items") -> List<Int> {
   List.filled_by(reply.int_at("{list}.size"), i => reply.int_at("{list}.{i}.id"))
 }
+
+// Ann's shop, with a complete set of three good volumes, each of which is also on sale by itself.
+pub data Shop { seller: TestClient, edition: Int, copies: List<Int>, set: Int }
+
+pub fn open_shop(on_loss: Str = "fill_or_relabel") -> Shop {
+  (seller, edition) = (add_member("ann"), add_edition(add_work("Emma"), 3))
+  copies = [1, 2, 3].map(volume => stock(seller, edition, volume))
+  set = offer_set(seller, edition, copies, on_loss).int_at("id")
+  Shop { seller, edition, copies, set }
+}
+
+pub fn Shop.shown(self) -> Reply { @seller.get("/sets/{@set}") }
+
+// Looks at a listing of "copies" or "sets", and reserves it on the terms that it shows.
+pub fn take_up(buyer: TestClient, kind: Str, id: Int) -> Reply {
+  listing = "/listings/{kind}/{id}"
+  buyer.post("{listing}/reservation", buyer.get(listing).json_at("terms"))
+}

@@ -1,7 +1,7 @@
 // A shelf is one seller's stock of one work, in all of its editions. No sale or correction reaches
 // beyond one shelf, so the rules are plain functions on this value, and `Shelf.apply` is the only
 // way to change it.
-part shelf/stock, shelf/sets, shelf/repairs, shelf/listings
+part shelf/stock, shelf/sets, shelf/repairs, shelf/listings, shelf/holds
 
 import json { Json }
 import sql { Row }
@@ -13,8 +13,9 @@ pub const max_sets = 2000
 
 pub data Book is Row {
   facts: Facts,
-  price: Price?,        // It's on sale by itself if it has one.
-  set_id: Int? = none,  // It's loose if it has none.
+  price: Price?,          // It's on sale by itself if it has one.
+  set_id: Int? = none,    // It's loose if it has none.
+  buyer_id: Int? = none,  // Who has reserved it by itself.
 }
 
 // A set's label and condition aren't stored. They're worked out from its books, so they can't be
@@ -25,6 +26,7 @@ pub data BookSet is Row {
   price: Price,
   on_loss: OnLoss,
   is_listed: Bool = true,
+  buyer_id: Int? = none,  // Who has reserved the set.
 }
 
 // The keys are the rows' ids. What's sold leaves the shelf.
@@ -40,6 +42,9 @@ pub type Command =
   | combine_sets(id: Int, other_id: Int, price: Price)
   | sell_set(id: Int)
   | break_up_set(id: Int)
+  | reserve(listing: Listing, buyer_id: Int, terms: Terms)
+  | release(listing: Listing, buyer_id: Int)
+  | sell_reserved(listing: Listing, buyer_id: Int)
 
 pub table Refusal | status: u16 | message: Literal {
   not_found       | 404         | "There's no such copy or set of this work."
@@ -50,6 +55,10 @@ pub table Refusal | status: u16 | message: Literal {
   repeated_volume | 409         | "A set can have only one copy of each volume."
   empty_set       | 409         | "A set that's on sale needs at least one copy."
   same_set        | 409         | "A set can't be combined with itself."
+  reserved        | 409         | "A buyer has reserved it, or a part of it."
+  not_reserved    | 409         | "It isn't reserved for that buyer."
+  unavailable     | 409         | "It isn't available now."
+  terms_changed   | 409         | "Those aren't the terms that are on offer now."
 }
 
 // ## What always holds
@@ -58,9 +67,11 @@ fn BookSet.suits(self, facts: Facts) -> Bool {
   facts.edition_id == @edition_id and facts.volume <= @volume_count and not facts.is_missing
 }
 
+// A book and its set are never both reserved.
 fn Shelf.suits_its_set(self, book: Book) -> Bool {
   set_id = book.set_id else return true
-  @sets.get(set_id) is some(set) and set.suits(book.facts)
+  set = @sets.get(set_id) else return false
+  set.suits(book.facts) and (book.buyer_id is none or set.buyer_id is none)
 }
 
 fn Book.has_same_place_as(self, other: Book) -> Bool {
@@ -91,6 +102,9 @@ pub fn Shelf.apply(edit self, command: Command) {
     :combine_sets(id, other_id, price) => @combine_sets(id, other_id, price)
     :sell_set(id) => @sell_set(id)
     :break_up_set(id) => @break_up_set(id)
+    :reserve(listing, buyer_id, terms) => @reserve(listing, buyer_id, terms)
+    :release(listing, buyer_id) => @release(listing, buyer_id)
+    :sell_reserved(listing, buyer_id) => @sell_reserved(listing, buyer_id)
   }
 }
 
@@ -107,3 +121,18 @@ fn Shelf.holder(self, set_id: Int, volume: Int) -> Int? {
 }
 
 fn Shelf.is_empty_set(self, set_id: Int) -> Bool { @books.all((_, book) => book.set_id != set_id) }
+
+// Whether a buyer has reserved the book, by itself or in its set.
+pub fn Shelf.is_reserved(self, book: Book) -> Bool {
+  book.buyer_id is not none or (book.set_id is some(id) and @buyer_of(:set(id)) is not none)
+}
+
+fn Shelf.has_reserved_part(self, set_id: Int) -> Bool {
+  @books.any((_, book) => book.set_id == set_id and book.buyer_id is not none)
+}
+
+fn Shelf.unreserved_set(self, id: Int) -> BookSet {
+  set = @set(id)
+  if set.buyer_id is not none { fail Refusal.reserved }
+  set
+}

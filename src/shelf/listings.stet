@@ -5,11 +5,13 @@ part of shelf
 pub data Item is Json { id: Int, edition_id: Int, volume: Volume, condition: Condition }
 
 // Exactly what a buyer would get, and for how much. The copies are in order of volume.
-pub data Terms is Json { price: Price, copies: List<Item> }
+pub data Terms { price: Price, copies: List<Item> }
+pub Terms is Json { is_saved = true }
 
 pub type Label = complete | incomplete
 
-pub type Status = available | withdrawn
+// A set is on hold while one of its books is reserved by itself.
+pub type Status = available | reserved | on_hold | withdrawn
 
 pub data Description {
   label: Label,
@@ -69,5 +71,7 @@ pub fn Shelf.describe(self, set_id: Int) -> Description {
 pub fn Shelf.set_status(self, id: Int) -> Status {
   require @sets.has(id)
 
-  if @sets[id].is_listed { :available } else { :withdrawn }
+  if @sets[id].buyer_id is not none { return :reserved }
+  if not @sets[id].is_listed { return :withdrawn }
+  if @has_reserved_part(id) { :on_hold } else { :available }
 }

@@ -33,7 +33,9 @@ fn Shelf.restate(edit self, id: Int, facts: Facts) -> Vacancy? {
   vacancy
 }
 
-fn Book.is_spare(self) -> Bool { @set_id is none and not @facts.is_missing }
+fn Book.is_spare(self) -> Bool {
+  @set_id is none and @buyer_id is none and not @facts.is_missing
+}
 
 // Returns the spares of one volume, best first, and then in the order that they were added.
 pub fn Shelf.spares(self, edition_id: Int, volume: Int) -> List<Item> {

@@ -6,6 +6,7 @@ fn Shelf.objection(self, id: Int, set_id: Int) -> Refusal? {
   book = @books.get(id) else return :not_found
   set = @sets.get(set_id) else return :not_found
   if book.set_id is not none { return :in_another_set }
+  if book.buyer_id is not none or set.buyer_id is not none { return :reserved }
   if book.facts.is_missing { return :missing }
   if not set.suits(book.facts) { return :wrong_edition }
   if @holder(set_id, book.facts.volume) is not none { return :repeated_volume }
@@ -44,6 +45,14 @@ pub data SetEdit is Json { copy_ids: CopyIds, price: Price, on_loss: OnLoss, is_
 fn Shelf.edit_set(edit self, id: Int, change: SetEdit) {
   SetEdit { copy_ids, price, on_loss, is_listed } = change
   set = @set(id)
+  if set.buyer_id is not none {
+    // This is only about what the buyer would be offered after a loss, so it may still change.
+    @sets[id].on_loss = on_loss
+    has_same_books = Set.of(copy_ids) == Set.of(@items_in(id).map(item => item.id))
+    if has_same_books and price == set.price and is_listed == set.is_listed { return }
+    fail Refusal.reserved
+  }
+
   if is_listed and copy_ids.is_empty() { fail Refusal.empty_set }
   @sets[id] = BookSet { ..set, price, on_loss, is_listed }
   @arrange(id, copy_ids)
@@ -53,7 +62,9 @@ fn Shelf.edit_set(edit self, id: Int, change: SetEdit) {
 // gets the better copy, or keeps its own in a tie, and the one that's left over becomes loose.
 fn Shelf.combine_sets(edit self, id: Int, other_id: Int, price: Price) {
   if id == other_id { fail Refusal.same_set }
-  if @set(id).edition_id != @set(other_id).edition_id { fail Refusal.wrong_edition }
+  if @unreserved_set(id).edition_id != @unreserved_set(other_id).edition_id {
+    fail Refusal.wrong_edition
+  }
 
   newcomers = @items_in(other_id)
   @break_up_set(other_id)
@@ -70,7 +81,8 @@ fn Shelf.combine_sets(edit self, id: Int, other_id: Int, price: Price) {
 }
 
 fn Shelf.sell_set(edit self, id: Int) {
-  _ = @set(id)
+  _ = @unreserved_set(id)
+  if @has_reserved_part(id) { fail Refusal.reserved }
   if @is_empty_set(id) { fail Refusal.empty_set }
   @books.retain((_, book) => book.set_id != id)
   @sets.swap_remove(id)
@@ -78,7 +90,7 @@ fn Shelf.sell_set(edit self, id: Int) {
 
 // The set's books stay in stock, as loose ones.
 fn Shelf.break_up_set(edit self, id: Int) {
-  _ = @set(id)
+  _ = @unreserved_set(id)
   @arrange(id, [])
   @sets.swap_remove(id)
 }

@@ -8,7 +8,9 @@ fn Shelf.add_book(edit self, id: Int, facts: Facts, price: Price?) {
 }
 
 fn Shelf.edit_book(edit self, id: Int, facts: Facts, price: Price?) {
-  _ = @book(id)
+  book = @book(id)
+  if book.buyer_id is not none and price != book.price { fail Refusal.reserved }
+  if @is_reserved(book) and facts != book.facts { fail Refusal.reserved }
   @books[id].price = price
   if @restate(id, facts) is some(vacancy) { @repair_all([vacancy]) }
 }
@@ -19,7 +21,9 @@ fn Shelf.sell_book(edit self, id: Int) {
 }
 
 fn Shelf.remove_book(edit self, id: Int) {
-  vacancy = @book(id).vacancy(id)
+  book = @book(id)
+  if @is_reserved(book) { fail Refusal.reserved }
+  vacancy = book.vacancy(id)
   @books.swap_remove(id)
   if vacancy is some(gap) { @repair(gap) }
 }

@@ -1,0 +1,153 @@
+// The routes by which a buyer reserves a listing, and either party ends the reservation. The shelf
+// only marks what's reserved now. A reservation's row has the agreed terms, and stays as a record.
+import error
+import json { AsText, Json }
+import sql { Row }
+import server/db { Page, Tx }
+import server/http { Created, SignedIn }
+import server/row
+import server/verbs { Verbs }
+import ./access { BookRow, SetRow }
+import ./catalog { Paging }
+import ./shelf { Command, Listing, Terms }
+import ./store
+
+pub fn add_routes(edit router: http.Router<Text>) {
+  router.change("POST /listings/copies/:id/reservation", reserve_copy)
+  router.change("POST /listings/sets/:id/reservation", reserve_set)
+  router.read("GET /reservations", list_reservations)
+  router.query("GET /reservations/:id", show_reservation)
+  router.change("POST /reservations/:id/cancel", cancel)
+  router.change("POST /reservations/:id/sale", record_sale)
+}
+
+// For this long, only the buyer can cancel.
+const firm_period = 24h * 7
+
+const max_open_per_buyer = 1000
+
+type State = open | sold | canceled
+State is Json
+State is Row
+
+// It has either a copy_id or a set_id.
+data Reservation is Json, Row {
+  id: Int,
+  seller_id: Int,
+  buyer_id: Int,
+  work_id: Int,
+  copy_id: Int?,
+  set_id: Int?,
+  state: State,
+  firm_until: Moment,
+  terms: AsText<Terms>,
+}
+
+fn Reservation.listing(self) -> Listing {
+  if @set_id is some(id) { return :set(id) }
+  :book(@copy_id else panic("a constraint gives each reservation a copy or a set"))
+}
+
+fn Reservation.may_cancel(self, member_id: Int, now: Moment) -> Bool {
+  member_id == @buyer_id or (member_id == @seller_id and now >= @firm_until)
+}
+
+fn change_shelf(edit tx: Tx, reservation: Reservation, command: Command) {
+  seller = access.seller_to_deal_with(reservation.seller_id)
+  _ = store.change(edit tx, seller, reservation.work_id, command)
+}
+
+fn reserve_copy(buyer: SignedIn<Text>, edit tx: Tx, id: Int, terms: Terms) -> Created<Reservation> {
+  found = error.found(tx.find<BookRow>(access.listed_books(), id))
+  Created(reserve(edit tx, buyer, found.seller_id, found.work_id, :book(id), terms))
+}
+
+fn reserve_set(buyer: SignedIn<Text>, edit tx: Tx, id: Int, terms: Terms) -> Created<Reservation> {
+  found = error.found(tx.find<SetRow>(access.listed_sets(), id))
+  Created(reserve(edit tx, buyer, found.seller_id, found.work_id, :set(id), terms))
+}
+
+fn reserve(
+  edit tx: Tx,
+  buyer: SignedIn<Text>,
+  seller_id: Int,
+  work_id: Int,
+  listing: Listing,
+  terms: Terms,
+) -> Reservation {
+  (buyer_id, theirs) = (access.id_of(buyer), access.reservations_of(buyer))
+  if buyer_id == seller_id {
+    fail error.forbidden("You can't reserve your own stock.", "own_stock")
+  }
+
+  open = row.required(
+    tx.one<Int>("select count(*) from {theirs} where buyer_id = {buyer_id} and state = 'open'")
+  )
+  if open >= max_open_per_buyer {
+    fail error.conflict("You have too many open reservations.", "too_many_reservations")
+  }
+
+  seller = access.seller_to_deal_with(seller_id)
+  _ = store.change(edit tx, seller, work_id, :reserve(listing, buyer_id, terms))
+  copy_id = if listing is :book(id) { some(id) } else { none }
+  set_id = if listing is :set(id) { some(id) } else { none }
+  row.required(tx.execute_one<Reservation>("""
+    insert into {theirs} (seller_id, buyer_id, work_id, copy_id, set_id, state, firm_until, terms)
+    values ({seller_id}, {buyer_id}, {work_id}, {copy_id}, {set_id}, 'open',
+      {Clock.now() + firm_period}, {AsText(terms)})
+    returning *
+    """))
+}
+
+data Filter is http.Query { state: State? = none }
+
+fn list_reservations(member: SignedIn<Text>, filter: Filter, paging: Paging) -> Page<Reservation> {
+  var rows = access.reservations_of(member).read_only()
+  if filter.state is some(state) { rows = rows.where("state = {state}") }
+  db.page<Reservation>(rows, "id", paging.page())
+}
+
+// Anyone but its buyer and its seller gets 404, as if it didn't exist.
+fn show_reservation(member: SignedIn<Text>, edit tx: Tx, id: Int) -> Reservation {
+  error.found(tx.find<Reservation>(access.reservations_of(member), id))
+}
+
+fn open_reservation(edit tx: Tx, member: SignedIn<Text>, id: Int) -> Reservation {
+  reservation = show_reservation(member, edit tx, id)
+  if reservation.state is not :open {
+    fail error.conflict("The reservation is already {reservation.state}.", "already_ended")
+  }
+
+  reservation
+}
+
+fn end_as(
+  edit tx: Tx,
+  member: SignedIn<Text>,
+  reservation: Reservation,
+  state: State,
+) -> Reservation {
+  ended = Reservation { ..copy reservation, state }
+  tx.save(access.reservations_of(member), reservation, ended)
+  ended
+}
+
+fn cancel(member: SignedIn<Text>, edit tx: Tx, id: Int) -> Reservation {
+  reservation = open_reservation(edit tx, member, id)
+  if not reservation.may_cancel(access.id_of(member), Clock.now()) {
+    fail error.forbidden("Only the buyer can cancel before {reservation.firm_until}.", "still_firm")
+  }
+
+  change_shelf(edit tx, reservation, :release(reservation.listing(), reservation.buyer_id))
+  end_as(edit tx, member, reservation, :canceled)
+}
+
+fn record_sale(member: SignedIn<Text>, edit tx: Tx, id: Int) -> Reservation {
+  reservation = open_reservation(edit tx, member, id)
+  if access.id_of(member) != reservation.seller_id {
+    fail error.forbidden("Only the seller can record the sale.", "not_the_seller")
+  }
+
+  change_shelf(edit tx, reservation, :sell_reserved(reservation.listing(), reservation.buyer_id))
+  end_as(edit tx, member, reservation, :sold)
+}

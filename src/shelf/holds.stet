@@ -1,0 +1,50 @@
+// Commands that reserve a listing, and that end a reservation.
+part of shelf
+
+// Names a book that's offered by itself, or a set.
+pub type Listing = book(Int) | set(Int)
+
+fn Shelf.buyer_of(self, listing: Listing) -> Int? {
+  match listing {
+    :book(id) => @books.get(id)?.buyer_id
+    :set(id) => @sets.get(id)?.buyer_id
+  }
+}
+
+fn Shelf.mark_buyer(edit self, listing: Listing, buyer_id: Int?) {
+  match listing {
+    :book(id) => @books[id].buyer_id = buyer_id
+    :set(id) => @sets[id].buyer_id = buyer_id
+  }
+}
+
+// Returns what a buyer could reserve now, or none if the listing isn't available.
+pub fn Shelf.available_terms(self, listing: Listing) -> Terms? {
+  match listing {
+    :book(id) => {
+      book = try @books.get(id)
+      if book.facts.is_missing or @is_reserved(book) { none } else { book.terms(id) }
+    }
+    :set(id) => if @sets.has(id) and @set_status(id) is :available { @set_terms(id) } else { none }
+  }
+}
+
+// The buyer sends the terms that they saw, since a listing may be repaired while they look at it.
+fn Shelf.reserve(edit self, listing: Listing, buyer_id: Int, agreed: Terms) {
+  terms = @available_terms(listing) else fail Refusal.unavailable
+  if terms != agreed { fail Refusal.terms_changed }
+  @mark_buyer(listing, buyer_id)
+}
+
+fn Shelf.release(edit self, listing: Listing, buyer_id: Int) {
+  if @buyer_of(listing) != buyer_id { fail Refusal.not_reserved }
+  @mark_buyer(listing, none)
+}
+
+fn Shelf.sell_reserved(edit self, listing: Listing, buyer_id: Int) {
+  @release(listing, buyer_id)
+  match listing {
+    :book(id) => @sell_book(id)
+    :set(id) => @sell_set(id)
+  }
+}
