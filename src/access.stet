@@ -152,6 +152,12 @@ pub fn reservations_of(member: SignedIn<Text>) -> sql.Writable<Reservations, sql
   Reservations.rows().where_any(["buyer_id = {id_of(member)}", "seller_id = {id_of(member)}"])
 }
 
+pub data Reported is Row { id: Int, set_id: Int? }
+
+pub fn reported_books() -> sql.Rows<Reported> {
+  Books.whole().any_owner_read<Reported>("report is not null")
+}
+
 // A buyer's request has to reach the seller's shelf. package.stet lets only reservations.stet call
 // this.
 pub fn seller_to_deal_with(seller_id: Int) -> auth.Owner { http.any_owner("{seller_id}") }

@@ -25,9 +25,6 @@ pub Condition is Json
 pub Condition is Row
 
 // What a seller says of a book, and may later have to correct.
-pub data Facts is Json, Row {
-  edition_id: Int,
-  volume: Volume,
-  condition: Condition,
-  is_missing: Bool,
-}
+pub data Facts is Row { edition_id: Int, volume: Volume, condition: Condition, is_missing: Bool }
+
+pub Facts is Json { is_saved = true }

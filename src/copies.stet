@@ -19,16 +19,25 @@ pub fn add_routes(edit router: http.Router<Text>) {
   router.change("DELETE /copies/:id", remove_copy)
 }
 
-data CopyView { id: Int, work_id: Int, facts: Flat<Facts>, price: Price?, set_id: Int? }
+data CopyView {
+  id: Int,
+  work_id: Int,
+  facts: Flat<Facts>,
+  price: Price?,
+  set_id: Int?,
+  awaits_buyer: Bool,  // It was reserved on other facts than these.
+}
+
 CopyView is Json { writes_null = true }
 
 fn view(row: BookRow) -> CopyView {
   CopyView {
     id: row.id,
     work_id: row.work_id,
-    facts: Flat(row.book.facts),
+    facts: Flat(row.book.latest_facts()),
     price: row.book.price,
     set_id: row.book.set_id,
+    awaits_buyer: row.book.report is not none,
   }
 }
 
@@ -83,7 +92,8 @@ fn edit_copy(
   patch: http.Patch<CopyEdit>,
 ) -> CopyView {
   row = own_copy(edit tx, seller, id)
-  edited = patch.applied_to(CopyEdit { facts: Flat(row.book.facts), price: row.book.price })
+  edited =
+    patch.applied_to(CopyEdit { facts: Flat(row.book.latest_facts()), price: row.book.price })
   facts = edited.facts.value
   if checked_work_id(edit tx, facts) != row.work_id {
     fail error.bad_request("That edition is of another work.", "another_work")

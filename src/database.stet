@@ -124,5 +124,12 @@ pub Migrations is db.Schema {
         create index reservation_by_buyer on reservation (buyer_id, id)
         """,
     ),
+    db.step(
+      "add_reports",
+      """
+        alter table book add report jsonb;
+        create index reported_by_set on book (set_id) where report is not null
+        """,
+    ),
   ]
 }

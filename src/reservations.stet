@@ -1,6 +1,7 @@
 // The routes by which a buyer reserves a listing, and either party ends the reservation. The shelf
 // only marks what's reserved now. A reservation's row has the agreed terms, and stays as a record.
 import error
+import format { Flat }
 import json { AsText, Json }
 import sql { Row }
 import server/db { Page, Tx }
@@ -8,8 +9,9 @@ import server/http { Created, SignedIn }
 import server/row
 import server/verbs { Verbs }
 import ./access { BookRow, SetRow }
+import ./books { Condition, Facts }
 import ./catalog { Paging }
-import ./shelf { Command, Listing, Terms }
+import ./shelf { Command, Description, Label, Listing, Shelf, Terms }
 import ./store
 
 pub fn add_routes(edit router: http.Router<Text>) {
@@ -17,6 +19,8 @@ pub fn add_routes(edit router: http.Router<Text>) {
   router.change("POST /listings/sets/:id/reservation", reserve_set)
   router.read("GET /reservations", list_reservations)
   router.query("GET /reservations/:id", show_reservation)
+  router.query("GET /reservations/:id/proposal", show_proposal)
+  router.change("POST /reservations/:id/accept", accept)
   router.change("POST /reservations/:id/cancel", cancel)
   router.change("POST /reservations/:id/sale", record_sale)
 }
@@ -41,6 +45,18 @@ data Reservation is Json, Row {
   state: State,
   firm_until: Moment,
   terms: AsText<Terms>,
+  awaits_buyer: Bool,  // The seller has reported a change, which the buyer has to accept.
+}
+
+fn seen_by(member: SignedIn<Text>) -> sql.Rows<Reservation> {
+  reported = access.reported_books()
+  """
+    select *, state = 'open' and (
+        exists (select 1 from {reported} single where single.id = reservation.copy_id)
+        or exists (select 1 from {reported} member where member.set_id = reservation.set_id)
+      ) as awaits_buyer
+    from {access.reservations_of(member)}
+    """
 }
 
 fn Reservation.listing(self) -> Listing {
@@ -91,25 +107,27 @@ fn reserve(
   _ = store.change(edit tx, seller, work_id, :reserve(listing, buyer_id, terms))
   copy_id = if listing is :book(id) { some(id) } else { none }
   set_id = if listing is :set(id) { some(id) } else { none }
-  row.required(tx.execute_one<Reservation>("""
+  reservation_id = row.required(tx.execute_one<Int>("""
     insert into {theirs} (seller_id, buyer_id, work_id, copy_id, set_id, state, firm_until, terms)
     values ({seller_id}, {buyer_id}, {work_id}, {copy_id}, {set_id}, 'open',
       {Clock.now() + firm_period}, {AsText(terms)})
-    returning *
+    returning id
     """))
+  show_reservation(buyer, edit tx, reservation_id)
 }
 
-data Filter is http.Query { state: State? = none }
+data Filter is http.Query { state: State? = none, awaits_buyer: Bool? = none }
 
 fn list_reservations(member: SignedIn<Text>, filter: Filter, paging: Paging) -> Page<Reservation> {
-  var rows = access.reservations_of(member).read_only()
+  var rows = seen_by(member)
   if filter.state is some(state) { rows = rows.where("state = {state}") }
+  if filter.awaits_buyer is some(is_wanted) { rows = rows.where("awaits_buyer = {is_wanted}") }
   db.page<Reservation>(rows, "id", paging.page())
 }
 
 // Anyone but its buyer and its seller gets 404, as if it didn't exist.
 fn show_reservation(member: SignedIn<Text>, edit tx: Tx, id: Int) -> Reservation {
-  error.found(tx.find<Reservation>(access.reservations_of(member), id))
+  error.found(tx.find<Reservation>(seen_by(member), id))
 }
 
 fn open_reservation(edit tx: Tx, member: SignedIn<Text>, id: Int) -> Reservation {
@@ -121,15 +139,57 @@ fn open_reservation(edit tx: Tx, member: SignedIn<Text>, id: Int) -> Reservation
   reservation
 }
 
-fn end_as(
-  edit tx: Tx,
-  member: SignedIn<Text>,
-  reservation: Reservation,
-  state: State,
-) -> Reservation {
-  ended = Reservation { ..copy reservation, state }
-  tx.save(access.reservations_of(member), reservation, ended)
-  ended
+data Report { id: Int, facts: Flat<Facts> }
+
+// A single copy has only its terms.
+data Offer { label: Label?, condition: Condition?, missing_volumes: List<Int>?, terms: Terms }
+
+// There's no offer if the seller's choice would withdraw the set, or a single copy is missing.
+data Proposal { reports: List<Report>, offer: Offer? }
+Proposal is Json { writes_null = true }
+
+fn show_proposal(member: SignedIn<Text>, edit tx: Tx, id: Int) -> Proposal {
+  reservation = show_reservation(member, edit tx, id)
+  if not reservation.awaits_buyer { fail error.not_found("No change has been reported.") }
+
+  listing = reservation.listing()
+  stock =
+    store.load(edit tx, access.seller_to_deal_with(reservation.seller_id), reservation.work_id)
+  reports = stock.reported_in(listing).map(book_id => {
+    Report { id: book_id, facts: Flat(stock.books[book_id].latest_facts()) }
+  })
+
+  repaired = stock.if_released(listing, reservation.buyer_id) catch _ {
+    panic("an open reservation is marked on its shelf")
+  }
+
+  Proposal { reports, offer: offer_on(repaired, listing) }
+}
+
+fn offer_on(stock: Shelf, listing: Listing) -> Offer? {
+  terms = try stock.available_terms(listing)
+  :set(id) = listing
+    else return Offer { label: none, condition: none, missing_volumes: none, terms }
+  Description { label, condition, missing_volumes, .. } = stock.describe(id)
+  Offer { label, condition, missing_volumes, terms }
+}
+
+fn accept(member: SignedIn<Text>, edit tx: Tx, id: Int, terms: Terms) -> Reservation {
+  reservation = open_reservation(edit tx, member, id)
+  if access.id_of(member) != reservation.buyer_id {
+    fail error.forbidden("Only the buyer can accept a change.", "not_the_buyer")
+  }
+
+  change_shelf(edit tx, reservation, :accept(reservation.listing(), reservation.buyer_id, terms))
+  tx.must_change(
+    "update {access.reservations_of(member)} set terms = {AsText(terms)} where id = {id}"
+  )
+  show_reservation(member, edit tx, id)
+}
+
+fn end_as(edit tx: Tx, member: SignedIn<Text>, id: Int, state: State) -> Reservation {
+  tx.must_change("update {access.reservations_of(member)} set state = {state} where id = {id}")
+  show_reservation(member, edit tx, id)
 }
 
 fn cancel(member: SignedIn<Text>, edit tx: Tx, id: Int) -> Reservation {
@@ -139,7 +199,7 @@ fn cancel(member: SignedIn<Text>, edit tx: Tx, id: Int) -> Reservation {
   }
 
   change_shelf(edit tx, reservation, :release(reservation.listing(), reservation.buyer_id))
-  end_as(edit tx, member, reservation, :canceled)
+  end_as(edit tx, member, id, :canceled)
 }
 
 fn record_sale(member: SignedIn<Text>, edit tx: Tx, id: Int) -> Reservation {
@@ -149,5 +209,5 @@ fn record_sale(member: SignedIn<Text>, edit tx: Tx, id: Int) -> Reservation {
   }
 
   change_shelf(edit tx, reservation, :sell_reserved(reservation.listing(), reservation.buyer_id))
-  end_as(edit tx, member, reservation, :sold)
+  end_as(edit tx, member, id, :sold)
 }

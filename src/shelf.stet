@@ -3,7 +3,7 @@
 // way to change it.
 part shelf/stock, shelf/sets, shelf/repairs, shelf/listings, shelf/holds
 
-import json { Json }
+import json { AsText, Json }
 import sql { Row }
 import ./books { Condition, Facts, Price, Volume, max_volumes }
 
@@ -16,7 +16,13 @@ pub data Book is Row {
   price: Price?,          // It's on sale by itself if it has one.
   set_id: Int? = none,    // It's loose if it has none.
   buyer_id: Int? = none,  // Who has reserved it by itself.
+
+  // What the seller has found out since it was reserved. It replaces `facts` once the buyer accepts
+  // it, or the reservation is canceled.
+  report: AsText<Facts>? = none,
 }
+
+pub fn Book.latest_facts(self) -> Facts { @report?.value else @facts }
 
 // A set's label and condition aren't stored. They're worked out from its books, so they can't be
 // out of date.
@@ -44,21 +50,24 @@ pub type Command =
   | break_up_set(id: Int)
   | reserve(listing: Listing, buyer_id: Int, terms: Terms)
   | release(listing: Listing, buyer_id: Int)
+  | accept(listing: Listing, buyer_id: Int, terms: Terms)
   | sell_reserved(listing: Listing, buyer_id: Int)
 
-pub table Refusal | status: u16 | message: Literal {
-  not_found       | 404         | "There's no such copy or set of this work."
-  shelf_full      | 409         | "You have too many copies or sets of this work."
-  missing         | 409         | "The copy is missing."
-  in_another_set  | 409         | "The copy is in another set."
-  wrong_edition   | 409         | "A set's copies all have to be from its edition."
-  repeated_volume | 409         | "A set can have only one copy of each volume."
-  empty_set       | 409         | "A set that's on sale needs at least one copy."
-  same_set        | 409         | "A set can't be combined with itself."
-  reserved        | 409         | "A buyer has reserved it, or a part of it."
-  not_reserved    | 409         | "It isn't reserved for that buyer."
-  unavailable     | 409         | "It isn't available now."
-  terms_changed   | 409         | "Those aren't the terms that are on offer now."
+pub table Refusal   | status: u16 | message: Literal {
+  not_found         | 404         | "There's no such copy or set of this work."
+  shelf_full        | 409         | "You have too many copies or sets of this work."
+  missing           | 409         | "The copy is missing."
+  in_another_set    | 409         | "The copy is in another set."
+  wrong_edition     | 409         | "A set's copies all have to be from its edition."
+  repeated_volume   | 409         | "A set can have only one copy of each volume."
+  empty_set         | 409         | "A set that's on sale needs at least one copy."
+  same_set          | 409         | "A set can't be combined with itself."
+  reserved          | 409         | "A buyer has reserved it, or a part of it."
+  not_reserved      | 409         | "It isn't reserved for that buyer."
+  unavailable       | 409         | "It isn't available now."
+  terms_changed     | 409         | "Those aren't the terms that are on offer now."
+  awaits_buyer      | 409         | "The buyer hasn't accepted a change that was reported."
+  nothing_to_accept | 409         | "No change has been reported."
 }
 
 // ## What always holds
@@ -84,9 +93,15 @@ fn Shelf.repeats_no_volume(self) -> Bool {
   }
 }
 
-pub fn Shelf.is_sound(self) -> Bool {
+fn Shelf.has_sound_sets(self) -> Bool {
   @repeats_no_volume() and every _, book in @books { @suits_its_set(book) }
 }
+
+fn Shelf.has_no_overdue_report(self) -> Bool {
+  every _, book in @books { book.report is none or @is_reserved(book) }
+}
+
+pub fn Shelf.is_sound(self) -> Bool { @has_sound_sets() and @has_no_overdue_report() }
 
 // ## Changes
 
@@ -104,6 +119,7 @@ pub fn Shelf.apply(edit self, command: Command) {
     :break_up_set(id) => @break_up_set(id)
     :reserve(listing, buyer_id, terms) => @reserve(listing, buyer_id, terms)
     :release(listing, buyer_id) => @release(listing, buyer_id)
+    :accept(listing, buyer_id, terms) => @accept(listing, buyer_id, terms)
     :sell_reserved(listing, buyer_id) => @sell_reserved(listing, buyer_id)
   }
 }

@@ -36,12 +36,53 @@ fn Shelf.reserve(edit self, listing: Listing, buyer_id: Int, agreed: Terms) {
   @mark_buyer(listing, buyer_id)
 }
 
+fn Listing.covers(self, id: Int, book: Book) -> Bool {
+  match self {
+    :book(book_id) => id == book_id
+    :set(set_id) => book.set_id == set_id
+  }
+}
+
+// Returns the ids of the listing's books that have a report.
+pub fn Shelf.reported_in(self, listing: Listing) -> List<Int> {
+  var ids = List<Int>()
+  for id, book in @books {
+    if book.report is not none and listing.covers(id, book) { ids.push(id) }
+  }
+
+  ids.sorted()
+}
+
+// Ends a reservation, and makes the corrections and repairs that were waiting for it.
 fn Shelf.release(edit self, listing: Listing, buyer_id: Int) {
   if @buyer_of(listing) != buyer_id { fail Refusal.not_reserved }
+  reported = @reported_in(listing)
   @mark_buyer(listing, none)
+
+  var vacancies = List<Vacancy>()
+  for id in reported {
+    if @restate(id, @books[id].latest_facts()) is some(vacancy) { vacancies.push(vacancy) }
+  }
+
+  @repair_all(vacancies)
+}
+
+// Returns the shelf as it would be if the reservation ended. What the listing offers there is what
+// its buyer may accept.
+pub fn Shelf.if_released(self, listing: Listing, buyer_id: Int) -> Shelf {
+  var trial = copy self
+  trial.release(listing, buyer_id)
+  trial
+}
+
+fn Shelf.accept(edit self, listing: Listing, buyer_id: Int, agreed: Terms) {
+  if @reported_in(listing).is_empty() { fail Refusal.nothing_to_accept }
+  @release(listing, buyer_id)
+  @reserve(listing, buyer_id, agreed)
 }
 
 fn Shelf.sell_reserved(edit self, listing: Listing, buyer_id: Int) {
+  if not @reported_in(listing).is_empty() { fail Refusal.awaits_buyer }
   @release(listing, buyer_id)
   match listing {
     :book(id) => @sell_book(id)

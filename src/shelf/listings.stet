@@ -8,14 +8,15 @@ pub data Item is Json { id: Int, edition_id: Int, volume: Volume, condition: Con
 pub data Terms { price: Price, copies: List<Item> }
 pub Terms is Json { is_saved = true }
 
-pub type Label = complete | incomplete
+// A set is in question while one of its books has a report.
+pub type Label = complete | incomplete | in_question
 
 // A set is on hold while one of its books is reserved by itself.
 pub type Status = available | reserved | on_hold | withdrawn
 
 pub data Description {
   label: Label,
-  condition: Condition?,  // A set with no books has none.
+  condition: Condition?,  // A set that's empty or in question has none.
   missing_volumes: List<Int>,
   items: List<Item>,  // In order of volume.
 }
@@ -60,6 +61,10 @@ pub fn Shelf.describe(self, set_id: Int) -> Description {
 
   items = @items_in(set_id)
   missing = missing_volumes(items, @sets[set_id].volume_count)
+  if not @reported_in(:set(set_id)).is_empty() {
+    return Description { label: :in_question, condition: none, missing_volumes: missing, items }
+  }
+
   Description {
     label: if missing.is_empty() { :complete } else { :incomplete },
     condition: worst_condition(items),

@@ -29,6 +29,7 @@ fn Shelf.restate(edit self, id: Int, facts: Facts) -> Vacancy? {
   edit book = @books[id]
   vacancy = if fills_same_place(book.facts, facts) { none } else { book.vacancy(id) }
   book.facts = facts
+  book.report = none
   if vacancy is not none { book.set_id = none }
   vacancy
 }

@@ -10,9 +10,12 @@ fn Shelf.add_book(edit self, id: Int, facts: Facts, price: Price?) {
 fn Shelf.edit_book(edit self, id: Int, facts: Facts, price: Price?) {
   book = @book(id)
   if book.buyer_id is not none and price != book.price { fail Refusal.reserved }
-  if @is_reserved(book) and facts != book.facts { fail Refusal.reserved }
   @books[id].price = price
-  if @restate(id, facts) is some(vacancy) { @repair_all([vacancy]) }
+  if @is_reserved(book) {
+    @books[id].report = if facts == book.facts { none } else { AsText(facts) }
+  } else if @restate(id, facts) is some(vacancy) {
+    @repair_all([vacancy])
+  }
 }
 
 fn Shelf.sell_book(edit self, id: Int) {
