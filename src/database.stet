@@ -1,6 +1,7 @@
 // The tables, and the rules that the database keeps by itself.
 import server/db
 import server/db_group
+import server/db_rules
 import server/idempotency_sql
 
 pub type Migrations {}
@@ -129,6 +130,49 @@ pub Migrations is db.Schema {
       """
         alter table book add report jsonb;
         create index reported_by_set on book (set_id) where report is not null
+        """,
+    ),
+    db_rules.always(
+      "volume_is_in_edition",
+      "book",
+      "volume <= (select volume_count from edition where edition.id = book.edition_id)",
+    ),
+
+    // A reservation's row isn't part of the shelf, so these two tie it to the stock that it holds.
+    db_rules.always(
+      "reserved_set_is_as_agreed",
+      "reservation",
+      """
+        state <> 'open' or set_id is null or (
+          exists (
+            select 1 from book_set
+            where book_set.id = reservation.set_id and book_set.buyer_id = reservation.buyer_id
+              and book_set.price = (reservation.terms->>'price')::bigint)
+          and terms->'copies' = (
+            select jsonb_agg(
+              jsonb_build_object(
+                'id', id, 'edition_id', edition_id, 'volume', volume, 'condition', condition)
+              order by volume)
+            from book where book.set_id = reservation.set_id))
+        """,
+    ),
+    db_rules.always(
+      "reserved_copy_is_as_agreed",
+      "reservation",
+      """
+        state <> 'open' or copy_id is null or terms = (
+          select jsonb_build_object('price', price, 'copies', jsonb_build_array(
+            jsonb_build_object(
+              'id', id, 'edition_id', edition_id, 'volume', volume, 'condition', condition)))
+          from book where book.id = reservation.copy_id and book.buyer_id = reservation.buyer_id)
+        """,
+    ),
+    db_rules.on_update("ended_reservation_is_final", "reservation", "old.state = 'open'"),
+    db.step(
+      "index_reservation_rules",
+      """
+        create index reservation_by_set on reservation (set_id);
+        create index reservation_by_copy on reservation (copy_id)
         """,
     ),
   ]
