@@ -1,0 +1,211 @@
+// A slow, plain model of a shelf, written from SPEC.md and NOTES.md. It shares the shelf's types
+// for commands, but calls none of its functions.
+import ./books { Condition, Facts, Price }
+import ./shelf { Command, Item, Listing, OnLoss, Terms }
+
+pub data Tome { facts: Facts, price: Price?, pending: Facts? = none }
+
+pub data Lot {
+  edition_id: Int,
+  volume_count: Int,
+  members: List<Int>,
+  price: Price,
+  on_loss: OnLoss,
+  is_listed: Bool,
+}
+
+pub data Hold { listing: Listing, buyer_id: Int, terms: Terms }
+
+pub data Model {
+  tomes: Map<Int, Tome> = Map(),
+  lots: Map<Int, Lot> = Map(),
+  holds: List<Hold> = [],
+}
+
+pub data Refused {}
+
+fn need(is_met: Bool) {
+  if not is_met { fail Refused {} }
+}
+
+const worst_first: [Condition] = [:poor, :fair, :good, :very_good, :near_fine, :fine]
+
+fn Model.grade(self, id: Int) -> Int {
+  worst_first.find(@tomes[id].facts.condition) else panic("every condition is listed")
+}
+
+fn Model.lot_of(self, id: Int) -> Int? {
+  @lots.filter_map((lot_id, lot) => if lot.members.has(id) { some(lot_id) } else { none }).first()
+}
+
+fn Model.is_held(self, id: Int) -> Bool {
+  @holds.any(hold => hold.terms.copies.any(item => item.id == id))
+}
+
+fn Model.has_hold(self, listing: Listing) -> Bool { @holds.any(hold => hold.listing == listing) }
+
+fn Model.volumes(self, ids: [Int]) -> List<Int> { ids.map(id => Int(@tomes[id].facts.volume)) }
+
+pub fn Model.items(self, ids: [Int]) -> List<Item> {
+  ids.sorted_by(id => @tomes[id].facts.volume).map(id => {
+    Facts { edition_id, volume, condition, .. } = @tomes[id].facts
+    Item { id, edition_id, volume, condition }
+  })
+}
+
+// Returns the set's label, and its stated condition.
+pub fn Model.summary(self, lot: Lot) -> (Text, Condition?) {
+  if lot.members.any(id => @tomes[id].pending is not none) { return ("in_question", none) }
+  is_whole = @volumes(lot.members).sorted() == List.filled_by(lot.volume_count, i => i + 1)
+  worst = lot.members.map(id => @grade(id)).min().map(grade => worst_first[grade])
+  (if is_whole { "complete" } else { "incomplete" }, worst)
+}
+
+pub fn Model.offer(self, listing: Listing) -> Terms? {
+  match listing {
+    :book(id) => {
+      tome = try @tomes.get(id)
+      if tome.facts.is_missing or @is_held(id) { return none }
+      Terms { price: try tome.price, copies: @items([id]) }
+    }
+    :set(id) => {
+      lot = try @lots.get(id)
+      if not lot.is_listed or lot.members.any(member => @is_held(member)) { return none }
+      Terms { price: lot.price, copies: @items(lot.members) }
+    }
+  }
+}
+
+fn Model.fits(self, id: Int, lot_id: Int) -> Bool {
+  facts = @tomes.get(id)?.facts else return false
+  lot = @lots[lot_id]
+  @lot_of(id) is none
+    and not @is_held(id)
+    and not facts.is_missing
+    and facts.edition_id == lot.edition_id
+    and not @volumes(lot.members).has(facts.volume)
+}
+
+// Each of these copies takes on new facts, or leaves the stock if it has none.
+fn Model.learn(edit self, news: [(Int, Facts?)]) {
+  var gaps = List<(Int, Int, Int)>()
+  for (id, facts) in news {
+    was = @tomes[id].facts
+    stays = facts is some(now) and Facts { ..now, condition: was.condition } == was
+    if not stays and @lot_of(id) is some(lot_id) {
+      @lots[lot_id].members.retain(member => member != id)
+      gaps.push((id, lot_id, was.volume))
+    }
+
+    if facts is some(now) {
+      @tomes[id] = Tome { facts: now, price: @tomes[id].price }
+    } else {
+      @tomes.swap_remove(id)
+    }
+  }
+
+  for (id, lot_id, _) in gaps {
+    if @fits(id, lot_id) { @lots[lot_id].members.push(id) }
+  }
+
+  for (_, lot_id, volume) in gaps {
+    if @volumes(@lots[lot_id].members).has(volume) { continue }
+    spares = @tomes.keys().filter(id => @tomes[id].facts.volume == volume and @fits(id, lot_id))
+    best = spares.sorted_by(id => (-@grade(id), id)).first()
+    edit lot = @lots[lot_id]
+    match (lot.on_loss, best) {
+      (:fill_or_relabel | :fill_or_withdraw, some(spare)) => lot.members.push(spare)
+      (:fill_or_withdraw | :withdraw, _) => lot.is_listed = false
+      else => if lot.members.is_empty() { lot.is_listed = false }
+    }
+  }
+}
+
+fn Model.fill(edit self, lot_id: Int, ids: [Int]) {
+  @lots[lot_id].members.retain(id => ids.has(id))
+  for id in ids {
+    if @lots[lot_id].members.has(id) { continue }
+    need(@fits(id, lot_id))
+    @lots[lot_id].members.push(id)
+  }
+}
+
+// Returns whether anything had been reported.
+fn Model.end_hold(edit self, listing: Listing, buyer_id: Int) -> Bool {
+  at = @holds.find_where(hold => hold.listing == listing and hold.buyer_id == buyer_id)
+  ids = @holds.remove(at else fail Refused {}).terms.copies.map(item => item.id).sorted()
+  news = ids.map(id => (id, @tomes[id].pending)).filter(((_, facts)) => facts is not none)
+  @learn(news)
+  not news.is_empty()
+}
+
+pub fn Model.apply(edit self, command: Command) fails Refused {
+  match command {
+    :add_book(id, facts, price) => @tomes[id] = Tome { facts, price }
+    :edit_book(id, facts, price) => {
+      need(@tomes.has(id) and (price == @tomes[id].price or not @has_hold(:book(id))))
+      @tomes[id].price = price
+      if not @is_held(id) { return @learn([(id, some(facts))]) }
+      @tomes[id].pending = if facts == @tomes[id].facts { none } else { facts }
+    }
+    :sell_book(id) => {
+      need(@tomes.get(id) is some(tome) and not tome.facts.is_missing)
+      @apply(:remove_book(id))
+    }
+    :remove_book(id) => {
+      need(@tomes.has(id) and not @is_held(id))
+      @learn([(id, none)])
+    }
+    :add_set(id, set, ids) => {
+      need(not ids.is_empty())
+      (edition_id, volume_count, price, on_loss) =
+        (set.edition_id, set.volume_count, set.price, set.on_loss)
+      @lots[id] = Lot { edition_id, volume_count, members: [], price, on_loss, is_listed: true }
+      @fill(id, ids)
+    }
+    :edit_set(id, change) => {
+      need(@lots.has(id) and not (change.is_listed and change.copy_ids.is_empty()))
+      was = copy @lots[id]
+      @lots[id] = Lot { ..copy was, price: change.price, is_listed: change.is_listed }
+      @fill(id, change.copy_ids)
+      need(not @has_hold(:set(id)) or @lots[id] == was)
+      @lots[id].on_loss = change.on_loss
+    }
+    :combine_sets(id, other_id, price) => {
+      need(
+        id != other_id and [id, other_id].all(each => @lots.has(each) and not @has_hold(:set(each)))
+      )
+      need(@lots[id].edition_id == @lots[other_id].edition_id)
+      var chosen = List<Int>()
+      for member in (@lots[id].members + @lots[other_id].members).sorted_by(each => -@grade(each)) {
+        if not @volumes(chosen).has(@tomes[member].facts.volume) { chosen.push(member) }
+      }
+
+      @lots.swap_remove(other_id)
+      @fill(id, chosen)
+      @lots[id].price = price
+    }
+    :sell_set(id) => {
+      members = (@lots.swap_remove(id) else fail Refused {}).members
+      need(not members.is_empty() and not members.any(member => @is_held(member)))
+      for member in members { @tomes.swap_remove(member) }
+    }
+    :break_up_set(id) => need(not @has_hold(:set(id)) and @lots.swap_remove(id) is not none)
+    :reserve(listing, buyer_id, terms) => {
+      need(@offer(listing) == terms)
+      @holds.push(Hold { listing, buyer_id, terms })
+    }
+    :release(listing, buyer_id) => _ = @end_hold(listing, buyer_id)
+    :accept(listing, buyer_id, terms) => {
+      need(@end_hold(listing, buyer_id))
+      @apply(:reserve(listing, buyer_id, terms))
+    }
+    :sell_reserved(listing, buyer_id) => {
+      need(not @end_hold(listing, buyer_id))
+      @apply(match listing {
+        :book(id) => Command.sell_book(id)
+        :set(id) => Command.sell_set(id)
+      })
+    }
+  }
+}
