@@ -86,10 +86,10 @@ fn listings_in(model: Model) -> List<Listing> {
   model.tomes.keys().map(id => Listing.book(id)) + model.lots.keys().map(id => Listing.set(id))
 }
 
-fn buyer_command(edit rng: Rng, model: Model) -> Command {
+fn reservation_command(edit rng: Rng, model: Model) -> Command {
   stale = Terms { price: 10, copies: [] }
   buyer_id = 1 + rng.below(2)
-  if model.holds.is_empty() or rng.below(2) == 0 {
+  if model.holds.is_empty() or rng.below(4) == 0 {
     listing: Listing = match rng.below(3) {
       0 => :book(some_id(edit rng, model.tomes.keys()))
       else => :set(some_id(edit rng, model.lots.keys()))
@@ -103,7 +103,11 @@ fn buyer_command(edit rng: Rng, model: Model) -> Command {
   }
 
   hold = one_of(edit rng, model.holds)
-  match rng.below(4) {
+  match rng.below(8) {
+    4..=7 => {
+      id = one_of(edit rng, hold.terms.copies).id
+      :edit_book(id, corrected(edit rng, model.tomes[id].facts), model.tomes[id].price)
+    }
     0 => :release(hold.listing, buyer_id)
     1 => :sell_reserved(hold.listing, buyer_id)
     else => {
@@ -149,8 +153,8 @@ test "a shelf agrees with the plain model" (seed: u64) {
   for step in 1..300 {
     command: Command = if step <= 8 {
       :add_book(step, some_facts(edit rng), 10)
-    } else if rng.below(4) == 0 {
-      buyer_command(edit rng, model)
+    } else if rng.below(5) < 2 {
+      reservation_command(edit rng, model)
     } else {
       seller_command(edit rng, model, step)
     }
