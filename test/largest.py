@@ -1,0 +1,128 @@
+#!/usr/bin/env python3
+"""Runs two copies of the built server on one database. Buyers race for overlapping listings through
+both, and then the largest shelf and the largest set that the limits allow go through each route."""
+import http.client
+import json
+import os
+import subprocess
+import time
+from concurrent.futures import ThreadPoolExecutor
+
+ADMIN = "the-admin-token-for-this-script"
+PORTS = [int(os.environ["PORT"]), int(os.environ["PORT"]) + 1]
+VOLUMES, COPIES = 500, 2000
+
+
+def send(token, method, path, body=None, port=PORTS[0]):
+    connection = http.client.HTTPConnection("127.0.0.1", port, timeout=60)
+    headers = {"authorization": f"Bearer {token}", "content-type": "application/json"}
+    connection.request(method, path, None if body is None else json.dumps(body), headers)
+    response = connection.getresponse()
+    text = response.read()
+    connection.close()
+    return response.status, json.loads(text) if text else None
+
+
+def call(token, method, path, body=None):
+    status, reply = send(token, method, path, body)
+    assert status < 300, (method, path, status, reply)
+    return reply
+
+
+def timed(token, method, path, body=None):
+    start = time.monotonic()
+    reply = call(token, method, path, body)
+    print(f"{time.monotonic() - start:6.3f} s  {method} {path}")
+    return reply
+
+
+def wait_until_up(port):
+    for _ in range(300):
+        try:
+            return send(ADMIN, "GET", "/works", port=port)
+        except OSError:
+            time.sleep(0.1)
+    raise SystemExit("the server didn't start")
+
+
+def add_member(name):
+    account = call(ADMIN, "POST", "/accounts", {"name": name, "role": "member"})
+    return call(ADMIN, "POST", f"/accounts/{account['id']}/token")["token"]
+
+
+def add_edition(title, volume_count):
+    work = call(ADMIN, "POST", "/works", {"title": title, "author": title})
+    edition = {"imprint": title, "volume_count": volume_count}
+    return call(ADMIN, "POST", f"/works/{work['id']}/editions", edition)["id"]
+
+
+def new_copy(edition, volume):
+    return {"edition_id": edition, "volume": volume, "condition": "very_good", "price": 10**12}
+
+
+def new_set(edition, ids):
+    return {"edition_id": edition, "copy_ids": ids, "price": 10**12, "on_loss": "fill_or_relabel"}
+
+
+def race(seller):
+    edition = add_edition("Emma", 3)
+    buyers = [add_member(f"buyer {n}") for n in range(12)]
+    for _ in range(10):
+        ids = [call(seller, "POST", "/copies", new_copy(edition, v))["id"] for v in (1, 2, 3)]
+        whole = call(seller, "POST", "/sets", new_set(edition, ids))["id"]
+        paths = [f"/listings/sets/{whole}"] + [f"/listings/copies/{id}" for id in ids]
+        terms = [call(seller, "GET", path)["terms"] for path in paths]
+
+        def reserve(n):
+            return send(buyers[n], "POST", f"{paths[n % 4]}/reservation", terms[n % 4], PORTS[n // 6])
+
+        with ThreadPoolExecutor(len(buyers)) as pool:
+            replies = list(pool.map(reserve, range(len(buyers))))
+        assert {status for status, _ in replies} == {201, 409}, replies
+        won = [c["id"] for status, r in replies if status == 201 for c in r["terms"]["copies"]]
+        assert sorted(won) == ids, replies
+
+
+def largest(seller, buyer):
+    edition = add_edition("x" * 1000, VOLUMES)
+    start = time.monotonic()
+    ids = [
+        call(seller, "POST", "/copies", new_copy(edition, n % VOLUMES + 1))["id"]
+        for n in range(COPIES)
+    ]
+    print(f"{time.monotonic() - start:6.3f} s  for {COPIES} copies")
+    assert send(seller, "POST", "/copies", new_copy(edition, 1))[1]["code"] == "shelf_full"
+
+    whole = timed(seller, "POST", "/sets", new_set(edition, ids[:1]))["id"]
+    assert timed(seller, "GET", f"/sets/{whole}/completion")["spares_complete_it"]
+    timed(seller, "PATCH", f"/sets/{whole}", {"copy_ids": ids[: VOLUMES - 1]})
+    part = timed(seller, "POST", "/sets", new_set(edition, ids[VOLUMES + 1 : 2 * VOLUMES]))["id"]
+    combination = {"other_set_id": part, "price": 1}
+    assert timed(seller, "POST", f"/sets/{whole}/combine", combination)["label"] == "complete"
+    timed(seller, "GET", "/sets")
+    timed(buyer, "GET", "/listings/copies")
+    (listing,) = timed(buyer, "GET", f"/listings/sets?edition_id={edition}&complete=true")["items"]
+
+    reserved = timed(buyer, "POST", f"/listings/sets/{whole}/reservation", listing["terms"])
+    path = f"/reservations/{reserved['id']}"
+    for item in listing["terms"]["copies"]:
+        call(seller, "PATCH", f"/copies/{item['id']}", {"is_missing": True})
+    offer = timed(buyer, "GET", f"{path}/proposal")["offer"]
+    assert offer["label"] == "complete"
+    timed(buyer, "POST", f"{path}/accept", offer["terms"])
+    assert timed(seller, "POST", f"{path}/sale")["terms"] == offer["terms"]
+
+
+servers = []
+try:
+    for port in PORTS:
+        settings = {**os.environ, "PORT": str(port), "ADMIN_TOKEN": ADMIN}
+        with open(f"server-{port}.log", "w") as log:
+            servers.append(subprocess.Popen([os.environ["PROGRAM"]], env=settings, stderr=log))
+        wait_until_up(port)
+    race(add_member("ann"))
+    largest(add_member("bo"), add_member("cy"))
+finally:
+    for server in servers:
+        server.terminate()
+        server.wait()
