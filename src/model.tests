@@ -1,7 +1,7 @@
 // A slow, plain model of a shelf, written from SPEC.md and NOTES.md. It shares the shelf's types
 // for commands, but calls none of its functions.
 import ./books { Condition, Facts, Price }
-import ./shelf { Command, Item, Listing, OnLoss, Terms }
+import ./shelf { Command, Item, Listing, OnLoss, SetEdit, Terms }
 
 pub data Tome { facts: Facts, price: Price?, pending: Facts? = none }
 
@@ -156,12 +156,11 @@ pub fn Model.apply(edit self, command: Command) fails Refused {
       need(@tomes.has(id) and not @is_held(id))
       @learn([(id, none)])
     }
-    :add_set(id, set, ids) => {
-      need(not ids.is_empty())
-      (edition_id, volume_count, price, on_loss) =
-        (set.edition_id, set.volume_count, set.price, set.on_loss)
-      @lots[id] = Lot { edition_id, volume_count, members: [], price, on_loss, is_listed: true }
-      @fill(id, ids)
+    :add_set(id, edition_id, volume_count, details) => {
+      SetEdit { copy_ids, price, on_loss, is_listed } = details
+      need(not (is_listed and copy_ids.is_empty()))
+      @lots[id] = Lot { edition_id, volume_count, members: [], price, on_loss, is_listed }
+      @fill(id, copy_ids)
     }
     :edit_set(id, change) => {
       need(@lots.has(id) and not (change.is_listed and change.copy_ids.is_empty()))

@@ -65,11 +65,12 @@ fn with_own_books(edit tx: Tx, seller: SignedIn<Text>, rows: [SetRow]) -> Shelf 
 data NewSet is Json { edition_id: Int, copy_ids: CopyIds, price: Price, on_loss: OnLoss }
 
 fn add_set(seller: SignedIn<Text>, edit tx: Tx, new: NewSet) -> Created<SetView> {
-  NewSet { edition_id, price, on_loss, .. } = new
+  NewSet { edition_id, copy_ids, price, on_loss } = new
   edition = catalog.edition_named(edit tx, edition_id)
-  set = BookSet { edition_id, volume_count: edition.volume_count, price, on_loss }
+  details = SetEdit { copy_ids, price, on_loss, is_listed: true }
   id = store.new_set_id(edit tx)
-  saved = store.change(edit tx, seller.owner(), edition.work_id, :add_set(id, set, new.copy_ids))
+  command = Command.add_set(id, edition_id, edition.volume_count, details)
+  saved = store.change(edit tx, seller.owner(), edition.work_id, command)
   Created(view(saved, edition.work_id, id))
 }
 

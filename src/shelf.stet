@@ -1,7 +1,7 @@
 // A shelf is one seller's stock of one work, in all of its editions. No sale or correction reaches
 // beyond one shelf, so the rules are plain functions on this value, and `Shelf.apply` is the only
 // way to change it.
-part shelf/stock, shelf/sets, shelf/repairs, shelf/listings, shelf/holds
+part shelf/stock, shelf/sets, shelf/repairs, shelf/listings, shelf/holds, shelf/promises
 
 import json { AsText, Json }
 import sql { Row }
@@ -31,7 +31,7 @@ pub data BookSet is Row {
   volume_count: Volume,  // The edition's, which never changes.
   price: Price,
   on_loss: OnLoss,
-  is_listed: Bool = true,
+  is_listed: Bool,
   buyer_id: Int? = none,  // Who has reserved the set.
 }
 
@@ -43,7 +43,7 @@ pub type Command =
   | edit_book(id: Int, facts: Facts, price: Price?)
   | sell_book(id: Int)
   | remove_book(id: Int)
-  | add_set(id: Int, set: BookSet, book_ids: List<Int>)
+  | add_set(id: Int, edition_id: Int, volume_count: Volume, details: SetEdit)
   | edit_set(id: Int, change: SetEdit)
   | combine_sets(id: Int, other_id: Int, price: Price)
   | sell_set(id: Int)
@@ -107,12 +107,17 @@ pub fn Shelf.is_sound(self) -> Bool { @has_sound_sets() and @has_no_overdue_repo
 
 // A command that's refused may leave the shelf partly changed, so don't save it then.
 pub fn Shelf.apply(edit self, command: Command) {
+  require @is_sound()
+  claim if succeeds { @is_sound() }
+  claim if succeeds { keeps_reserved(old self, self, except: command.settles()) }
+
   match command {
     :add_book(id, facts, price) => @add_book(id, facts, price)
     :edit_book(id, facts, price) => @edit_book(id, facts, price)
     :sell_book(id) => @sell_book(id)
     :remove_book(id) => @remove_book(id)
-    :add_set(id, set, book_ids) => @add_set(id, set, book_ids)
+    :add_set(id, edition_id, volume_count, details) =>
+      @add_set(id, edition_id, volume_count, details)
     :edit_set(id, change) => @edit_set(id, change)
     :combine_sets(id, other_id, price) => @combine_sets(id, other_id, price)
     :sell_set(id) => @sell_set(id)
@@ -129,6 +134,14 @@ fn Shelf.set(self, id: Int) -> BookSet { @sets.get(id) else fail Refusal.not_fou
 
 // Returns the id of the book that's this volume of a set.
 fn Shelf.holder(self, set_id: Int, volume: Int) -> Int? {
+  claim if result is some(id) {
+    @books.get(id) is some(book) and book.set_id == set_id and book.facts.volume == volume
+  }
+
+  claim if result is none {
+    every _, book in @books { book.set_id != set_id or book.facts.volume != volume }
+  }
+
   for id, book in @books {
     if book.set_id == set_id and book.facts.volume == volume { return id }
   }

@@ -58,8 +58,9 @@ fn seller_command(edit rng: Rng, model: Model, new_id: Int) -> Command {
     11 => :remove_book(id)
     12..=14 => {
       edition_id = some_facts(edit rng).edition_id
-      set = BookSet { edition_id, volume_count: volume_count(edition_id), price: 50, on_loss }
-      :add_set(new_id, set, some_books(edit rng, model, edition_id))
+      copy_ids = some_books(edit rng, model, edition_id)
+      details = SetEdit { copy_ids, price: 50, on_loss, is_listed: true }
+      :add_set(new_id, edition_id, volume_count(edition_id), details)
     }
     15 | 16 => {
       lot = model.lots.get(set_id) else return :break_up_set(set_id)

@@ -31,6 +31,9 @@ pub fn Shelf.available_terms(self, listing: Listing) -> Terms? {
 
 // The buyer sends the terms that they saw, since a listing may be repaired while they look at it.
 fn Shelf.reserve(edit self, listing: Listing, buyer_id: Int, agreed: Terms) {
+  proved require @is_sound()
+  claim if succeeds { @is_sound() and keeps_reserved(old self, self, except: none) }
+
   terms = @available_terms(listing) else fail Refusal.unavailable
   if terms != agreed { fail Refusal.terms_changed }
   @mark_buyer(listing, buyer_id)
@@ -45,6 +48,14 @@ fn Listing.covers(self, id: Int, book: Book) -> Bool {
 
 // Returns the ids of the listing's books that have a report.
 pub fn Shelf.reported_in(self, listing: Listing) -> List<Int> {
+  claim every id in result {
+    @books.get(id) is some(book) and book.report is not none and listing.covers(id, book)
+  }
+
+  claim every id, book in @books {
+    if book.report is not none and listing.covers(id, book) { result.has(id) }
+  }
+
   var ids = List<Int>()
   for id, book in @books {
     if book.report is not none and listing.covers(id, book) { ids.push(id) }
@@ -55,12 +66,25 @@ pub fn Shelf.reported_in(self, listing: Listing) -> List<Int> {
 
 // Ends a reservation, and makes the corrections and repairs that were waiting for it.
 fn Shelf.release(edit self, listing: Listing, buyer_id: Int) {
+  proved require @is_sound()
+  claim if succeeds {
+    @is_sound() and keeps_reserved(old self, self, except: listing)
+  }
+
   if @buyer_of(listing) != buyer_id { fail Refusal.not_reserved }
   reported = @reported_in(listing)
   @mark_buyer(listing, none)
 
   var vacancies = List<Vacancy>()
-  for id in reported {
+  for at, id in reported {
+    invariant @has_sound_sets() and keeps_reserved(old self, self, except: listing)
+    invariant every each in reported { @books.get(each) is some(book) and not @is_reserved(book) }
+    invariant every each, book in @books {
+      book.report is none or @is_reserved(book) or reported[at..].has(each)
+    }
+
+    invariant every gap in vacancies { @may_repair(gap) }
+
     if @restate(id, @books[id].latest_facts()) is some(vacancy) { vacancies.push(vacancy) }
   }
 
@@ -70,18 +94,30 @@ fn Shelf.release(edit self, listing: Listing, buyer_id: Int) {
 // Returns the shelf as it would be if the reservation ended. What the listing offers there is what
 // its buyer may accept.
 pub fn Shelf.if_released(self, listing: Listing, buyer_id: Int) -> Shelf {
+  require @is_sound()
+
   var trial = copy self
   trial.release(listing, buyer_id)
   trial
 }
 
 fn Shelf.accept(edit self, listing: Listing, buyer_id: Int, agreed: Terms) {
+  proved require @is_sound()
+  claim if succeeds {
+    @is_sound() and keeps_reserved(old self, self, except: listing)
+  }
+
   if @reported_in(listing).is_empty() { fail Refusal.nothing_to_accept }
   @release(listing, buyer_id)
   @reserve(listing, buyer_id, agreed)
 }
 
 fn Shelf.sell_reserved(edit self, listing: Listing, buyer_id: Int) {
+  proved require @is_sound()
+  claim if succeeds {
+    @is_sound() and keeps_reserved(old self, self, except: listing)
+  }
+
   if not @reported_in(listing).is_empty() { fail Refusal.awaits_buyer }
   @release(listing, buyer_id)
   match listing {

@@ -16,6 +16,12 @@ pub OnLoss is Row
 // The place in a set that a book has just left.
 data Vacancy { book_id: Int, set_id: Int, volume: Volume }
 
+spec fn Shelf.may_repair(self, vacancy: Vacancy) -> Bool {
+  @sets.get(vacancy.set_id) is some(set)
+    and set.buyer_id is none
+    and vacancy.volume <= set.volume_count
+}
+
 fn Book.vacancy(self, id: Int) -> Vacancy? {
   Vacancy { book_id: id, set_id: try @set_id, volume: @facts.volume }
 }
@@ -40,6 +46,13 @@ fn Book.is_spare(self) -> Bool {
 
 // Returns the spares of one volume, best first, and then in the order that they were added.
 pub fn Shelf.spares(self, edition_id: Int, volume: Int) -> List<Item> {
+  claim every item in result {
+    @books.get(item.id) is some(book)
+      and book.is_spare()
+      and book.facts.edition_id == edition_id
+      and book.facts.volume == volume
+  }
+
   var items = List<Item>()
   for id, book in @books {
     if book.is_spare() and book.facts.edition_id == edition_id and book.facts.volume == volume {
@@ -51,6 +64,9 @@ pub fn Shelf.spares(self, edition_id: Int, volume: Int) -> List<Item> {
 }
 
 fn Shelf.repair(edit self, vacancy: Vacancy) {
+  proved require @is_sound() and @may_repair(vacancy)
+  claim @is_sound() and keeps_reserved(old self, self, except: none)
+
   Vacancy { set_id, volume, .. } = vacancy
   if @holder(set_id, volume) is not none { return }
 
@@ -65,6 +81,10 @@ fn Shelf.repair(edit self, vacancy: Vacancy) {
 // A book that turned out to be another volume goes back, if its set lacks that one. That comes
 // first, so that two books whose numbers were swapped need no spares.
 fn Shelf.repair_all(edit self, vacancies: [Vacancy]) {
+  proved require @is_sound() and every vacancy in vacancies { @may_repair(vacancy) }
+
+  claim @is_sound() and keeps_reserved(old self, self, except: none)
+
   for vacancy in vacancies {
     if @objection(vacancy.book_id, vacancy.set_id) is none {
       @books[vacancy.book_id].set_id = vacancy.set_id

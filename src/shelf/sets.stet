@@ -14,12 +14,18 @@ fn Shelf.objection(self, id: Int, set_id: Int) -> Refusal? {
 }
 
 fn Shelf.join(edit self, id: Int, set_id: Int) {
+  proved require @is_sound()
+  claim if succeeds { @is_sound() and keeps_reserved(old self, self, except: none) }
+
   if @objection(id, set_id) is some(refusal) { fail refusal }
   @books[id].set_id = set_id
 }
 
 // Makes these the set's books. Any others that it had become loose.
 fn Shelf.arrange(edit self, set_id: Int, book_ids: [Int]) {
+  proved require @is_sound() and @buyer_of(:set(set_id)) is none
+  claim if succeeds { @is_sound() and keeps_reserved(old self, self, except: none) }
+
   for id, edit book in @books {
     if book.set_id == set_id and not book_ids.has(id) { book.set_id = none }
   }
@@ -29,12 +35,15 @@ fn Shelf.arrange(edit self, set_id: Int, book_ids: [Int]) {
   }
 }
 
-fn Shelf.add_set(edit self, id: Int, set: BookSet, book_ids: [Int]) {
+fn Shelf.add_set(edit self, id: Int, edition_id: Int, volume_count: Volume, details: SetEdit) {
+  proved require @is_sound()
+  claim if succeeds { @is_sound() and keeps_reserved(old self, self, except: none) }
+
   if @sets.has(id) { panic("a new set's id is already in use") }
   if @sets.size >= max_sets { fail Refusal.shelf_full }
-  if book_ids.is_empty() { fail Refusal.empty_set }
-  @sets[id] = set
-  @arrange(id, book_ids)
+  SetEdit { price, on_loss, is_listed, .. } = details
+  @sets[id] = BookSet { edition_id, volume_count, price, on_loss, is_listed }
+  @edit_set(id, details)
 }
 
 pub type CopyIds = List<Int> where it.size <= max_volumes
@@ -43,6 +52,9 @@ pub type CopyIds = List<Int> where it.size <= max_volumes
 pub data SetEdit is Json { copy_ids: CopyIds, price: Price, on_loss: OnLoss, is_listed: Bool }
 
 fn Shelf.edit_set(edit self, id: Int, change: SetEdit) {
+  proved require @is_sound()
+  claim if succeeds { @is_sound() and keeps_reserved(old self, self, except: none) }
+
   SetEdit { copy_ids, price, on_loss, is_listed } = change
   set = @set(id)
   if set.buyer_id is not none {
@@ -61,6 +73,9 @@ fn Shelf.edit_set(edit self, id: Int, change: SetEdit) {
 // Moves the other set's books into this one, and ends the other. If both have a volume, this set
 // gets the better copy, or keeps its own in a tie, and the one that's left over becomes loose.
 fn Shelf.combine_sets(edit self, id: Int, other_id: Int, price: Price) {
+  proved require @is_sound()
+  claim if succeeds { @is_sound() and keeps_reserved(old self, self, except: none) }
+
   if id == other_id { fail Refusal.same_set }
   if @unreserved_set(id).edition_id != @unreserved_set(other_id).edition_id {
     fail Refusal.wrong_edition
@@ -81,6 +96,9 @@ fn Shelf.combine_sets(edit self, id: Int, other_id: Int, price: Price) {
 }
 
 fn Shelf.sell_set(edit self, id: Int) {
+  proved require @is_sound()
+  claim if succeeds { @is_sound() and keeps_reserved(old self, self, except: none) }
+
   _ = @unreserved_set(id)
   if @has_reserved_part(id) { fail Refusal.reserved }
   if @is_empty_set(id) { fail Refusal.empty_set }
@@ -90,6 +108,9 @@ fn Shelf.sell_set(edit self, id: Int) {
 
 // The set's books stay in stock, as loose ones.
 fn Shelf.break_up_set(edit self, id: Int) {
+  proved require @is_sound()
+  claim if succeeds { @is_sound() and keeps_reserved(old self, self, except: none) }
+
   _ = @unreserved_set(id)
   @arrange(id, [])
   @sets.swap_remove(id)

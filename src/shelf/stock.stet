@@ -2,12 +2,18 @@
 part of shelf
 
 fn Shelf.add_book(edit self, id: Int, facts: Facts, price: Price?) {
+  proved require @is_sound()
+  claim if succeeds { @is_sound() and keeps_reserved(old self, self, except: none) }
+
   if @books.has(id) { panic("a new book's id is already in use") }
   if @books.size >= max_books { fail Refusal.shelf_full }
   @books[id] = Book { facts, price }
 }
 
 fn Shelf.edit_book(edit self, id: Int, facts: Facts, price: Price?) {
+  proved require @is_sound()
+  claim if succeeds { @is_sound() and keeps_reserved(old self, self, except: none) }
+
   book = @book(id)
   if book.buyer_id is not none and price != book.price { fail Refusal.reserved }
   @books[id].price = price
@@ -19,11 +25,17 @@ fn Shelf.edit_book(edit self, id: Int, facts: Facts, price: Price?) {
 }
 
 fn Shelf.sell_book(edit self, id: Int) {
+  proved require @is_sound()
+  claim if succeeds { @is_sound() and keeps_reserved(old self, self, except: none) }
+
   if @book(id).facts.is_missing { fail Refusal.missing }
   @remove_book(id)
 }
 
 fn Shelf.remove_book(edit self, id: Int) {
+  proved require @is_sound()
+  claim if succeeds { @is_sound() and keeps_reserved(old self, self, except: none) }
+
   book = @book(id)
   if @is_reserved(book) { fail Refusal.reserved }
   vacancy = book.vacancy(id)
