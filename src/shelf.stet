@@ -109,7 +109,30 @@ pub fn Shelf.is_sound(self) -> Bool { @has_sound_sets() and @has_no_overdue_repo
 pub fn Shelf.apply(edit self, command: Command) {
   require @is_sound()
   claim if succeeds { @is_sound() }
+
+  // What's reserved stays exactly as it is, except under the command that settles it.
   claim if succeeds { keeps_reserved(old self, self, except: command.settles()) }
+
+  // A reservation is only made or renewed on exactly the terms that its buyer sent.
+  claim if succeeds
+      and command is :reserve(listing, buyer_id, terms) | :accept(listing, buyer_id, terms) {
+    @buyer_of(listing) == buyer_id and @has_terms(listing, terms)
+  }
+
+  // A command can only settle the reservation of the buyer that it names.
+  claim if succeeds
+      and command is :release(listing, buyer_id)
+        | :accept(listing, buyer_id, _)
+        | :sell_reserved(listing, buyer_id) {
+    (old self).buyer_of(listing) == buyer_id
+  }
+
+  // Nothing is sold to a buyer while they have a report to answer.
+  claim if succeeds and command is :sell_reserved(listing, _) {
+    every id, book in old @books {
+      if listing.covers(id, book) { book.report is none }
+    }
+  }
 
   match command {
     :add_book(id, facts, price) => @add_book(id, facts, price)

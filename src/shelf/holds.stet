@@ -20,6 +20,18 @@ fn Shelf.mark_buyer(edit self, listing: Listing, buyer_id: Int?) {
 
 // Returns what a buyer could reserve now, or none if the listing isn't available.
 pub fn Shelf.available_terms(self, listing: Listing) -> Terms? {
+  claim if result is some(terms) { @has_terms(listing, terms) }
+
+  // No listing offers a book that's reserved, whether by itself or in its set.
+  claim if result is not none {
+    every id, book in @books {
+      if listing.covers(id, book) {
+        book.buyer_id is none
+          and every set_id, set in @sets { book.set_id != set_id or set.buyer_id is none }
+      }
+    }
+  }
+
   match listing {
     :book(id) => {
       book = try @books.get(id)
@@ -33,6 +45,8 @@ pub fn Shelf.available_terms(self, listing: Listing) -> Terms? {
 fn Shelf.reserve(edit self, listing: Listing, buyer_id: Int, agreed: Terms) {
   proved require @is_sound()
   claim if succeeds { @is_sound() and keeps_reserved(old self, self, except: none) }
+
+  claim succeeds == ((old self).available_terms(listing) == agreed)
 
   terms = @available_terms(listing) else fail Refusal.unavailable
   if terms != agreed { fail Refusal.terms_changed }

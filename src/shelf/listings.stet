@@ -26,8 +26,14 @@ fn Book.as_item(self, id: Int) -> Item {
 }
 
 fn Shelf.items_in(self, set_id: Int) -> List<Item> {
+  claim @is_itemized(:set(set_id), result)
+
   var items = List<Item>()
   for id, book in @books {
+    invariant every item in items {
+      not _rest.has(item.id) and items.count(each => each.id == item.id) == 1
+    }
+
     if book.set_id == set_id { items.push(book.as_item(id)) }
   }
 
@@ -44,6 +50,11 @@ pub fn Shelf.set_terms(self, id: Int) -> Terms {
 }
 
 fn missing_volumes(items: [Item], volume_count: Volume) -> List<Int> {
+  claim every volume: Int {
+    result.has(volume)
+      == (1 <= volume <= volume_count and every item in items { item.volume != volume })
+  }
+
   var missing = List<Int>()
   for volume in 1..volume_count + 1 {
     if not items.any(item => item.volume == volume) { missing.push(volume) }
@@ -58,9 +69,33 @@ fn worst_condition(items: [Item]) -> Condition? {
 
 pub fn Shelf.describe(self, set_id: Int) -> Description {
   require @sets.has(set_id)
+  spec set = @sets[set_id]
+  spec is_reported = any _, book in @books { book.set_id == set_id and book.report is not none }
+  claim @is_itemized(:set(set_id), result.items)
+
+  // It's called complete just when it has exactly one of each volume, and none is in question.
+  claim if @is_sound() {
+    (result.label is :complete)
+      == (not is_reported
+        and every volume in 1..set.volume_count + 1 { @has_exactly_one(set_id, volume) })
+  }
+
+  claim if @is_sound() {
+    every item in result.items {
+      item.edition_id == set.edition_id and item.volume <= set.volume_count
+    }
+  }
+
+  // Its stated condition is one of its books', and no book is worse than that.
+  claim (result.condition is none) == (is_reported or result.items.is_empty())
+  claim if result.condition is some(stated) {
+    result.items.any(item => item.condition == stated)
+      and every item in result.items { item.condition.rank >= stated.rank }
+  }
 
   items = @items_in(set_id)
   missing = missing_volumes(items, @sets[set_id].volume_count)
+  prove if missing.first() is some(gap) { missing.has(gap) and not @has_exactly_one(set_id, gap) }
   if not @reported_in(:set(set_id)).is_empty() {
     return Description { label: :in_question, condition: none, missing_volumes: missing, items }
   }

@@ -53,6 +53,10 @@ pub fn Shelf.spares(self, edition_id: Int, volume: Int) -> List<Item> {
       and book.facts.volume == volume
   }
 
+  claim result.is_empty() == every _, book in @books {
+    not (book.is_spare() and book.facts.edition_id == edition_id and book.facts.volume == volume)
+  }
+
   var items = List<Item>()
   for id, book in @books {
     if book.is_spare() and book.facts.edition_id == edition_id and book.facts.volume == volume {
@@ -66,6 +70,29 @@ pub fn Shelf.spares(self, edition_id: Int, volume: Int) -> List<Item> {
 fn Shelf.repair(edit self, vacancy: Vacancy) {
   proved require @is_sound() and @may_repair(vacancy)
   claim @is_sound() and keeps_reserved(old self, self, except: none)
+
+  spec was = old @sets[vacancy.set_id]
+  spec is_gap = (old self).holder(vacancy.set_id, vacancy.volume) is none
+  spec has_spare = any _, book in old @books { book.is_spare_for(was, vacancy.volume) }
+  spec should_fill = is_gap and has_spare and was.on_loss is :fill_or_relabel | :fill_or_withdraw
+  spec should_withdraw = is_gap
+    and not should_fill
+    and (was.on_loss is :fill_or_withdraw | :withdraw or (old self).is_empty_set(vacancy.set_id))
+
+  // The gap is filled, or the set withdrawn, just when the seller chose that.
+  claim if should_fill {
+    @has_exactly_one(vacancy.set_id, vacancy.volume)
+  } else {
+    @books == old @books
+  }
+
+  claim @sets.get(vacancy.set_id)
+    == BookSet { ..was, is_listed: was.is_listed and not should_withdraw }
+
+  // No other set is robbed to fill it.
+  claim every id, book in old @books {
+    if book.set_id is not none { @books.get(id) == book }
+  }
 
   Vacancy { set_id, volume, .. } = vacancy
   if @holder(set_id, volume) is not none { return }
