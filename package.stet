@@ -8,5 +8,5 @@ limits src/main.stet
   // One file says which rows a statement can reach. Plain SQL can reach any.
   only src/access may use server/tables
   only src/reservations may use src/access.seller_to_deal_with
-  only src/store may use server/db_group
+  only src/store may use src/access.stock_to_change, server/db_group
   nobody may use db.unchecked

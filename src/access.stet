@@ -89,7 +89,7 @@ Books is tables.OfMember {
   member_column = "seller_id"
 }
 
-pub fn books_of(seller: auth.Owner) -> sql.Writable<Books> { Books.writable(seller) }
+pub fn books_of(seller: auth.Owner) -> sql.Rows<Books> { Books.readable(seller) }
 
 pub type Sets {}
 
@@ -98,7 +98,12 @@ Sets is tables.OfMember {
   member_column = "seller_id"
 }
 
-pub fn sets_of(seller: auth.Owner) -> sql.Writable<Sets> { Sets.writable(seller) }
+pub fn sets_of(seller: auth.Owner) -> sql.Rows<Sets> { Sets.readable(seller) }
+
+// package.stet lets only store.stet call this, so no route can go around the shelf's rules.
+pub fn stock_to_change(seller: auth.Owner) -> (sql.Writable<Sets>, sql.Writable<Books>) {
+  (Sets.writable(seller), Books.writable(seller))
+}
 
 pub data BookRow is Row { id: Int, seller_id: Int, work_id: Int, book: Book }
 pub data SetRow is Row { id: Int, seller_id: Int, work_id: Int, set: BookSet }

@@ -73,7 +73,7 @@ fn add_copy(seller: SignedIn<Text>, edit tx: Tx, new: NewCopy) -> Created<CopyVi
 data CopyFilter is http.Query { work_id: Int? = none }
 
 fn list_copies(seller: SignedIn<Text>, filter: CopyFilter, paging: Paging) -> Page<CopyView> {
-  var rows = access.books_of(seller.owner()).read_only()
+  var rows = access.books_of(seller.owner())
   if filter.work_id is some(work_id) { rows = rows.where("work_id = {work_id}") }
   page = db.page<BookRow>(rows, "id", paging.page())
   Page { items: page.items.map(view), next: page.next }

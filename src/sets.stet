@@ -82,7 +82,7 @@ fn list_sets(
   filter: SetFilter,
   paging: Paging,
 ) -> Page<SetView> {
-  var rows = access.sets_of(seller.owner()).read_only()
+  var rows = access.sets_of(seller.owner())
   if filter.work_id is some(work_id) { rows = rows.where("work_id = {work_id}") }
   page = tx.page<SetRow>(rows, "id", paging.page())
   stock = with_own_books(edit tx, seller, page.items)

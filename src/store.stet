@@ -14,9 +14,8 @@ fn shelf_tables(edit shelf: Shelf, edit tables: db_group.Tables) {
 
 // Locks the seller's shelf of this work, applies the command, and returns the shelf as it's saved.
 pub fn change(edit tx: Tx, seller: Owner, work_id: Int, command: Command) -> Shelf {
-  key = db_group.owned_tables(access.sets_of(seller))
-    .with_table(access.books_of(seller))
-    .key(["{work_id}"])
+  (sets, books) = access.stock_to_change(seller)
+  key = db_group.owned_tables(sets).with_table(books).key(["{work_id}"])
   (_, saved) = db_group.update(edit tx, key, Shelf {}, shelf_tables, Shelf.is_sound, shelf => {
     shelf.apply(command) catch refusal {
       fail error.new(refusal.status, "{refusal.message}", code: "{refusal}")
