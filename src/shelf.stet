@@ -83,13 +83,12 @@ fn Shelf.suits_its_set(self, book: Book) -> Bool {
   set.suits(book.facts) and (book.buyer_id is none or set.buyer_id is none)
 }
 
-fn Book.has_same_place_as(self, other: Book) -> Bool {
-  @set_id is not none and @set_id == other.set_id and @facts.volume == other.facts.volume
-}
-
+// This runs on every change, so it only searches for the rivals of a book that's in a set.
 fn Shelf.repeats_no_volume(self) -> Bool {
   every id, book in @books {
-    every other_id, other in @books { other_id == id or not book.has_same_place_as(other) }
+    book.set_id is none or every other_id, other in @books {
+      other.facts.volume != book.facts.volume or other.set_id != book.set_id or other_id == id
+    }
   }
 }
 

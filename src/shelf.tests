@@ -175,3 +175,10 @@ test "a full shelf takes no more copies" {
   for id in 0..max_books { stock.apply(:add_book(id, facts, none)) }
   expect stock.apply(:add_book(max_books, facts, none)) fails :shelf_full
 }
+
+test "a full shelf takes no more sets" {
+  var stock = Shelf {}
+  details = SetEdit { copy_ids: [], price: 1, on_loss: :relabel, is_listed: false }
+  for id in 0..max_sets { stock.apply(:add_set(id, 1, 3, copy details)) }
+  expect stock.apply(:add_set(max_sets, 1, 3, details)) fails :shelf_full
+}

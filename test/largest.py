@@ -10,7 +10,7 @@ from concurrent.futures import ThreadPoolExecutor
 
 ADMIN = "the-admin-token-for-this-script"
 PORTS = [int(os.environ["PORT"]), int(os.environ["PORT"]) + 1]
-VOLUMES, COPIES = 500, 2000
+VOLUMES, COPIES, OPEN_RESERVATIONS = 500, 2000, 1000
 
 
 def send(token, method, path, body=None, port=PORTS[0]):
@@ -113,6 +113,16 @@ def largest(seller, buyer):
     assert timed(seller, "POST", f"{path}/sale")["terms"] == offer["terms"]
 
 
+def most_reservations(seller, buyer):
+    edition = add_edition("Pamela", 1)
+    for n in range(OPEN_RESERVATIONS + 1):
+        path = f"/listings/copies/{call(seller, 'POST', '/copies', new_copy(edition, 1))['id']}"
+        status, reply = send(buyer, "POST", f"{path}/reservation", call(buyer, "GET", path)["terms"])
+        assert status == 201 or n == OPEN_RESERVATIONS, reply
+    assert reply["code"] == "too_many_reservations"
+    assert len(timed(buyer, "GET", "/reservations")["items"]) == 100
+
+
 servers = []
 try:
     for port in PORTS:
@@ -122,6 +132,7 @@ try:
         wait_until_up(port)
     race(add_member("ann"))
     largest(add_member("bo"), add_member("cy"))
+    most_reservations(add_member("di"), add_member("ed"))
 finally:
     for server in servers:
         server.terminate()
