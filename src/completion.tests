@@ -1,7 +1,7 @@
 import keys { KeyChecks }
 import server/scenarios
 import ./scene {
-  add_edition, add_member, add_work, ids_of, offer_set, stock, test_keys, with_server,
+  add_edition, add_member, add_work, ids_of, offer_set, stock, take_up, test_keys, with_server,
 }
 
 with scenarios
@@ -40,5 +40,22 @@ test "each gap lists other sellers' five best loose copies that are on sale" {
 
     expect ids_of(ann.get(path), "gaps.0.from_other_sellers") == [3, 5, 2, 1, 4].map(i => ids[i])
     expect bo.get(path).status() == 404
+  })
+}
+
+test "a gap lists no copy of another seller's that's reserved, missing or from another edition" {
+  with_server(() => {
+    (ann, bo, cy, emma) = (add_member("ann"), add_member("bo"), add_member("cy"), add_work("Emma"))
+    (edition, reprint) = (add_edition(emma, 2), add_edition(emma, 2, "Reprint"))
+    path = "/sets/{offer_set(ann, edition, [stock(ann, edition, 1)]).int_at("id")}/completion"
+    (free, held) = (stock(bo, edition, 2, "poor"), stock(bo, edition, 2))
+    reservation = take_up(cy, "copies", held).int_at("id")
+    _ = take_up(cy, "sets", offer_set(bo, edition, [stock(bo, edition, 2)]).int_at("id"))
+    _ = bo.patch("/copies/{stock(bo, edition, 2)}", `{"is_missing":true}`)
+    _ = (stock(bo, reprint, 2), stock(bo, edition, 1))
+    expect ids_of(ann.get(path), "gaps.0.from_other_sellers") == [free]
+
+    _ = cy.post("/reservations/{reservation}/cancel", "")
+    expect ids_of(ann.get(path), "gaps.0.from_other_sellers") == [held, free]
   })
 }
