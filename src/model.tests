@@ -30,11 +30,11 @@ fn need(is_met: Bool) {
 
 const worst_first: [Condition] = [:poor, :fair, :good, :very_good, :near_fine, :fine]
 
-fn Model.grade(self, id: Int) -> Int {
+pub fn Model.grade(self, id: Int) -> Int {
   worst_first.find(@tomes[id].facts.condition) else panic("every condition is listed")
 }
 
-fn Model.lot_of(self, id: Int) -> Int? {
+pub fn Model.lot_of(self, id: Int) -> Int? {
   @lots.filter_map((lot_id, lot) => if lot.members.has(id) { some(lot_id) } else { none }).first()
 }
 
@@ -59,6 +59,16 @@ pub fn Model.summary(self, lot: Lot) -> (Text, Condition?) {
   is_whole = @volumes(lot.members).sorted() == List.filled_by(lot.volume_count, i => i + 1)
   worst = lot.members.map(id => @grade(id)).min().map(grade => worst_first[grade])
   (if is_whole { "complete" } else { "incomplete" }, worst)
+}
+
+pub fn Model.gaps(self, lot: Lot) -> List<Int> {
+  List.filled_by(lot.volume_count, i => i + 1).filter(each => not @volumes(lot.members).has(each))
+}
+
+pub fn Model.status(self, lot_id: Int) -> Text {
+  if @has_hold(:set(lot_id)) { return "reserved" }
+  if not @lots[lot_id].is_listed { return "withdrawn" }
+  if @offer(:set(lot_id)) is none { "on_hold" } else { "available" }
 }
 
 pub fn Model.offer(self, listing: Listing) -> Terms? {
@@ -86,6 +96,12 @@ fn Model.fits(self, id: Int, lot_id: Int) -> Bool {
     and not @volumes(lot.members).has(facts.volume)
 }
 
+// Returns the copies that could fill a gap in the set, best first.
+pub fn Model.spares(self, lot_id: Int, volume: Int) -> List<Int> {
+  found = @tomes.keys().filter(id => @tomes[id].facts.volume == volume and @fits(id, lot_id))
+  found.sorted_by(id => (-@grade(id), id))
+}
+
 // Each of these copies takes on new facts, or leaves the stock if it has none.
 fn Model.learn(edit self, news: [(Int, Facts?)]) {
   var gaps = List<(Int, Int, Int)>()
@@ -110,8 +126,7 @@ fn Model.learn(edit self, news: [(Int, Facts?)]) {
 
   for (_, lot_id, volume) in gaps {
     if @volumes(@lots[lot_id].members).has(volume) { continue }
-    spares = @tomes.keys().filter(id => @tomes[id].facts.volume == volume and @fits(id, lot_id))
-    best = spares.sorted_by(id => (-@grade(id), id)).first()
+    best = @spares(lot_id, volume).first()
     edit lot = @lots[lot_id]
     match (lot.on_loss, best) {
       (:fill_or_relabel | :fill_or_withdraw, some(spare)) => lot.members.push(spare)

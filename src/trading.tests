@@ -1,0 +1,248 @@
+// Sends long random series of commands to the real server and to a plain model of each seller's
+// shelf. What's on sale is stated both on the shelf and in the market's SQL, and this holds the two
+// together.
+import json { Json }
+import keys { KeyChecks }
+import random
+import server/scenarios { Reply, TestClient }
+import ./books { Condition }
+import ./draws { some_command, volume_count }
+import ./model { Model }
+import ./scene { add_edition, add_member, add_work, ids_of, test_keys, with_server }
+import ./shelf { Command, Item, Listing, Terms }
+
+with scenarios
+with Keys, KeyChecks = test_keys()
+
+data Seller { id: Int, client: TestClient, model: Model = Model {}, steps: Int = 0 }
+
+// One reservation, which may have ended. The model numbers its buyers from 1.
+data Deal { id: Int, seller_id: Int, buyer: Int, listing: Listing, terms: Terms, state: Text }
+
+data Town { sellers: List<Seller>, buyers: List<TestClient>, deals: List<Deal> = [] }
+
+// All of the stock is of one work, in two editions.
+fn open_town() -> Town {
+  work = add_work("Emma")
+  for edition_id in [1, 2] {
+    expect add_edition(work, volume_count(edition_id)) == edition_id
+  }
+
+  Town {
+    sellers: [
+      Seller { id: 2, client: add_member("ann") },
+      Seller { id: 3, client: add_member("bo") },
+    ],
+    buyers: [add_member("cy"), add_member("di")],
+  }
+}
+
+// ## Commands
+
+fn path_of(listing: Listing) -> Text {
+  match listing {
+    :book(id) => "/listings/copies/{id}"
+    :set(id) => "/listings/sets/{id}"
+  }
+}
+
+fn Town.open_deal(self, listing: Listing) -> Int {
+  @deals.find_where(deal => deal.listing == listing and deal.state == "open")
+    else panic("only an open reservation is drawn")
+}
+
+fn Town.send(self, seller: TestClient, command: Command) -> Reply {
+  match command {
+    :add_book(_, facts, price) => {
+      body = json.object().put("edition_id", facts.edition_id).put("volume", facts.volume)
+      seller.post("/copies", body.put("condition", facts.condition).put("price", price).finish())
+    }
+    :edit_book(id, facts, price) => seller.patch(
+      "/copies/{id}",
+      json.object()
+        .put("edition_id", facts.edition_id)
+        .put("volume", facts.volume)
+        .put("condition", facts.condition)
+        .put("is_missing", facts.is_missing)
+        .put("price", price)
+        .finish(),
+    )
+    :sell_book(id) => seller.post("/copies/{id}/sale", "")
+    :remove_book(id) => seller.delete("/copies/{id}")
+    :add_set(_, edition_id, _, details) => {
+      body = json.object().put("edition_id", edition_id).put("copy_ids", details.copy_ids)
+      seller.post(
+        "/sets",
+        body.put("price", details.price).put("on_loss", details.on_loss).finish(),
+      )
+    }
+    :edit_set(id, change) => seller.patch("/sets/{id}", json.encode(change))
+    :combine_sets(id, other_id, price) => seller.post(
+      "/sets/{id}/combine",
+      json.object().put("other_set_id", other_id).put("price", price).finish(),
+    )
+    :sell_set(id) => seller.post("/sets/{id}/sale", "")
+    :break_up_set(id) => seller.delete("/sets/{id}")
+    :reserve(listing, buyer, terms) =>
+      @buyers[buyer - 1].post("{path_of(listing)}/reservation", json.encode(terms))
+    :release(listing, buyer) =>
+      @buyers[buyer - 1].post("/reservations/{@deals[@open_deal(listing)].id}/cancel", "")
+    :accept(listing, buyer, terms) => @buyers[buyer - 1].post(
+      "/reservations/{@deals[@open_deal(listing)].id}/accept",
+      json.encode(terms),
+    )
+    :sell_reserved(listing, buyer) => {
+      // A request can't name the wrong buyer, so that buyer tries to record the sale instead.
+      deal = @deals[@open_deal(listing)]
+      caller = if deal.buyer == buyer { seller } else { @buyers[buyer - 1] }
+      caller.post("/reservations/{deal.id}/sale", "")
+    }
+  }
+}
+
+// The server chooses the id of what's added.
+fn with_id_from(reply: Reply, take command: Command) -> Command {
+  if reply.status() != 201 { return command }
+  match command {
+    :add_book(_, facts, price) => :add_book(reply.int_at("id"), facts, price)
+    :add_set(_, edition_id, count, details) =>
+      :add_set(reply.int_at("id"), edition_id, count, details)
+    else => command
+  }
+}
+
+// Gives a command to both the server and the model, and returns whether they took it.
+fn Town.obey(edit self, at: Int, drawn: Command) -> Bool {
+  reply = @send(@sellers[at].client, drawn)
+  command = with_id_from(reply, drawn)
+  var next = copy @sellers[at].model
+  next.apply(command) catch _ {
+    expect (command, reply.status()) is (_, 403 | 404 | 409)
+    return false
+  }
+
+  expect (command, reply.status()) is (_, 200 | 201 | 204)
+  @sellers[at].model = next
+  match command {
+    :reserve(listing, buyer, terms) => @deals.push(Deal {
+      id: reply.int_at("id"),
+      seller_id: @sellers[at].id,
+      buyer,
+      listing,
+      terms,
+      state: "open",
+    })
+    :accept(listing, _, terms) => @deals[@open_deal(listing)].terms = terms
+    :release(listing, _) => @deals[@open_deal(listing)].state = "canceled"
+    :sell_reserved(listing, _) => @deals[@open_deal(listing)].state = "sold"
+    else => {}
+  }
+
+  true
+}
+
+// ## The market
+
+// Reads part of a reply, which may have no fields but T's.
+fn read_at<T: Json + Owned>(reply: Reply, path: Str) -> T {
+  json.decode_strict<T>(reply.json_at(path)) catch e { panic("{path} has another shape: {e}") }
+}
+
+data ListedCopy is Json { id: Int, seller_id: Int, work_id: Int, terms: Terms }
+
+data ListedSet is Json {
+  id: Int,
+  seller_id: Int,
+  work_id: Int,
+  edition_id: Int,
+  volume_count: Int,
+  label: Text,
+  condition: Condition?,
+  missing_volumes: List<Int>,
+  terms: Terms,
+}
+
+fn Seller.listed_copy(self, id: Int) -> ListedCopy? {
+  ListedCopy { id, seller_id: @id, work_id: 1, terms: try @model.offer(:book(id)) }
+}
+
+fn Seller.listed_set(self, id: Int) -> ListedSet? {
+  terms = try @model.offer(:set(id))
+  lot = @model.lots[id]
+  (label, condition) = @model.summary(lot)
+  ListedSet {
+    id,
+    seller_id: @id,
+    work_id: 1,
+    edition_id: lot.edition_id,
+    volume_count: lot.volume_count,
+    label,
+    condition,
+    missing_volumes: @model.gaps(lot),
+    terms,
+  }
+}
+
+fn Town.expect_market(self) {
+  copies = @sellers
+    .flat_map(seller => seller.model.tomes.keys().filter_map(id => seller.listed_copy(id)))
+    .sorted_by(listed => listed.id)
+  sets = @sellers
+    .flat_map(seller => seller.model.lots.keys().filter_map(id => seller.listed_set(id)))
+    .sorted_by(listed => listed.id)
+
+  visitor = @buyers[0]
+  expect read_at<List<ListedCopy>>(visitor.get("/listings/copies"), "items") == copies
+  expect read_at<List<ListedSet>>(visitor.get("/listings/sets"), "items") == sets
+  for (flag, label) in [("true", "complete"), ("false", "incomplete")] {
+    expect read_at<List<ListedSet>>(visitor.get("/listings/sets?complete={flag}"), "items")
+      == sets.filter(listed => listed.label == label)
+  }
+}
+
+// The pages for one listing, and the filters. These take many requests, so they're read less often.
+fn Town.expect_searches(self) {
+  visitor = @buyers[1]
+  for seller in @sellers {
+    for id in seller.model.tomes.keys() {
+      reply = visitor.get(path_of(:book(id)))
+      shown = if reply.status() == 404 { none } else { json.try_decode<ListedCopy>(reply.body) }
+      expect shown == seller.listed_copy(id)
+    }
+
+    for id in seller.model.lots.keys() {
+      reply = visitor.get(path_of(:set(id)))
+      shown = if reply.status() == 404 { none } else { json.try_decode<ListedSet>(reply.body) }
+      expect shown == seller.listed_set(id)
+    }
+
+    copies = seller.model.tomes.keys().sorted().filter_map(id => seller.listed_copy(id))
+    sets = seller.model.lots.keys().sorted().filter_map(id => seller.listed_set(id))
+    for edition_id in [1, 2] {
+      filter = "work_id=1&seller_id={seller.id}&edition_id={edition_id}"
+      expect ids_of(visitor.get("/listings/sets?{filter}"))
+        == sets.filter(listed => listed.edition_id == edition_id).map(listed => listed.id)
+      expect ids_of(visitor.get("/listings/copies?{filter}&volume=2"))
+        == copies
+          .flat_map(listed => listed.terms.copies)
+          .filter(item => item.edition_id == edition_id and item.volume == 2)
+          .map(item => item.id)
+    }
+  }
+}
+
+test "the server agrees with the plain model" (seed: u64) {
+  set_time_limit(10m)
+  with_server(() => {
+    var rng = random.new(seed), town = open_town()
+    for step in 1..=150 {
+      at = if rng.below(3) == 0 { 1 } else { 0 }
+      town.sellers[at].steps += 1
+      command = some_command(edit rng, town.sellers[at].model, town.sellers[at].steps)
+
+      // If a refusal changed anything, the next comparison will show it.
+      if town.obey(at, command) { town.expect_market() }
+      if step % 50 == 0 { town.expect_searches() }
+    }
+  })
+}
