@@ -1,15 +1,16 @@
 // Sends long random series of commands to the real server and to a plain model of each seller's
 // shelf. What's on sale is stated both on the shelf and in the market's SQL, and this holds the two
 // together.
+import format { Flat }
 import json { Json }
 import keys { KeyChecks }
 import random
 import server/scenarios { Reply, TestClient }
-import ./books { Condition }
+import ./books { Condition, Facts }
 import ./draws { some_command, volume_count }
 import ./model { Model }
 import ./scene { add_edition, add_member, add_work, ids_of, test_keys, with_server }
-import ./shelf { Command, Item, Listing, Terms }
+import ./shelf { Command, Item, Listing, OnLoss, Terms }
 
 with scenarios
 with Keys, KeyChecks = test_keys()
@@ -231,6 +232,129 @@ fn Town.expect_searches(self) {
   }
 }
 
+// ## A seller's own stock
+
+data OwnCopy is Json {
+  id: Int,
+  work_id: Int,
+  facts: Flat<Facts>,
+  price: Int?,
+  set_id: Int?,
+  awaits_buyer: Bool,
+}
+
+data OwnSet is Json {
+  id: Int,
+  work_id: Int,
+  edition_id: Int,
+  volume_count: Int,
+  price: Int,
+  on_loss: OnLoss,
+  status: Text,
+  label: Text,
+  condition: Condition?,
+  missing_volumes: List<Int>,
+  copies: List<Item>,
+}
+
+fn Seller.expect_stock(self) {
+  copies = @model.tomes.map((id, tome) => OwnCopy {
+    id,
+    work_id: 1,
+    facts: Flat(tome.pending else tome.facts),
+    price: tome.price,
+    set_id: @model.lot_of(id),
+    awaits_buyer: tome.pending is not none,
+  })
+
+  expect read_at<List<OwnCopy>>(@client.get("/copies"), "items") == copies.sorted_by(own => own.id)
+
+  sets = @model.lots.map((id, lot) => {
+    (label, condition) = @model.summary(lot)
+    OwnSet {
+      id,
+      work_id: 1,
+      edition_id: lot.edition_id,
+      volume_count: lot.volume_count,
+      price: lot.price,
+      on_loss: lot.on_loss,
+      status: @model.status(id),
+      label,
+      condition,
+      missing_volumes: @model.gaps(lot),
+      copies: @model.items(lot.members),
+    }
+  })
+
+  expect read_at<List<OwnSet>>(@client.get("/sets"), "items") == sets.sorted_by(own => own.id)
+}
+
+data Gap is Json { volume: Int, spares: List<Item>, from_other_sellers: List<ListedCopy> }
+
+// Returns the five best loose copies of one volume that this seller has on sale.
+fn Seller.best_offers(self, edition_id: Int, volume: Int) -> List<ListedCopy> {
+  ids = @model.tomes
+    .filter((_, tome) => (tome.facts.edition_id, tome.facts.volume) == (edition_id, volume))
+    .keys()
+    .filter(id => @model.lot_of(id) is none)
+  offers = ids.filter_map(id => @listed_copy(id))
+  copy offers.sorted_by(each => (-@model.grade(each.id), each.terms.price, each.id)).first_items(5)
+}
+
+fn Seller.expect_completions(self, other: Seller) {
+  for id, lot in @model.lots {
+    gaps = @model.gaps(lot).map(volume => Gap {
+      volume,
+      spares: @model.items(@model.spares(id, volume)),
+      from_other_sellers: other.best_offers(lot.edition_id, volume),
+    })
+
+    reply = @client.get("/sets/{id}/completion")
+    expect read_at<List<Gap>>(reply, "gaps") == gaps
+    expect read_at<Bool>(reply, "spares_complete_it") == gaps.all(gap => gap.spares.size > 0)
+  }
+}
+
+// ## Reservations
+
+fn Seller.expect_deal(self, buyer: TestClient, deal: Deal) {
+  path = "/reservations/{deal.id}"
+  ids = deal.terms.copies.map(item => item.id).sorted()
+  reported = ids.filter(id => deal.state == "open" and @model.tomes[id].pending is not none)
+  shown = buyer.get(path)
+  expect shown.text_at("state") == deal.state and read_at<Terms>(shown, "terms") == deal.terms
+  expect read_at<Bool>(shown, "awaits_buyer") == not reported.is_empty()
+
+  proposal = buyer.get("{path}/proposal")
+  if reported.is_empty() {
+    expect proposal.status() == 404
+    return
+  }
+
+  var trial = copy @model
+  trial.apply(:release(deal.listing, deal.buyer)) catch _ { panic("it's held") }
+  offered = if proposal.json_at("offer") == "null" {
+    none
+  } else {
+    some(read_at<Terms>(proposal, "offer.terms"))
+  }
+
+  expect ids_of(proposal, "reports") == reported and offered == trial.offer(deal.listing)
+}
+
+fn Town.expect_deals(self) {
+  for at, buyer in @buyers {
+    theirs = @deals.filter(deal => deal.buyer == at + 1)
+    expect ids_of(buyer.get("/reservations")) == theirs.map(deal => deal.id)
+  }
+
+  for seller in @sellers {
+    theirs = @deals.filter(deal => deal.seller_id == seller.id)
+    expect ids_of(seller.client.get("/reservations")) == theirs.map(deal => deal.id)
+    for deal in theirs { seller.expect_deal(@buyers[deal.buyer - 1], deal) }
+  }
+}
+
 test "the server agrees with the plain model" (seed: u64) {
   set_time_limit(10m)
   with_server(() => {
@@ -241,8 +365,14 @@ test "the server agrees with the plain model" (seed: u64) {
       command = some_command(edit rng, town.sellers[at].model, town.sellers[at].steps)
 
       // If a refusal changed anything, the next comparison will show it.
-      if town.obey(at, command) { town.expect_market() }
-      if step % 50 == 0 { town.expect_searches() }
+      if town.obey(at, command) {
+        town.expect_market()
+        town.sellers[at].expect_stock()
+      }
+
+      if step % 10 == 0 { town.sellers[at].expect_completions(town.sellers[1 - at]) }
+      if step % 30 == 0 { town.expect_deals() }
+      if step % 75 == 0 { town.expect_searches() }
     }
   })
 }
