@@ -14,6 +14,8 @@
    the right volume, so it stays, and the set's stated condition follows.
 5. **Whose loose copies would complete a set?** The answer lists the seller's own spares and, apart
    from those, other sellers' loose copies that are on sale. A repair only uses the seller's own.
+   Another seller's copy counts as loose unless it's in a set that's on sale now. If the copies of
+   withdrawn sets and sets on hold were left out, the answer would give those sets away.
 
 ## Rules that must always hold
 1. A copy that I've reserved can't be reserved by or sold to anyone else, through any listing.
@@ -22,6 +24,7 @@
 4. A set that I've reserved is never changed without my agreement, and I get what I agreed to.
 5. When a copy leaves my set, the set is repaired in the way that I chose.
 6. Nobody else changes my stock, and only its buyer and seller see a reservation.
+7. Others learn no more of my stock and reservations than the market shows.
 
 ## Other rules
 - A gap is filled by the spare in the best condition, and of those the one that was added first. That

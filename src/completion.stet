@@ -37,7 +37,8 @@ fn show_completion(seller: SignedIn<Text>, edit tx: Tx, id: Int) -> Completion {
   Completion { spares_complete_it: gaps.all(gap => not gap.spares.is_empty()), gaps }
 }
 
-// Returns the best few loose copies of each volume that other sellers have on sale.
+// Returns the best few loose copies of each volume that other sellers have on sale. A set that
+// isn't on sale is private, so its copies count as loose, or their absence would give it away.
 fn offers_elsewhere(edit tx: Tx, row: SetRow, volumes: [Int]) -> List<BookRow> {
   best_first = Condition.all.sorted_by(condition => -condition.rank)
   tx.all<BookRow>("""
@@ -47,7 +48,8 @@ fn offers_elsewhere(edit tx: Tx, row: SetRow, volumes: [Int]) -> List<BookRow> {
         ) as place
       from {access.books_on_sale()} offer
       where edition_id = {row.set.edition_id} and volume = any({volumes})
-        and set_id is null and seller_id <> {row.seller_id}
+        and seller_id <> {row.seller_id}
+        and not exists (select 1 from {access.sets_on_sale()} shown where shown.id = offer.set_id)
     ) ranked
     where place <= {offers_per_volume} order by place
     """)

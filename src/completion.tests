@@ -1,7 +1,8 @@
 import keys { KeyChecks }
 import server/scenarios
 import ./scene {
-  add_edition, add_member, add_work, ids_of, offer_set, stock, take_up, test_keys, with_server,
+  add_edition, add_member, add_work, ids_of, offer_set, open_shop, stock, take_up, test_keys,
+  with_server,
 }
 
 with scenarios
@@ -57,5 +58,21 @@ test "a gap lists no copy of another seller's that's reserved, missing or from a
 
     _ = cy.post("/reservations/{reservation}/cancel", "")
     expect ids_of(ann.get(path), "gaps.0.from_other_sellers") == [held, free]
+  })
+}
+
+test "another seller's copy counts as loose while its set isn't on sale" {
+  with_server(() => {
+    (shop, bo) = (open_shop(), add_member("bo"))
+    set = offer_set(bo, shop.edition, [stock(bo, shop.edition, 1)]).int_at("id")
+    path = "/sets/{set}/completion"
+    expect ids_of(bo.get(path), "gaps.0.from_other_sellers").is_empty()
+
+    _ = shop.seller.patch("/sets/{shop.set}", `{"is_listed":false}`)
+    expect ids_of(bo.get(path), "gaps.0.from_other_sellers") == [shop.copies[1]]
+
+    _ = shop.seller.patch("/sets/{shop.set}", `{"is_listed":true}`)
+    _ = take_up(bo, "copies", shop.copies[0])
+    expect ids_of(bo.get(path), "gaps.0.from_other_sellers") == [shop.copies[1]]
   })
 }

@@ -291,12 +291,12 @@ fn Seller.expect_stock(self) {
 
 data Gap is Json { volume: Int, spares: List<Item>, from_other_sellers: List<ListedCopy> }
 
-// Returns the five best loose copies of one volume that this seller has on sale.
+// Returns the five best copies of one volume that this seller has on sale, and in no set on sale.
 fn Seller.best_offers(self, edition_id: Int, volume: Int) -> List<ListedCopy> {
   ids = @model.tomes
     .filter((_, tome) => (tome.facts.edition_id, tome.facts.volume) == (edition_id, volume))
     .keys()
-    .filter(id => @model.lot_of(id) is none)
+    .filter(id => not (@model.lot_of(id) is some(lot_id) and @listed_set(lot_id) is not none))
   offers = ids.filter_map(id => @listed_copy(id))
   copy offers.sorted_by(each => (-@model.grade(each.id), each.terms.price, each.id)).first_items(5)
 }

@@ -1,0 +1,78 @@
+// Each test plays one scene in two worlds that differ in a secret. Outsiders then call every route,
+// and have to get the same replies in both. Ids come from counters, so both worlds add as many
+// rows.
+import json
+import keys { KeyChecks }
+import server/scenarios { TestClient }
+import server/two_worlds { Worlds }
+import ./scene { Shop, add_member, offer_set, open_shop, stock, test_keys, with_server }
+
+with scenarios
+with Keys, KeyChecks = test_keys()
+
+// Cy has a set that lacks the second and third volumes, so she's shown Ann's copies of those.
+data Rival { client: TestClient, set: Int }
+
+fn add_rival(shop: Shop) -> Rival {
+  cy = add_member("cy")
+  Rival {
+    client: copy cy,
+    set: offer_set(cy, shop.edition, [stock(cy, shop.edition, 1)]).int_at("id"),
+  }
+}
+
+// The generated requests change one input at a time, and would miss these.
+fn Rival.pry(self, edit worlds: Worlds, shop: Shop, copy_id: Int) {
+  for listing in ["sets/{shop.set}", "copies/{copy_id}"] {
+    _ = @client.post("/listings/{listing}/reservation", `{"price":1000,"copies":[]}`)
+  }
+
+  combination = json.object().put("other_set_id", shop.set).put("price", 1).finish()
+  _ = @client.post("/sets/{@set}/combine", combination)
+  _ = offer_set(@client, shop.edition, [copy_id])
+  worlds.also_get([
+    "/sets/{@set}/completion",
+    "/listings/sets?complete=true",
+    "/listings/sets?complete=false",
+    "/listings/copies?limit=1",
+    "/reservations?awaits_buyer=true",
+  ])
+}
+
+// The copy isn't on sale by itself.
+fn add_spare(shop: Shop, volume: Int, condition: Str) -> Int {
+  body = json.object().put("edition_id", shop.edition).put("volume", volume)
+  shop.seller.post("/copies", body.put("condition", condition).finish()).int_at("id")
+}
+
+test "nobody can tell whether a seller has an unpriced spare" {
+  set_time_limit(10m)
+  two_worlds.run(with_server, worlds => {
+    shop = open_shop()
+    (rival, spare) = (add_rival(shop), add_spare(shop, 2, "fine"))
+    _ = worlds.secretly(
+      owner: shop.seller,
+      outsiders: [rival.client],
+      () => shop.seller.delete("/copies/{spare}"),
+    )
+
+    rival.pry(edit worlds, shop, spare)
+  })
+}
+
+test "nobody can tell whether a set was withdrawn or broken up" {
+  set_time_limit(10m)
+  two_worlds.run(with_server, worlds => {
+    shop = open_shop()
+    rival = add_rival(shop)
+    _ = shop.seller.patch("/copies/{shop.copies[2]}", `{"price":null}`)
+    _ = worlds.secretly_either(
+      owner: shop.seller,
+      outsiders: [rival.client],
+      () => shop.seller.patch("/sets/{shop.set}", `{"is_listed":false}`),
+      () => shop.seller.delete("/sets/{shop.set}"),
+    )
+
+    rival.pry(edit worlds, shop, shop.copies[2])
+  })
+}
