@@ -42,6 +42,8 @@
   it back on sale sooner, the seller can swap the copy out.
 - While a set is reserved, its seller may still change its `on_loss`, and its copies' single prices.
 - Members can't reserve their own stock.
+- Reserving anything that isn't on sale gets 409 `unavailable`, whether it's reserved, withdrawn,
+  sold or never existed.
 - A proposal doesn't hold the spares that it names, so it can change before the buyer answers. Its
   price is always the agreed one. Accepting it doesn't restart the seven days.
 - A seller takes a report back by correcting the copy to the facts that it was reserved on.

@@ -113,12 +113,8 @@ pub fn book_rows_of(seller: auth.Owner) -> sql.Rows<BookRow> { "select * from {b
 // ## The market
 // Every member sees what's on sale. The rest of a seller's stock is private.
 
-// These two include what's reserved for now.
-pub fn listed_books() -> sql.Rows<BookRow> {
-  Books.whole().any_owner_read<BookRow>("price is not null and not is_missing")
-}
-
-pub fn listed_sets() -> sql.Rows<SetRow> { Sets.whole().any_owner_read<SetRow>("is_listed") }
+// These two include what's reserved or on hold, which the market doesn't show.
+fn listed_sets() -> sql.Rows<SetRow> { Sets.whole().any_owner_read<SetRow>("is_listed") }
 
 pub fn books_in_listed_sets() -> sql.Rows<BookRow> {
   Books.whole().any_owner_read<BookRow>(

@@ -5,7 +5,7 @@ import json
 import keys { KeyChecks }
 import server/scenarios { TestClient }
 import server/two_worlds { Worlds }
-import ./scene { Shop, add_member, offer_set, open_shop, stock, test_keys, with_server }
+import ./scene { Shop, add_member, offer_set, open_shop, stock, take_up, test_keys, with_server }
 
 with scenarios
 with Keys, KeyChecks = test_keys()
@@ -23,9 +23,11 @@ fn add_rival(shop: Shop) -> Rival {
 
 // The generated requests change one input at a time, and would miss these.
 fn Rival.pry(self, edit worlds: Worlds, shop: Shop, copy_id: Int) {
-  for listing in ["sets/{shop.set}", "copies/{copy_id}"] {
-    _ = @client.post("/listings/{listing}/reservation", `{"price":1000,"copies":[]}`)
-  }
+  stale_terms = `{"price":1000,"copies":[]}`
+  _ = @client.post("/listings/sets/{shop.set}/reservation", stale_terms)
+  _ = @client.post("/listings/copies/{copy_id}/reservation", stale_terms)
+  _ = @client.post("/reservations/1/accept", stale_terms)
+  _ = @client.post("/reservations/1/sale", "")
 
   combination = json.object().put("other_set_id", shop.set).put("price", 1).finish()
   _ = @client.post("/sets/{@set}/combine", combination)
@@ -74,5 +76,44 @@ test "nobody can tell whether a set was withdrawn or broken up" {
     )
 
     rival.pry(edit worlds, shop, shop.copies[2])
+  })
+}
+
+test "nobody else can tell whether a listing is reserved or has been sold" {
+  set_time_limit(10m)
+  kind = each("sets", "copies")
+  two_worlds.run(with_server, worlds => {
+    (shop, bo) = (open_shop("withdraw"), add_member("bo"))
+    rival = add_rival(shop)
+    id = if kind == "sets" { shop.set } else { shop.copies[1] }
+    reservation = take_up(bo, kind, id).int_at("id")
+    _ = worlds.secretly_either(
+      owner: shop.seller,
+      outsiders: [rival.client],
+      () => shop.seller.post("/reservations/{reservation}/sale", ""),
+      () => shop.seller.patch("/copies/{shop.copies[1]}", `{"is_missing":true}`),
+    )
+
+    _ = rival.client.post("/reservations/{reservation}/cancel", "")
+    rival.pry(edit worlds, shop, shop.copies[1])
+  })
+}
+
+test "a buyer learns of no spare but the one that's proposed" {
+  set_time_limit(10m)
+  two_worlds.run(with_server, worlds => {
+    shop = open_shop()
+    rival = add_rival(shop)
+    (_, runner_up) = (add_spare(shop, 2, "fine"), add_spare(shop, 2, "fair"))
+    path = "/reservations/{take_up(rival.client, "sets", shop.set).int_at("id")}"
+    _ = shop.seller.patch("/copies/{shop.copies[1]}", `{"is_missing":true}`)
+    _ = worlds.secretly(
+      owner: shop.seller,
+      outsiders: [rival.client],
+      () => shop.seller.delete("/copies/{runner_up}"),
+    )
+
+    expect rival.client.get("{path}/proposal").text_at("offer.label") == "complete"
+    rival.pry(edit worlds, shop, runner_up)
   })
 }

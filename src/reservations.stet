@@ -73,13 +73,17 @@ fn change_shelf(edit tx: Tx, reservation: Reservation, command: Command) {
   _ = store.change(edit tx, seller, reservation.work_id, command)
 }
 
+// All that isn't on sale gets one refusal, whether it's reserved, withdrawn, sold or never existed.
+// Otherwise anyone could find out what others have reserved.
+fn unavailable() -> error.Error { store.as_error(:unavailable) }
+
 fn reserve_copy(buyer: SignedIn<Text>, edit tx: Tx, id: Int, terms: Terms) -> Created<Reservation> {
-  found = error.found(tx.find<BookRow>(access.listed_books(), id))
+  found = tx.find<BookRow>(access.books_on_sale(), id) else fail unavailable()
   Created(reserve(edit tx, buyer, found.seller_id, found.work_id, :book(id), terms))
 }
 
 fn reserve_set(buyer: SignedIn<Text>, edit tx: Tx, id: Int, terms: Terms) -> Created<Reservation> {
-  found = error.found(tx.find<SetRow>(access.listed_sets(), id))
+  found = tx.find<SetRow>(access.sets_on_sale(), id) else fail unavailable()
   Created(reserve(edit tx, buyer, found.seller_id, found.work_id, :set(id), terms))
 }
 

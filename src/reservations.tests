@@ -49,6 +49,18 @@ test "reserving a copy puts its set on hold, and the sale repairs the set" {
   })
 }
 
+test "a listing that's withdrawn, sold or unknown is refused just as a reserved one is" {
+  with_server(() => {
+    (shop, bo, cy) = (open_shop("withdraw"), add_member("bo"), add_member("cy"))
+    terms = take_up(bo, "copies", shop.copies[0]).json_at("terms")
+    _ = shop.seller.post("/copies/{shop.copies[1]}/sale", "")
+    ids = [shop.copies[0], shop.copies[1], 99]
+    for listing in ids.map(id => "copies/{id}") + ["sets/{shop.set}", "sets/99"] {
+      expect is_refused(cy.post("/listings/{listing}/reservation", terms), "unavailable")
+    }
+  })
+}
+
 test "a reserved copy isn't a spare" {
   with_server(() => {
     (shop, bo) = (open_shop(), add_member("bo"))

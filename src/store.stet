@@ -5,11 +5,15 @@ import server/auth { Owner }
 import server/db { Tx }
 import server/db_group
 import ./access { BookRow, SetRow }
-import ./shelf { Command, Shelf }
+import ./shelf { Command, Refusal, Shelf }
 
 fn shelf_tables(edit shelf: Shelf, edit tables: db_group.Tables) {
   tables.rows("book_set (seller_id, work_id, id)", edit shelf.sets)
   tables.rows("book (seller_id, work_id, id)", edit shelf.books)
+}
+
+pub fn as_error(refusal: Refusal) -> error.Error {
+  error.new(refusal.status, "{refusal.message}", code: "{refusal}")
 }
 
 // Locks the seller's shelf of this work, applies the command, and returns the shelf as it's saved.
@@ -17,9 +21,7 @@ pub fn change(edit tx: Tx, seller: Owner, work_id: Int, command: Command) -> She
   (sets, books) = access.stock_to_change(seller)
   key = db_group.owned_tables(sets).with_table(books).key(["{work_id}"])
   (_, saved) = db_group.update(edit tx, key, Shelf {}, shelf_tables, Shelf.is_sound, shelf => {
-    shelf.apply(command) catch refusal {
-      fail error.new(refusal.status, "{refusal.message}", code: "{refusal}")
-    }
+    shelf.apply(command) catch refusal { fail as_error(refusal) }
   })
 
   saved
