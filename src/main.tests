@@ -1,12 +1,14 @@
 // Tests that cover the whole server.
 import json
+import sql
 import tasks
 import server/access_test { Customer }
 import server/request_search
 import server/scenarios { Reply, TestClient, anonymous, becomes_true }
+import server/test_db
 import ./scene {
   add_edition, add_member, add_work, admin, offer_set, open_shop, stock, take_up, test_keys,
-  with_server,
+  with_distinct_ids, with_server,
 }
 
 with scenarios
@@ -18,6 +20,7 @@ test "only staff hand out tokens, and a new token ends the last one" {
     work = `{"title":"Middlemarch","author":"George Eliot"}`
     expect anonymous().post("/works", work).status() == 401
     expect ann.post("/works", work).status() == 201
+    expect ann.post("/accounts", `{"name":"Eve","role":"staff"}`).status() == 403
     expect ann.post("/accounts/2/token", "").status() == 403
     expect admin().post("/accounts/2/token", "").status() == 201
     expect ann.post("/works", work).status() == 401
@@ -109,16 +112,15 @@ test "even a buyer who has reserved it can't reach a seller's stock" {
 }
 
 // A seller and a buyer who have used every route that can't be repeated. The seller is left with
-// loose copies, a partial set, and a reserved set whose buyer has a change to accept.
+// loose copies, partial sets, and a reserved set whose buyer has a change to accept.
 fn set_up_traders(name: Str) -> Customer {
   (seller, buyer) = (add_member(name), add_member("{name} buyer"))
   edition = add_edition(add_work(name), 3)
   ids = [1, 2, 3, 1, 2, 3, 3, 1, 1, 1, 2].map(volume => stock(seller, edition, volume))
-  whole = offer_set(seller, edition, ids[..3]).int_at("id")
   parts = ids[3..7].map(id => offer_set(seller, edition, [id]).int_at("id"))
+  whole = offer_set(seller, edition, ids[..3]).int_at("id")
   combination = json.object().put("other_set_id", parts[1]).put("price", 1).finish()
   _ = seller.post("/sets/{parts[0]}/combine", combination)
-  _ = seller.patch("/sets/{parts[0]}", `{"price":2}`)
   _ = (seller.post("/sets/{parts[2]}/sale", ""), seller.delete("/sets/{parts[3]}"))
   _ = buyer.post("/reservations/{take_up(buyer, "copies", ids[7]).int_at("id")}/cancel", "")
   _ = seller.post("/reservations/{take_up(buyer, "copies", ids[7]).int_at("id")}/sale", "")
@@ -128,22 +130,40 @@ fn set_up_traders(name: Str) -> Customer {
   _ = seller.patch("/copies/{ids[0]}", `{"condition":"poor"}`)
   _ = buyer.post("{path}/accept", buyer.get("{path}/proposal").json_at("offer.terms"))
   _ = seller.patch("/copies/{ids[1]}", `{"is_missing":true}`)
-  Customer { people: [seller, buyer] }
+  _ = seller.get("/sets/{parts[0]}/completion")
+
+  // An example has to work again later, so this one has a set that nothing else touches.
+  _ = seller.patch("/sets/{offer_set(seller, edition, [ids[10]]).int_at("id")}", `{"price":2}`)
+
+  // Reserving, accepting and canceling all write to the seller's shelf, but never to these.
+  seller_id: Sql = "(select id from account where name = {name})"
+  Customer {
+    people: [seller, copy buyer],
+    never_changes: [
+      ([copy buyer], "select id, price from book where seller_id = {seller_id}"),
+      ([buyer], "select id, price, on_loss from book_set where seller_id = {seller_id}"),
+    ],
+  }
 }
 
 // This finds each route by itself, including any that are added later.
 test "each route keeps one pair of traders from another's stock and reservations" {
   set_time_limit(10m)
-  access_test.run(with_server, set_up_traders, [
-    :shared("/works/*"),
-    :shared("/listings/*"),
-    :shared("GET /accounts/:id"),
-    :shared_input("POST /copies", "edition_id"),
-    :untested("POST /accounts/*"),  // Only staff can call these.
-  ])
+  access_test.run(
+    with_distinct_ids,
+    set_up_traders,
+    [
+      :shared("/works/*"),
+      :shared("/listings/*"),
+      :shared("GET /accounts/:id"),
+      :shared_input("POST /copies", "edition_id"),
+      :untested("POST /accounts/*"),  // Only staff can call these.
+    ],
+    read_rows: test_db.rows,
+  )
 }
 
 test "no series of requests breaks a rule or gets a 500" (seed: request_search.Seed) {
   set_time_limit(10m)
-  request_search.run(with_server, seed, set_up_traders, requests: 100)
+  request_search.run(with_distinct_ids, seed, set_up_traders, requests: 100)
 }

@@ -17,6 +17,25 @@ pub fn test_keys() -> FakeKeys {
 
 pub fn with_server(scene: fn()) { test_db.run(main.main, database.Migrations.steps, scene) }
 
+// Generated requests follow an id by its value. With small ones, they'd take a copy's id for a
+// set's, a volume or a price, and send it as the wrong member. Here each table has a range of its
+// own.
+pub fn with_distinct_ids(scene: fn()) {
+  test_db.run(
+    main.main,
+    database.Migrations.steps,
+    inserts: [
+      "alter sequence account_id_seq restart 110000001",
+      "alter sequence work_id_seq restart 120000001",
+      "alter sequence edition_id_seq restart 130000001",
+      "alter sequence book_id_seq restart 140000001",
+      "alter sequence book_set_id_seq restart 150000001",
+      "alter sequence reservation_id_seq restart 160000001",
+    ],
+    scene,
+  )
+}
+
 fn with_token(name: Str, token: Str) -> TestClient {
   as_user(name).with_header("authorization", "Bearer {token}")
 }
