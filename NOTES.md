@@ -30,7 +30,8 @@
 - A gap is filled by the spare in the best condition, and of those the one that was added first. That
   may lower the set's condition.
 - A copy that turns out to be a volume which its set lacks stays in the set, as that volume.
-- A set that loses its last copy is withdrawn, whatever its seller chose.
+- A set that has no copies left, once its gaps have been filled, is withdrawn whatever its seller
+  chose.
 - A repair never changes a set's price, and never puts a withdrawn set back on sale.
 - A withdrawn set keeps its copies, and is still repaired. They aren't spares until it's broken up.
 - A spare that arrives later, or a missing copy that's found, doesn't join a set by itself.

@@ -116,3 +116,15 @@ test "a copy that's reserved by itself is corrected in the same way" {
       and shop.shown().text_at("status") == "on_hold"
   })
 }
+
+test "a reserved set that loses every volume at once is filled from any spare that there is" {
+  with_server(() => {
+    (shop, spare_volume) = (open_shop("fill_or_relabel"), each(1, 2, 3))
+    spare = stock(shop.seller, shop.edition, spare_volume)
+    (bo, path) = reserve_set(shop)
+    for volume in [1, 2, 3] { report(shop, volume, `{"is_missing":true}`) }
+    _ = bo.post("{path}/cancel", "")
+    expect ids_of(shop.shown(), "copies") == [spare]
+    expect shop.shown().text_at("status") == "available"
+  })
+}

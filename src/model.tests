@@ -125,13 +125,17 @@ fn Model.learn(edit self, news: [(Int, Facts?)]) {
   }
 
   for (_, lot_id, volume) in gaps {
-    if @volumes(@lots[lot_id].members).has(volume) { continue }
-    best = @spares(lot_id, volume).first()
+    best = @spares(lot_id, volume).first() else continue
+    if @lots[lot_id].on_loss is :fill_or_relabel | :fill_or_withdraw {
+      @lots[lot_id].members.push(best)
+    }
+  }
+
+  for (_, lot_id, volume) in gaps {
+    is_gap = @gaps(@lots[lot_id]).has(volume)
     edit lot = @lots[lot_id]
-    match (lot.on_loss, best) {
-      (:fill_or_relabel | :fill_or_withdraw, some(spare)) => lot.members.push(spare)
-      (:fill_or_withdraw | :withdraw, _) => lot.is_listed = false
-      else => if lot.members.is_empty() { lot.is_listed = false }
+    if lot.members.is_empty() or (is_gap and lot.on_loss is :fill_or_withdraw | :withdraw) {
+      lot.is_listed = false
     }
   }
 }

@@ -67,27 +67,20 @@ pub fn Shelf.spares(self, edition_id: Int, volume: Int) -> List<Item> {
   items.sorted_by(item => (-item.condition.rank, item.id))
 }
 
-fn Shelf.repair(edit self, vacancy: Vacancy) {
+fn Shelf.fill(edit self, vacancy: Vacancy) {
   proved require @is_sound() and @may_repair(vacancy)
   claim @is_sound() and keeps_reserved(old self, self, except: none)
 
   spec was = old @sets[vacancy.set_id]
   spec is_gap = (old self).holder(vacancy.set_id, vacancy.volume) is none
   spec has_spare = any _, book in old @books { book.is_spare_for(was, vacancy.volume) }
-  spec should_fill = is_gap and has_spare and was.on_loss is :fill_or_relabel | :fill_or_withdraw
-  spec should_withdraw = is_gap
-    and not should_fill
-    and (was.on_loss is :fill_or_withdraw | :withdraw or (old self).is_empty_set(vacancy.set_id))
 
-  // The gap is filled, or the set withdrawn, just when the seller chose that.
-  claim if should_fill {
+  // The gap is filled just when the seller chose that.
+  claim if is_gap and has_spare and was.on_loss is :fill_or_relabel | :fill_or_withdraw {
     @has_exactly_one(vacancy.set_id, vacancy.volume)
   } else {
     @books == old @books
   }
-
-  claim @sets.get(vacancy.set_id)
-    == BookSet { ..was, is_listed: was.is_listed and not should_withdraw }
 
   // No other set is robbed to fill it.
   claim every id, book in old @books {
@@ -95,18 +88,28 @@ fn Shelf.repair(edit self, vacancy: Vacancy) {
   }
 
   Vacancy { set_id, volume, .. } = vacancy
-  if @holder(set_id, volume) is not none { return }
-
   set = @sets[set_id]
-  if set.on_loss.fills and @spares(set.edition_id, volume).first() is some(spare) {
-    @books[spare.id].set_id = set_id
-  } else if set.on_loss.withdraws or @is_empty_set(set_id) {
-    @sets[set_id].is_listed = false
-  }
+  if not set.on_loss.fills or @holder(set_id, volume) is not none { return }
+  if @spares(set.edition_id, volume).first() is some(spare) { @books[spare.id].set_id = set_id }
+}
+
+fn Shelf.withdraw_if_due(edit self, vacancy: Vacancy) {
+  proved require @is_sound() and @may_repair(vacancy)
+  claim @is_sound() and keeps_reserved(old self, self, except: none)
+
+  spec was = old @sets[vacancy.set_id]
+  spec is_due = (old self).holder(vacancy.set_id, vacancy.volume) is none
+    and (was.on_loss is :fill_or_withdraw | :withdraw or (old self).is_empty_set(vacancy.set_id))
+  claim @sets.get(vacancy.set_id) == BookSet { ..was, is_listed: was.is_listed and not is_due }
+
+  Vacancy { set_id, volume, .. } = vacancy
+  if @holder(set_id, volume) is not none { return }
+  if @sets[set_id].on_loss.withdraws or @is_empty_set(set_id) { @sets[set_id].is_listed = false }
 }
 
 // A book that turned out to be another volume goes back, if its set lacks that one. That comes
-// first, so that two books whose numbers were swapped need no spares.
+// first, so that two books whose numbers were swapped need no spares. Withdrawing comes last, since
+// a set that's empty now may yet be filled.
 fn Shelf.repair_all(edit self, vacancies: [Vacancy]) {
   proved require @is_sound() and every vacancy in vacancies { @may_repair(vacancy) }
 
@@ -118,5 +121,6 @@ fn Shelf.repair_all(edit self, vacancies: [Vacancy]) {
     }
   }
 
-  for vacancy in vacancies { @repair(vacancy) }
+  for vacancy in vacancies { @fill(vacancy) }
+  for vacancy in vacancies { @withdraw_if_due(vacancy) }
 }

@@ -40,5 +40,5 @@ fn Shelf.remove_book(edit self, id: Int) {
   if @is_reserved(book) { fail Refusal.reserved }
   vacancy = book.vacancy(id)
   @books.swap_remove(id)
-  if vacancy is some(gap) { @repair(gap) }
+  if vacancy is some(gap) { @repair_all([gap]) }
 }
