@@ -126,12 +126,20 @@ pub fn Shelf.apply(edit self, command: Command) {
     (old self).buyer_of(listing) == buyer_id
   }
 
+  // The sale of what's reserved goes through whenever it's ready.
+  claim if command is :sell_reserved(listing, buyer_id) {
+    succeeds == (old self).is_ready_for(listing, buyer_id)
+  }
+
   // Nothing is sold to a buyer while they have a report to answer.
   claim if succeeds and command is :sell_reserved(listing, _) {
     every id, book in old @books {
       if listing.covers(id, book) { book.report is none }
     }
   }
+
+  // A sale takes exactly what was sold, and nothing else ever leaves the stock unasked.
+  claim if succeeds { accounts_for_stock(old self, self, command) }
 
   match command {
     :add_book(id, facts, price) => @add_book(id, facts, price)

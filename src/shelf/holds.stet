@@ -45,6 +45,7 @@ pub fn Shelf.available_terms(self, listing: Listing) -> Terms? {
 fn Shelf.reserve(edit self, listing: Listing, buyer_id: Int, agreed: Terms) {
   proved require @is_sound()
   claim if succeeds { @is_sound() and keeps_reserved(old self, self, except: none) }
+  claim if succeeds { has_same_stock(old self, self) }
 
   claim succeeds == ((old self).available_terms(listing) == agreed)
 
@@ -85,10 +86,18 @@ fn Shelf.release(edit self, listing: Listing, buyer_id: Int) {
     @is_sound() and keeps_reserved(old self, self, except: listing)
   }
 
+  claim if succeeds and (old self).reported_in(listing).is_empty() {
+    only_frees(old self, self, listing)
+  }
+
+  claim succeeds == ((old self).buyer_of(listing) == buyer_id)
+  claim if succeeds { has_same_stock(old self, self) }
+
   if @buyer_of(listing) != buyer_id { fail Refusal.not_reserved }
   reported = @reported_in(listing)
   @mark_buyer(listing, none)
 
+  spec freed = self
   var vacancies = List<Vacancy>()
   for at, id in reported {
     invariant @has_sound_sets() and keeps_reserved(old self, self, except: listing)
@@ -97,6 +106,8 @@ fn Shelf.release(edit self, listing: Listing, buyer_id: Int) {
       book.report is none or @is_reserved(book) or reported[at..].has(each)
     }
 
+    invariant has_same_stock(old self, self)
+    invariant if reported.is_empty() { vacancies.is_empty() and identical(self, freed) }
     invariant every gap in vacancies { @may_repair(gap) }
 
     if @restate(id, @books[id].latest_facts()) is some(vacancy) { vacancies.push(vacancy) }
@@ -121,6 +132,8 @@ fn Shelf.accept(edit self, listing: Listing, buyer_id: Int, agreed: Terms) {
     @is_sound() and keeps_reserved(old self, self, except: listing)
   }
 
+  claim if succeeds { has_same_stock(old self, self) }
+
   if @reported_in(listing).is_empty() { fail Refusal.nothing_to_accept }
   @release(listing, buyer_id)
   @reserve(listing, buyer_id, agreed)
@@ -130,6 +143,12 @@ fn Shelf.sell_reserved(edit self, listing: Listing, buyer_id: Int) {
   proved require @is_sound()
   claim if succeeds {
     @is_sound() and keeps_reserved(old self, self, except: listing)
+  }
+
+  claim succeeds == (old self).is_ready_for(listing, buyer_id)
+
+  claim if succeeds {
+    accounts_for_stock(old self, self, :sell_reserved(listing, buyer_id))
   }
 
   if not @reported_in(listing).is_empty() { fail Refusal.awaits_buyer }

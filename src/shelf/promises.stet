@@ -39,6 +39,17 @@ spec fn keeps_reserved(before: Shelf, after: Shelf, except: Listing?) -> Bool {
   }
 }
 
+// The listing has no buyer now, and the books and sets are otherwise as they were.
+spec fn only_frees(before: Shelf, after: Shelf, listing: Listing) -> Bool {
+  keeps_sets = every id, set in before.sets {
+    after.sets.get(id) == if listing == :set(id) { BookSet { ..set, buyer_id: none } } else { set }
+  }
+
+  keeps_sets and every id, book in before.books {
+    after.books.get(id) == if listing == :book(id) { Book { ..book, buyer_id: none } } else { book }
+  }
+}
+
 // The reservation that a command cancels, sells or agrees afresh.
 spec fn Command.settles(self) -> Listing? {
   match self {
@@ -87,4 +98,88 @@ spec fn Book.is_spare_for(self, set: BookSet, volume: Int) -> Bool {
     and not @facts.is_missing
     and @facts.edition_id == set.edition_id
     and @facts.volume == volume
+}
+
+// ## Sales
+
+// The buyer has reserved the listing, it has a book, and none of its books is missing or reported.
+spec fn Shelf.is_ready_for(self, listing: Listing, buyer_id: Int) -> Bool {
+  has_a_book = any id, book in @books { listing.covers(id, book) }
+  @buyer_of(listing) == buyer_id and has_a_book and every id, book in @books {
+    if listing.covers(id, book) { book.report is none and not book.facts.is_missing }
+  }
+}
+
+// Whether the command sells or removes this book.
+spec fn Command.takes(self, id: Int, book: Book) -> Bool {
+  match self {
+    :sell_book(taken_id) | :remove_book(taken_id) | :sell_reserved(:book(taken_id), _) =>
+      id == taken_id
+    :sell_set(set_id) | :sell_reserved(:set(set_id), _) => book.set_id == set_id
+    else => false
+  }
+}
+
+// Whether the command sells this set, breaks it up or merges it into another.
+spec fn Command.ends(self, set_id: Int) -> Bool {
+  self is :sell_set(id) | :sell_reserved(:set(id), _) | :break_up_set(id) | :combine_sets(_, id, _)
+    and id == set_id
+}
+
+spec fn has_same_stock(before: Shelf, after: Shelf) -> Bool {
+  every id: Int {
+    after.books.has(id) == before.books.has(id) and after.sets.has(id) == before.sets.has(id)
+  }
+}
+
+// The books and sets that left the shelf are just those that the command names, and so are any that
+// arrived.
+spec fn accounts_for_stock(before: Shelf, after: Shelf, command: Command) -> Bool {
+  counts_books = every id: Int {
+    after.books.has(id) == match before.books.get(id) {
+      some(book) => not command.takes(id, book)
+      none => command is :add_book(new_id, _, _) and new_id == id
+    }
+  }
+
+  counts_books and every id: Int {
+    after.sets.has(id)
+      == if before.sets.has(id) {
+        not command.ends(id)
+      } else {
+        command is :add_set(new_id, _, _, _) and new_id == id
+      }
+  }
+}
+
+// `Shelf.apply` claims that a buyer's terms hold when they reserve or accept, and it claims what
+// these two require. So the terms hold until the sale, which takes exactly the copies that they
+// list.
+pub proof fn agreed_terms_last(
+  before: Shelf,
+  after: Shelf,
+  command: Command,
+  listing: Listing,
+  agreed: Terms,
+) {
+  require keeps_reserved(before, after, except: command.settles()), command.settles() != listing
+  require before.buyer_of(listing) is not none, before.has_terms(listing, agreed)
+
+  claim after.buyer_of(listing) == before.buyer_of(listing) and after.has_terms(listing, agreed)
+}
+
+pub proof fn sale_takes_agreed_copies(
+  before: Shelf,
+  after: Shelf,
+  listing: Listing,
+  buyer_id: Int,
+  agreed: Terms,
+) {
+  require accounts_for_stock(before, after, :sell_reserved(listing, buyer_id))
+  require before.has_terms(listing, agreed)
+
+  claim every item in agreed.copies { before.books.has(item.id) and not after.books.has(item.id) }
+  claim every id, _ in before.books {
+    after.books.has(id) or any item in agreed.copies { item.id == id }
+  }
 }

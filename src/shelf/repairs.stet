@@ -114,6 +114,8 @@ fn Shelf.repair_all(edit self, vacancies: [Vacancy]) {
   proved require @is_sound() and every vacancy in vacancies { @may_repair(vacancy) }
 
   claim @is_sound() and keeps_reserved(old self, self, except: none)
+  claim if vacancies.is_empty() { identical(self, old self) }
+  claim has_same_stock(old self, self)
 
   for vacancy in vacancies {
     if @objection(vacancy.book_id, vacancy.set_id) is none {

@@ -25,6 +25,7 @@ fn Shelf.join(edit self, id: Int, set_id: Int) {
 fn Shelf.arrange(edit self, set_id: Int, book_ids: [Int]) {
   proved require @is_sound() and @buyer_of(:set(set_id)) is none
   claim if succeeds { @is_sound() and keeps_reserved(old self, self, except: none) }
+  claim if succeeds { has_same_stock(old self, self) }
 
   for id, edit book in @books {
     if book.set_id == set_id and not book_ids.has(id) { book.set_id = none }
@@ -38,6 +39,9 @@ fn Shelf.arrange(edit self, set_id: Int, book_ids: [Int]) {
 fn Shelf.add_set(edit self, id: Int, edition_id: Int, volume_count: Volume, details: SetEdit) {
   proved require @is_sound()
   claim if succeeds { @is_sound() and keeps_reserved(old self, self, except: none) }
+  claim if succeeds {
+    accounts_for_stock(old self, self, :add_set(id, edition_id, volume_count, details))
+  }
 
   if @sets.has(id) { panic("a new set's id is already in use") }
   if @sets.size >= max_sets { fail Refusal.shelf_full }
@@ -54,6 +58,7 @@ pub data SetEdit is Json { copy_ids: CopyIds, price: Price, on_loss: OnLoss, is_
 fn Shelf.edit_set(edit self, id: Int, change: SetEdit) {
   proved require @is_sound()
   claim if succeeds { @is_sound() and keeps_reserved(old self, self, except: none) }
+  claim if succeeds { has_same_stock(old self, self) }
 
   SetEdit { copy_ids, price, on_loss, is_listed } = change
   set = @set(id)
@@ -75,6 +80,9 @@ fn Shelf.edit_set(edit self, id: Int, change: SetEdit) {
 fn Shelf.combine_sets(edit self, id: Int, other_id: Int, price: Price) {
   proved require @is_sound()
   claim if succeeds { @is_sound() and keeps_reserved(old self, self, except: none) }
+  claim if succeeds {
+    accounts_for_stock(old self, self, :combine_sets(id, other_id, price))
+  }
 
   if id == other_id { fail Refusal.same_set }
   if @unreserved_set(id).edition_id != @unreserved_set(other_id).edition_id {
@@ -98,6 +106,7 @@ fn Shelf.combine_sets(edit self, id: Int, other_id: Int, price: Price) {
 fn Shelf.sell_set(edit self, id: Int) {
   proved require @is_sound()
   claim if succeeds { @is_sound() and keeps_reserved(old self, self, except: none) }
+  claim if succeeds { accounts_for_stock(old self, self, :sell_set(id)) }
 
   _ = @unreserved_set(id)
   if @has_reserved_part(id) { fail Refusal.reserved }
@@ -110,6 +119,7 @@ fn Shelf.sell_set(edit self, id: Int) {
 fn Shelf.break_up_set(edit self, id: Int) {
   proved require @is_sound()
   claim if succeeds { @is_sound() and keeps_reserved(old self, self, except: none) }
+  claim if succeeds { accounts_for_stock(old self, self, :break_up_set(id)) }
 
   _ = @unreserved_set(id)
   @arrange(id, [])

@@ -4,6 +4,9 @@ part of shelf
 fn Shelf.add_book(edit self, id: Int, facts: Facts, price: Price?) {
   proved require @is_sound()
   claim if succeeds { @is_sound() and keeps_reserved(old self, self, except: none) }
+  claim if succeeds {
+    accounts_for_stock(old self, self, :add_book(id, facts, price))
+  }
 
   if @books.has(id) { panic("a new book's id is already in use") }
   if @books.size >= max_books { fail Refusal.shelf_full }
@@ -13,6 +16,7 @@ fn Shelf.add_book(edit self, id: Int, facts: Facts, price: Price?) {
 fn Shelf.edit_book(edit self, id: Int, facts: Facts, price: Price?) {
   proved require @is_sound()
   claim if succeeds { @is_sound() and keeps_reserved(old self, self, except: none) }
+  claim if succeeds { has_same_stock(old self, self) }
 
   book = @book(id)
   if book.buyer_id is not none and price != book.price { fail Refusal.reserved }
@@ -27,6 +31,7 @@ fn Shelf.edit_book(edit self, id: Int, facts: Facts, price: Price?) {
 fn Shelf.sell_book(edit self, id: Int) {
   proved require @is_sound()
   claim if succeeds { @is_sound() and keeps_reserved(old self, self, except: none) }
+  claim if succeeds { accounts_for_stock(old self, self, :sell_book(id)) }
 
   if @book(id).facts.is_missing { fail Refusal.missing }
   @remove_book(id)
@@ -35,6 +40,7 @@ fn Shelf.sell_book(edit self, id: Int) {
 fn Shelf.remove_book(edit self, id: Int) {
   proved require @is_sound()
   claim if succeeds { @is_sound() and keeps_reserved(old self, self, except: none) }
+  claim if succeeds { accounts_for_stock(old self, self, :remove_book(id)) }
 
   book = @book(id)
   if @is_reserved(book) { fail Refusal.reserved }
