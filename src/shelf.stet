@@ -2,6 +2,7 @@
 // beyond one shelf, so the rules are plain functions on this value, and `Shelf.apply` is the only
 // way to change it.
 part shelf/stock, shelf/sets, shelf/repairs, shelf/listings, shelf/holds, shelf/promises
+part shelf/repair_promises, shelf/repair_proof
 
 import json { AsText, Json }
 import sql { Row }
@@ -140,6 +141,9 @@ pub fn Shelf.apply(edit self, command: Command) {
 
   // A sale takes exactly what was sold, and nothing else ever leaves the stock unasked.
   claim if succeeds { accounts_for_stock(old self, self, command) }
+
+  // Whenever a book is lost, its set is repaired as the seller chose, and no other set changes.
+  claim if succeeds and command.may_lose_a_book() { repairs_every_set(old self, self) }
 
   match command {
     :add_book(id, facts, price) => @add_book(id, facts, price)

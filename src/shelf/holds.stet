@@ -45,6 +45,7 @@ pub fn Shelf.available_terms(self, listing: Listing) -> Terms? {
 fn Shelf.reserve(edit self, listing: Listing, buyer_id: Int, agreed: Terms) {
   proved require @is_sound()
   claim if succeeds { @is_sound() and keeps_reserved(old self, self, except: none) }
+  claim if succeeds { only_frees(self, old self, listing) }
   claim if succeeds { has_same_stock(old self, self) }
 
   claim succeeds == ((old self).available_terms(listing) == agreed)
@@ -86,6 +87,8 @@ fn Shelf.release(edit self, listing: Listing, buyer_id: Int) {
     @is_sound() and keeps_reserved(old self, self, except: listing)
   }
 
+  claim if succeeds { repairs_every_set(old self, self) }
+
   claim if succeeds and (old self).reported_in(listing).is_empty() {
     only_frees(old self, self, listing)
   }
@@ -98,22 +101,13 @@ fn Shelf.release(edit self, listing: Listing, buyer_id: Int) {
   @mark_buyer(listing, none)
 
   spec freed = self
-  var vacancies = List<Vacancy>()
-  for at, id in reported {
-    invariant @has_sound_sets() and keeps_reserved(old self, self, except: listing)
-    invariant every each in reported { @books.get(each) is some(book) and not @is_reserved(book) }
-    invariant every each, book in @books {
-      book.report is none or @is_reserved(book) or reported[at..].has(each)
-    }
-
-    invariant has_same_stock(old self, self)
-    invariant if reported.is_empty() { vacancies.is_empty() and identical(self, freed) }
-    invariant every gap in vacancies { @may_repair(gap) }
-
-    if @restate(id, @books[id].latest_facts()) is some(vacancy) { vacancies.push(vacancy) }
-  }
+  vacancies = @restate_all(reported)
+  spec opened = self
+  proof restating_settles(old self, freed, opened, listing, reported, vacancies)
+  proof settling_is_safe(old self, opened, listing)
 
   @repair_all(vacancies)
+  proof mending_repairs(old self, opened, self, vacancies)
 }
 
 // Returns the shelf as it would be if the reservation ended. What the listing offers there is what
@@ -132,11 +126,15 @@ fn Shelf.accept(edit self, listing: Listing, buyer_id: Int, agreed: Terms) {
     @is_sound() and keeps_reserved(old self, self, except: listing)
   }
 
+  claim if succeeds { repairs_every_set(old self, self) }
+
   claim if succeeds { has_same_stock(old self, self) }
 
   if @reported_in(listing).is_empty() { fail Refusal.nothing_to_accept }
   @release(listing, buyer_id)
+  spec repaired = self
   @reserve(listing, buyer_id, agreed)
+  proof reserving_keeps_repairs(old self, repaired, self, listing)
 }
 
 fn Shelf.sell_reserved(edit self, listing: Listing, buyer_id: Int) {
@@ -144,6 +142,8 @@ fn Shelf.sell_reserved(edit self, listing: Listing, buyer_id: Int) {
   claim if succeeds {
     @is_sound() and keeps_reserved(old self, self, except: listing)
   }
+
+  claim if succeeds and listing is :book(_) { repairs_every_set(old self, self) }
 
   claim succeeds == (old self).is_ready_for(listing, buyer_id)
 
@@ -153,8 +153,24 @@ fn Shelf.sell_reserved(edit self, listing: Listing, buyer_id: Int) {
 
   if not @reported_in(listing).is_empty() { fail Refusal.awaits_buyer }
   @release(listing, buyer_id)
+  prove only_frees(old self, self, listing)
+  prove if listing is :book(id) { @books.get(id) is some(book) and not @is_reserved(book) }
   match listing {
-    :book(id) => @sell_book(id)
-    :set(id) => @sell_set(id)
+    :book(id) => {
+      spec freed = self
+      prove if (old self).is_ready_for(listing, buyer_id) {
+        (old @books).get(id) is some(book) and not book.facts.is_missing
+      }
+
+      @sell_book(id)
+      proof freeing_keeps_repairs(old self, freed, self, id)
+    }
+    :set(id) => {
+      prove @books == old @books
+      prove @sets.get(id) is some(set) and set.buyer_id is none
+      prove not @has_reserved_part(id)
+      prove @is_empty_set(id) == (old self).is_empty_set(id)
+      @sell_set(id)
+    }
   }
 }

@@ -40,6 +40,23 @@ fn Shelf.restate(edit self, id: Int, facts: Facts) -> Vacancy? {
   vacancy
 }
 
+// Takes these books' reports as true, and returns the places that they leave.
+fn Shelf.restate_all(edit self, ids: [Int]) -> List<Vacancy> {
+  proved require every id in ids { @books.has(id) }
+  claim restates(old self, self, ids, result)
+  claim if ids.is_empty() { result.is_empty() and identical(self, old self) }
+
+  var vacancies = List<Vacancy>()
+  for at, id in ids {
+    invariant restates(old self, self, ids[..at], vacancies)
+    invariant if at == 0 { vacancies.is_empty() and identical(self, old self) }
+
+    if @restate(id, @books[id].latest_facts()) is some(vacancy) { vacancies.push(vacancy) }
+  }
+
+  vacancies
+}
+
 fn Book.is_spare(self) -> Bool {
   @set_id is none and @buyer_id is none and not @facts.is_missing
 }
@@ -57,6 +74,15 @@ pub fn Shelf.spares(self, edition_id: Int, volume: Int) -> List<Item> {
     not (book.is_spare() and book.facts.edition_id == edition_id and book.facts.volume == volume)
   }
 
+  claim if result.first() is some(best) {
+    every id, book in @books {
+      if book.is_spare() and book.facts.edition_id == edition_id and book.facts.volume == volume {
+        book.facts.condition.rank < @books[best.id].facts.condition.rank
+          or (book.facts.condition.rank == @books[best.id].facts.condition.rank and id >= best.id)
+      }
+    }
+  }
+
   var items = List<Item>()
   for id, book in @books {
     if book.is_spare() and book.facts.edition_id == edition_id and book.facts.volume == volume {
@@ -64,7 +90,23 @@ pub fn Shelf.spares(self, edition_id: Int, volume: Int) -> List<Item> {
     }
   }
 
-  items.sorted_by(item => (-item.condition.rank, item.id))
+  ranked = items.sorted_by(item => (-item.condition.rank, item.id))
+  prove every item in ranked {
+    @books.get(item.id) is some(book) and item.condition == book.facts.condition
+  }
+
+  prove every id, book in @books {
+    if book.is_spare() and book.facts.edition_id == edition_id and book.facts.volume == volume {
+      ranked.has(book.as_item(id))
+    }
+  }
+
+  prove every item in ranked {
+    item.condition.rank < ranked[0].condition.rank
+      or (item.condition.rank == ranked[0].condition.rank and item.id >= ranked[0].id)
+  }
+
+  ranked
 }
 
 fn Shelf.fill(edit self, vacancy: Vacancy) {
@@ -85,6 +127,17 @@ fn Shelf.fill(edit self, vacancy: Vacancy) {
   // No other set is robbed to fill it.
   claim every id, book in old @books {
     if book.set_id is not none { @books.get(id) == book }
+  }
+
+  claim only_places_books(old self, self) and identical(@sets, old @sets)
+  claim is_filled(old self, self, vacancy)
+  claim every id, now in @books {
+    if (old @books).get(id) is some(book) and book.set_id != now.set_id {
+      now.set_id == vacancy.set_id
+        and was.wants_spares()
+        and book.is_spare_for(was, vacancy.volume)
+        and @has_no_better_spare(was, id, now.facts)
+    }
   }
 
   Vacancy { set_id, volume, .. } = vacancy
@@ -112,17 +165,42 @@ fn Shelf.withdraw_if_due(edit self, vacancy: Vacancy) {
 // a set that's empty now may yet be filled.
 fn Shelf.repair_all(edit self, vacancies: [Vacancy]) {
   proved require @is_sound() and every vacancy in vacancies { @may_repair(vacancy) }
+  proved require are_in_one_set(vacancies)
 
   claim @is_sound() and keeps_reserved(old self, self, except: none)
+  claim only_places_books(old self, self)
   claim if vacancies.is_empty() { identical(self, old self) }
-  claim has_same_stock(old self, self)
+  claim mends(old self, self, vacancies)
 
-  for vacancy in vacancies {
+  for at, vacancy in vacancies {
+    invariant only_places_books(old self, self) and identical(@sets, old @sets)
+    invariant every id, now in @books {
+      if now.set_id is some(set_id) {
+        (old self).is_member(id, set_id) or has_left(vacancies, id, set_id)
+      }
+    }
+
+    invariant every gap in vacancies[..at] { is_put_back(old self, self, vacancies, gap) }
+
     if @objection(vacancy.book_id, vacancy.set_id) is none {
       @books[vacancy.book_id].set_id = vacancy.set_id
     }
   }
 
-  for vacancy in vacancies { @fill(vacancy) }
-  for vacancy in vacancies { @withdraw_if_due(vacancy) }
+  for at, vacancy in vacancies {
+    invariant only_places_books(old self, self) and identical(@sets, old @sets)
+    invariant admits_fairly(old self, self, vacancies)
+    invariant every gap in vacancies { is_put_back(old self, self, vacancies, gap) }
+    invariant every gap in vacancies[..at] { is_filled(old self, self, gap) }
+
+    @fill(vacancy)
+  }
+
+  spec filled = self
+  for at, vacancy in vacancies {
+    invariant identical(@books, filled.books) and has_same_stock(old self, self)
+    invariant withdraws_as_due(old self, self, vacancies[..at])
+
+    @withdraw_if_due(vacancy)
+  }
 }

@@ -106,6 +106,11 @@ fn Shelf.combine_sets(edit self, id: Int, other_id: Int, price: Price) {
 fn Shelf.sell_set(edit self, id: Int) {
   proved require @is_sound()
   claim if succeeds { @is_sound() and keeps_reserved(old self, self, except: none) }
+  claim succeeds
+    == ((old @sets).get(id) is some(set)
+      and set.buyer_id is none
+      and not (old self).has_reserved_part(id)
+      and not (old self).is_empty_set(id))
   claim if succeeds { accounts_for_stock(old self, self, :sell_set(id)) }
 
   _ = @unreserved_set(id)

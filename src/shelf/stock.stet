@@ -16,6 +16,7 @@ fn Shelf.add_book(edit self, id: Int, facts: Facts, price: Price?) {
 fn Shelf.edit_book(edit self, id: Int, facts: Facts, price: Price?) {
   proved require @is_sound()
   claim if succeeds { @is_sound() and keeps_reserved(old self, self, except: none) }
+  claim if succeeds { repairs_every_set(old self, self) }
   claim if succeeds { has_same_stock(old self, self) }
 
   book = @book(id)
@@ -24,13 +25,20 @@ fn Shelf.edit_book(edit self, id: Int, facts: Facts, price: Price?) {
   if @is_reserved(book) {
     @books[id].report = if facts == book.facts { none } else { AsText(facts) }
   } else if @restate(id, facts) is some(vacancy) {
+    spec opened = self
     @repair_all([vacancy])
+    proof mending_repairs(old self, opened, self, [vacancy])
   }
 }
 
 fn Shelf.sell_book(edit self, id: Int) {
   proved require @is_sound()
   claim if succeeds { @is_sound() and keeps_reserved(old self, self, except: none) }
+  claim succeeds
+    == ((old @books).get(id) is some(book)
+      and not (old self).is_reserved(book)
+      and not book.facts.is_missing)
+  claim if succeeds { repairs_every_set(old self, self) }
   claim if succeeds { accounts_for_stock(old self, self, :sell_book(id)) }
 
   if @book(id).facts.is_missing { fail Refusal.missing }
@@ -40,11 +48,17 @@ fn Shelf.sell_book(edit self, id: Int) {
 fn Shelf.remove_book(edit self, id: Int) {
   proved require @is_sound()
   claim if succeeds { @is_sound() and keeps_reserved(old self, self, except: none) }
+  claim succeeds == ((old @books).get(id) is some(book) and not (old self).is_reserved(book))
+  claim if succeeds { repairs_every_set(old self, self) }
   claim if succeeds { accounts_for_stock(old self, self, :remove_book(id)) }
 
   book = @book(id)
   if @is_reserved(book) { fail Refusal.reserved }
   vacancy = book.vacancy(id)
   @books.swap_remove(id)
-  if vacancy is some(gap) { @repair_all([gap]) }
+  if vacancy is some(gap) {
+    spec opened = self
+    @repair_all([gap])
+    proof mending_repairs(old self, opened, self, [gap])
+  }
 }
