@@ -145,6 +145,12 @@ pub fn Shelf.apply(edit self, command: Command) {
   // Whenever a book is lost, its set is repaired as the seller chose, and no other set changes.
   claim if succeeds and command.may_lose_a_book() { repairs_every_set(old self, self) }
 
+  // Any other command only changes the sets that it names.
+  claim if succeeds and not command.may_lose_a_book() { leaves_other_sets(old self, self, command) }
+
+  // A correction is always recorded, and nothing else changes what's said of a book.
+  claim if succeeds { records_descriptions(old self, self, command) }
+
   match command {
     :add_book(id, facts, price) => @add_book(id, facts, price)
     :edit_book(id, facts, price) => @edit_book(id, facts, price)

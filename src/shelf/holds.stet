@@ -45,6 +45,11 @@ pub fn Shelf.available_terms(self, listing: Listing) -> Terms? {
 fn Shelf.reserve(edit self, listing: Listing, buyer_id: Int, agreed: Terms) {
   proved require @is_sound()
   claim if succeeds { @is_sound() and keeps_reserved(old self, self, except: none) }
+  claim if succeeds { keeps_descriptions(old self, self) }
+  claim if succeeds {
+    leaves_other_sets(old self, self, :reserve(listing, buyer_id, agreed))
+  }
+
   claim if succeeds { only_frees(self, old self, listing) }
   claim if succeeds { has_same_stock(old self, self) }
 
@@ -87,6 +92,8 @@ fn Shelf.release(edit self, listing: Listing, buyer_id: Int) {
     @is_sound() and keeps_reserved(old self, self, except: listing)
   }
 
+  claim if succeeds { keeps_descriptions(old self, self) }
+
   claim if succeeds { repairs_every_set(old self, self) }
 
   claim if succeeds and (old self).reported_in(listing).is_empty() {
@@ -126,6 +133,8 @@ fn Shelf.accept(edit self, listing: Listing, buyer_id: Int, agreed: Terms) {
     @is_sound() and keeps_reserved(old self, self, except: listing)
   }
 
+  claim if succeeds { keeps_descriptions(old self, self) }
+
   claim if succeeds { repairs_every_set(old self, self) }
 
   claim if succeeds { has_same_stock(old self, self) }
@@ -142,6 +151,9 @@ fn Shelf.sell_reserved(edit self, listing: Listing, buyer_id: Int) {
   claim if succeeds {
     @is_sound() and keeps_reserved(old self, self, except: listing)
   }
+
+  claim if succeeds { keeps_descriptions(old self, self) }
+  claim if succeeds and listing is :set(id) { leaves_other_sets(old self, self, :sell_set(id)) }
 
   claim if succeeds and listing is :book(_) { repairs_every_set(old self, self) }
 

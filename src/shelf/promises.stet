@@ -100,6 +100,29 @@ spec fn Book.is_spare_for(self, set: BookSet, volume: Int) -> Bool {
     and @facts.volume == volume
 }
 
+// Each book has the price and the latest facts that its seller last gave it.
+spec fn records_descriptions(before: Shelf, after: Shelf, command: Command) -> Bool {
+  every id, now in after.books {
+    if command is :add_book(named, facts, price) | :edit_book(named, facts, price) and named == id {
+      now.is_described_as(facts, price)
+    } else {
+      before.books.get(id) is some(was)
+        and now.is_described_as(was.report?.value else was.facts, was.price)
+    }
+  }
+}
+
+spec fn keeps_descriptions(before: Shelf, after: Shelf) -> Bool {
+  every id, now in after.books {
+    before.books.get(id) is some(was)
+      and now.is_described_as(was.report?.value else was.facts, was.price)
+  }
+}
+
+spec fn Book.is_described_as(self, facts: Facts, price: Price?) -> Bool {
+  (@report?.value else @facts) == facts and @price == price
+}
+
 // ## Sales
 
 // The buyer has reserved the listing, it has a book, and none of its books is missing or reported.

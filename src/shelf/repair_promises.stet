@@ -110,3 +110,22 @@ spec fn Command.may_lose_a_book(self) -> Bool {
     | :accept(_, _, _)
     | :sell_reserved(:book(_), _)
 }
+
+// Whether the seller is editing this set, merging another into it, or ending it.
+spec fn Command.rearranges(self, set_id: Int) -> Bool {
+  @ends(set_id) or (self is :edit_set(id, _) | :combine_sets(id, _, _) and id == set_id)
+}
+
+// The set has the same books, price and choice, and is no more or less withdrawn.
+spec fn leaves_set_alone(before: Shelf, after: Shelf, id: Int, set: BookSet) -> Bool {
+  after.sets.get(id) is some(now)
+    and now == BookSet { ..set, buyer_id: now.buyer_id }
+    and has_books_of(before, after, id)
+    and has_books_of(after, before, id)
+}
+
+spec fn leaves_other_sets(before: Shelf, after: Shelf, command: Command) -> Bool {
+  every id, set in before.sets {
+    command.rearranges(id) or leaves_set_alone(before, after, id, set)
+  }
+}

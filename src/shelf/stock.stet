@@ -5,6 +5,14 @@ fn Shelf.add_book(edit self, id: Int, facts: Facts, price: Price?) {
   proved require @is_sound()
   claim if succeeds { @is_sound() and keeps_reserved(old self, self, except: none) }
   claim if succeeds {
+    records_descriptions(old self, self, :add_book(id, facts, price))
+  }
+
+  claim if succeeds {
+    leaves_other_sets(old self, self, :add_book(id, facts, price))
+  }
+
+  claim if succeeds {
     accounts_for_stock(old self, self, :add_book(id, facts, price))
   }
 
@@ -16,6 +24,10 @@ fn Shelf.add_book(edit self, id: Int, facts: Facts, price: Price?) {
 fn Shelf.edit_book(edit self, id: Int, facts: Facts, price: Price?) {
   proved require @is_sound()
   claim if succeeds { @is_sound() and keeps_reserved(old self, self, except: none) }
+  claim if succeeds {
+    records_descriptions(old self, self, :edit_book(id, facts, price))
+  }
+
   claim if succeeds { repairs_every_set(old self, self) }
   claim if succeeds { has_same_stock(old self, self) }
 
@@ -34,6 +46,7 @@ fn Shelf.edit_book(edit self, id: Int, facts: Facts, price: Price?) {
 fn Shelf.sell_book(edit self, id: Int) {
   proved require @is_sound()
   claim if succeeds { @is_sound() and keeps_reserved(old self, self, except: none) }
+  claim if succeeds { keeps_descriptions(old self, self) }
   claim succeeds
     == ((old @books).get(id) is some(book)
       and not (old self).is_reserved(book)
@@ -48,6 +61,7 @@ fn Shelf.sell_book(edit self, id: Int) {
 fn Shelf.remove_book(edit self, id: Int) {
   proved require @is_sound()
   claim if succeeds { @is_sound() and keeps_reserved(old self, self, except: none) }
+  claim if succeeds { keeps_descriptions(old self, self) }
   claim succeeds == ((old @books).get(id) is some(book) and not (old self).is_reserved(book))
   claim if succeeds { repairs_every_set(old self, self) }
   claim if succeeds { accounts_for_stock(old self, self, :remove_book(id)) }
