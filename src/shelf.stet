@@ -119,6 +119,19 @@ pub fn Shelf.apply(edit self, command: Command) {
     @buyer_of(listing) == buyer_id and @has_terms(listing, terms)
   }
 
+  // What's on sale can always be reserved on the terms that it shows, and nothing else can.
+  claim if command is :reserve(listing, _, terms) {
+    succeeds == ((old self).available_terms(listing) == terms)
+  }
+
+  // Nothing is reserved unasked, and a reservation can always be canceled.
+  claim if succeeds { reserves_nothing(old self, self, except: command.reserves()) }
+  claim if command is :release(listing, buyer_id) and (old self).buyer_of(listing) == buyer_id {
+    succeeds and @buyer_of(listing) is none
+  }
+
+  claim if succeeds and (old self).lists_reserved_sets() { @lists_reserved_sets() }
+
   // A command can only settle the reservation of the buyer that it names.
   claim if succeeds
       and command is :release(listing, buyer_id)

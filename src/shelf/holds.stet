@@ -21,6 +21,7 @@ fn Shelf.mark_buyer(edit self, listing: Listing, buyer_id: Int?) {
 // Returns what a buyer could reserve now, or none if the listing isn't available.
 pub fn Shelf.available_terms(self, listing: Listing) -> Terms? {
   claim if result is some(terms) { @has_terms(listing, terms) }
+  claim (result is not none) == @is_on_sale(listing)
 
   // No listing offers a book that's reserved, whether by itself or in its set.
   claim if result is not none {
@@ -45,6 +46,8 @@ pub fn Shelf.available_terms(self, listing: Listing) -> Terms? {
 fn Shelf.reserve(edit self, listing: Listing, buyer_id: Int, agreed: Terms) {
   proved require @is_sound()
   claim if succeeds { @is_sound() and keeps_reserved(old self, self, except: none) }
+  claim if succeeds and listing is :set(id) { @sets.get(id) is some(set) and set.is_listed }
+  claim if succeeds { reserves_nothing(old self, self, except: listing) }
   claim if succeeds { keeps_descriptions(old self, self) }
   claim if succeeds {
     leaves_other_sets(old self, self, :reserve(listing, buyer_id, agreed))
@@ -92,6 +95,10 @@ fn Shelf.release(edit self, listing: Listing, buyer_id: Int) {
     @is_sound() and keeps_reserved(old self, self, except: listing)
   }
 
+  claim if succeeds {
+    reserves_nothing(old self, self, except: none) and @buyer_of(listing) is none
+  }
+
   claim if succeeds { keeps_descriptions(old self, self) }
 
   claim if succeeds { repairs_every_set(old self, self) }
@@ -133,6 +140,9 @@ fn Shelf.accept(edit self, listing: Listing, buyer_id: Int, agreed: Terms) {
     @is_sound() and keeps_reserved(old self, self, except: listing)
   }
 
+  claim if succeeds and listing is :set(id) { @sets.get(id) is some(set) and set.is_listed }
+  claim if succeeds { reserves_nothing(old self, self, except: listing) }
+
   claim if succeeds { keeps_descriptions(old self, self) }
 
   claim if succeeds { repairs_every_set(old self, self) }
@@ -151,6 +161,8 @@ fn Shelf.sell_reserved(edit self, listing: Listing, buyer_id: Int) {
   claim if succeeds {
     @is_sound() and keeps_reserved(old self, self, except: listing)
   }
+
+  claim if succeeds { reserves_nothing(old self, self, except: none) }
 
   claim if succeeds { keeps_descriptions(old self, self) }
   claim if succeeds and listing is :set(id) { leaves_other_sets(old self, self, :sell_set(id)) }

@@ -123,6 +123,48 @@ spec fn Book.is_described_as(self, facts: Facts, price: Price?) -> Bool {
   (@report?.value else @facts) == facts and @price == price
 }
 
+// ## What's on sale
+
+// A book is on sale if it has a price and isn't missing, and a set if it isn't withdrawn, unless a
+// reservation overlaps it.
+spec fn Shelf.is_on_sale(self, listing: Listing) -> Bool {
+  is_offered = match listing {
+    :book(id) =>
+      @books.get(id) is some(book) and book.price is not none and not book.facts.is_missing
+    :set(id) => @sets.get(id) is some(set) and set.is_listed and set.buyer_id is none
+  }
+
+  is_offered and every id, book in @books {
+    if listing.covers(id, book) {
+      book.buyer_id is none
+        and every set_id, set in @sets { book.set_id != set_id or set.buyer_id is none }
+    }
+  }
+}
+
+// The market's SQL looks for reserved sets among the listed ones.
+spec fn Shelf.lists_reserved_sets(self) -> Bool {
+  every _, set in @sets { set.buyer_id is none or set.is_listed }
+}
+
+// Nothing has a buyer that it didn't have before, apart from one listing if that's given.
+spec fn reserves_nothing(before: Shelf, after: Shelf, except: Listing?) -> Bool {
+  spares_sets = every id, set in after.sets {
+    set.buyer_id is none or except == Listing.set(id) or before.buyer_of(:set(id)) == set.buyer_id
+  }
+
+  spares_sets and every id, book in after.books {
+    book.buyer_id is none
+      or except == Listing.book(id)
+      or before.buyer_of(:book(id)) == book.buyer_id
+  }
+}
+
+// The listing that a command reserves, or agrees afresh.
+spec fn Command.reserves(self) -> Listing? {
+  if self is :reserve(listing, _, _) | :accept(listing, _, _) { listing } else { none }
+}
+
 // ## Sales
 
 // The buyer has reserved the listing, it has a book, and none of its books is missing or reported.

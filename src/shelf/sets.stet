@@ -25,6 +25,7 @@ fn Shelf.join(edit self, id: Int, set_id: Int) {
 fn Shelf.arrange(edit self, set_id: Int, book_ids: [Int]) {
   proved require @is_sound() and @buyer_of(:set(set_id)) is none
   claim if succeeds { @is_sound() and keeps_reserved(old self, self, except: none) }
+  claim if succeeds { reserves_nothing(old self, self, except: none) }
   claim if succeeds { keeps_descriptions(old self, self) }
   claim if succeeds { leaves_other_sets(old self, self, :break_up_set(set_id)) }
   claim if succeeds { has_same_stock(old self, self) }
@@ -41,6 +42,7 @@ fn Shelf.arrange(edit self, set_id: Int, book_ids: [Int]) {
 fn Shelf.add_set(edit self, id: Int, edition_id: Int, volume_count: Volume, details: SetEdit) {
   proved require @is_sound()
   claim if succeeds { @is_sound() and keeps_reserved(old self, self, except: none) }
+  claim if succeeds { reserves_nothing(old self, self, except: none) }
   claim if succeeds { keeps_descriptions(old self, self) }
   claim if succeeds {
     leaves_other_sets(old self, self, :add_set(id, edition_id, volume_count, details))
@@ -65,6 +67,7 @@ pub data SetEdit is Json { copy_ids: CopyIds, price: Price, on_loss: OnLoss, is_
 fn Shelf.edit_set(edit self, id: Int, change: SetEdit) {
   proved require @is_sound()
   claim if succeeds { @is_sound() and keeps_reserved(old self, self, except: none) }
+  claim if succeeds { reserves_nothing(old self, self, except: none) }
   claim if succeeds { keeps_descriptions(old self, self) }
   claim if succeeds { leaves_other_sets(old self, self, :edit_set(id, change)) }
   claim if succeeds { has_same_stock(old self, self) }
@@ -89,6 +92,7 @@ fn Shelf.edit_set(edit self, id: Int, change: SetEdit) {
 fn Shelf.combine_sets(edit self, id: Int, other_id: Int, price: Price) {
   proved require @is_sound()
   claim if succeeds { @is_sound() and keeps_reserved(old self, self, except: none) }
+  claim if succeeds { reserves_nothing(old self, self, except: none) }
   claim if succeeds { keeps_descriptions(old self, self) }
   claim if succeeds {
     leaves_other_sets(old self, self, :combine_sets(id, other_id, price))
@@ -120,6 +124,7 @@ fn Shelf.combine_sets(edit self, id: Int, other_id: Int, price: Price) {
 fn Shelf.sell_set(edit self, id: Int) {
   proved require @is_sound()
   claim if succeeds { @is_sound() and keeps_reserved(old self, self, except: none) }
+  claim if succeeds { reserves_nothing(old self, self, except: none) }
   claim if succeeds { keeps_descriptions(old self, self) }
   claim if succeeds { leaves_other_sets(old self, self, :sell_set(id)) }
   claim succeeds
@@ -140,6 +145,7 @@ fn Shelf.sell_set(edit self, id: Int) {
 fn Shelf.break_up_set(edit self, id: Int) {
   proved require @is_sound()
   claim if succeeds { @is_sound() and keeps_reserved(old self, self, except: none) }
+  claim if succeeds { reserves_nothing(old self, self, except: none) }
   claim if succeeds { keeps_descriptions(old self, self) }
   claim if succeeds { leaves_other_sets(old self, self, :break_up_set(id)) }
   claim if succeeds { accounts_for_stock(old self, self, :break_up_set(id)) }

@@ -4,6 +4,7 @@ part of shelf
 fn Shelf.add_book(edit self, id: Int, facts: Facts, price: Price?) {
   proved require @is_sound()
   claim if succeeds { @is_sound() and keeps_reserved(old self, self, except: none) }
+  claim if succeeds { reserves_nothing(old self, self, except: none) }
   claim if succeeds {
     records_descriptions(old self, self, :add_book(id, facts, price))
   }
@@ -24,6 +25,7 @@ fn Shelf.add_book(edit self, id: Int, facts: Facts, price: Price?) {
 fn Shelf.edit_book(edit self, id: Int, facts: Facts, price: Price?) {
   proved require @is_sound()
   claim if succeeds { @is_sound() and keeps_reserved(old self, self, except: none) }
+  claim if succeeds { reserves_nothing(old self, self, except: none) }
   claim if succeeds {
     records_descriptions(old self, self, :edit_book(id, facts, price))
   }
@@ -46,6 +48,7 @@ fn Shelf.edit_book(edit self, id: Int, facts: Facts, price: Price?) {
 fn Shelf.sell_book(edit self, id: Int) {
   proved require @is_sound()
   claim if succeeds { @is_sound() and keeps_reserved(old self, self, except: none) }
+  claim if succeeds { reserves_nothing(old self, self, except: none) }
   claim if succeeds { keeps_descriptions(old self, self) }
   claim succeeds
     == ((old @books).get(id) is some(book)
@@ -61,6 +64,7 @@ fn Shelf.sell_book(edit self, id: Int) {
 fn Shelf.remove_book(edit self, id: Int) {
   proved require @is_sound()
   claim if succeeds { @is_sound() and keeps_reserved(old self, self, except: none) }
+  claim if succeeds { reserves_nothing(old self, self, except: none) }
   claim if succeeds { keeps_descriptions(old self, self) }
   claim succeeds == ((old @books).get(id) is some(book) and not (old self).is_reserved(book))
   claim if succeeds { repairs_every_set(old self, self) }
