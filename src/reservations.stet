@@ -179,6 +179,14 @@ fn offer_on(stock: Shelf, listing: Listing) -> Offer? {
 }
 
 fn accept(member: SignedIn<Text>, edit tx: Tx, id: Int, terms: Terms) -> Reservation {
+  // Only its buyer agrees to a change, and only to the terms that they sent.
+  claim before change_shelf(_, held, command) {
+    held.state is :open
+      and access.id_of(member) == held.buyer_id
+      and command is :accept(_, _, agreed)
+      and agreed == terms
+  }
+
   reservation = open_reservation(edit tx, member, id)
   if access.id_of(member) != reservation.buyer_id {
     fail error.forbidden("Only the buyer can accept a change.", "not_the_buyer")
@@ -197,6 +205,16 @@ fn end_as(edit tx: Tx, member: SignedIn<Text>, id: Int, state: State) -> Reserva
 }
 
 fn cancel(member: SignedIn<Text>, edit tx: Tx, id: Int) -> Reservation {
+  // While it's firm, only its buyer cancels it.
+  claim before change_shelf(_, held, command) {
+    held.state is :open
+      and command is :release(_, _)
+      and (access.id_of(member) == held.buyer_id
+        or (access.id_of(member) == held.seller_id
+          and last Clock.now returned now
+          and now >= held.firm_until))
+  }
+
   reservation = open_reservation(edit tx, member, id)
   if not reservation.may_cancel(access.id_of(member), Clock.now()) {
     fail error.forbidden("Only the buyer can cancel before {reservation.firm_until}.", "still_firm")
@@ -207,6 +225,13 @@ fn cancel(member: SignedIn<Text>, edit tx: Tx, id: Int) -> Reservation {
 }
 
 fn record_sale(member: SignedIn<Text>, edit tx: Tx, id: Int) -> Reservation {
+  // Only its seller records the sale.
+  claim before change_shelf(_, held, command) {
+    held.state is :open
+      and access.id_of(member) == held.seller_id
+      and command is :sell_reserved(_, _)
+  }
+
   reservation = open_reservation(edit tx, member, id)
   if access.id_of(member) != reservation.seller_id {
     fail error.forbidden("Only the seller can record the sale.", "not_the_seller")
