@@ -130,6 +130,7 @@ pub fn Shelf.apply(edit self, command: Command) {
     succeeds and @buyer_of(listing) is none
   }
 
+  // The market's SQL relies on this.
   claim if succeeds and (old self).lists_reserved_sets() { @lists_reserved_sets() }
 
   // A command can only settle the reservation of the buyer that it names.

@@ -55,7 +55,6 @@ fn Shelf.reserve(edit self, listing: Listing, buyer_id: Int, agreed: Terms) {
 
   claim if succeeds { only_frees(self, old self, listing) }
   claim if succeeds { has_same_stock(old self, self) }
-
   claim succeeds == ((old self).available_terms(listing) == agreed)
 
   terms = @available_terms(listing) else fail Refusal.unavailable
@@ -100,7 +99,6 @@ fn Shelf.release(edit self, listing: Listing, buyer_id: Int) {
   }
 
   claim if succeeds { keeps_descriptions(old self, self) }
-
   claim if succeeds { repairs_every_set(old self, self) }
 
   claim if succeeds and (old self).reported_in(listing).is_empty() {
@@ -142,11 +140,8 @@ fn Shelf.accept(edit self, listing: Listing, buyer_id: Int, agreed: Terms) {
 
   claim if succeeds and listing is :set(id) { @sets.get(id) is some(set) and set.is_listed }
   claim if succeeds { reserves_nothing(old self, self, except: listing) }
-
   claim if succeeds { keeps_descriptions(old self, self) }
-
   claim if succeeds { repairs_every_set(old self, self) }
-
   claim if succeeds { has_same_stock(old self, self) }
 
   if @reported_in(listing).is_empty() { fail Refusal.nothing_to_accept }
@@ -163,14 +158,10 @@ fn Shelf.sell_reserved(edit self, listing: Listing, buyer_id: Int) {
   }
 
   claim if succeeds { reserves_nothing(old self, self, except: none) }
-
   claim if succeeds { keeps_descriptions(old self, self) }
   claim if succeeds and listing is :set(id) { leaves_other_sets(old self, self, :sell_set(id)) }
-
   claim if succeeds and listing is :book(_) { repairs_every_set(old self, self) }
-
   claim succeeds == (old self).is_ready_for(listing, buyer_id)
-
   claim if succeeds {
     accounts_for_stock(old self, self, :sell_reserved(listing, buyer_id))
   }

@@ -70,6 +70,19 @@ spec fn withdraws_as_due(before: Shelf, after: Shelf, vacancies: [Vacancy]) -> B
   }
 }
 
+proof fn withdrawals_add_up(
+  before: Shelf,
+  earlier: Shelf,
+  after: Shelf,
+  vacancies: [Vacancy],
+  at: Int,
+) {
+  require 0 <= at < vacancies.size, identical(after.books, earlier.books)
+  require withdraws_as_due(before, earlier, vacancies[..at]),
+    withdraws_as_due(earlier, after, [vacancies[at]])
+  claim withdraws_as_due(before, after, vacancies[..at + 1])
+}
+
 spec fn mends(before: Shelf, after: Shelf, vacancies: [Vacancy]) -> Bool {
   opaque
   only_places_books(before, after)
@@ -172,7 +185,7 @@ proof fn reserving_keeps_repairs(before: Shelf, repaired: Shelf, after: Shelf, l
 }
 
 // The reservation has ended, and the reports on its books have been taken as true.
-spec fn settles(before: Shelf, after: Shelf, listing: Listing) -> Bool {
+spec fn is_released(before: Shelf, after: Shelf, listing: Listing) -> Bool {
   keeps_sets = every id, set in before.sets {
     after.sets.get(id) == if listing == :set(id) { BookSet { ..set, buyer_id: none } } else { set }
   }
@@ -199,7 +212,7 @@ proof fn restating_settles(
 
   require restates(freed, after, reported, vacancies)
 
-  claim settles(before, after, listing)
+  claim is_released(before, after, listing)
   claim opens(before, after, vacancies)
   claim are_in_one_set(vacancies) and every gap in vacancies { after.may_repair(gap) }
 
@@ -207,7 +220,7 @@ proof fn restating_settles(
     if was.set_id is not none { is_same_volume(was.facts, was.facts) }
   }
 
-  prove settles(before, after, listing)
+  prove is_released(before, after, listing)
   prove every gap in vacancies {
     before.books.get(gap.book_id) is some(was)
       and listing.covers(gap.book_id, was)
@@ -224,7 +237,9 @@ proof fn restating_settles(
 }
 
 proof fn settling_is_safe(before: Shelf, after: Shelf, listing: Listing) {
-  require before.is_sound(), before.buyer_of(listing) is not none, settles(before, after, listing)
+  require before.is_sound(),
+    before.buyer_of(listing) is not none,
+    is_released(before, after, listing)
   claim after.is_sound()
   claim keeps_reserved(before, after, except: listing)
 

@@ -49,7 +49,6 @@ fn Shelf.restate_all(edit self, ids: [Int]) -> List<Vacancy> {
   var vacancies = List<Vacancy>()
   for at, id in ids {
     invariant restates(old self, self, ids[..at], vacancies)
-    invariant if at == 0 { vacancies.is_empty() and identical(self, old self) }
 
     if @restate(id, @books[id].latest_facts()) is some(vacancy) { vacancies.push(vacancy) }
   }
@@ -101,11 +100,6 @@ pub fn Shelf.spares(self, edition_id: Int, volume: Int) -> List<Item> {
     }
   }
 
-  prove every item in ranked {
-    item.condition.rank < ranked[0].condition.rank
-      or (item.condition.rank == ranked[0].condition.rank and item.id >= ranked[0].id)
-  }
-
   ranked
 }
 
@@ -149,6 +143,8 @@ fn Shelf.fill(edit self, vacancy: Vacancy) {
 fn Shelf.withdraw_if_due(edit self, vacancy: Vacancy) {
   proved require @is_sound() and @may_repair(vacancy)
   claim @is_sound() and keeps_reserved(old self, self, except: none)
+  claim has_same_stock(old self, self) and identical(@books, old @books)
+  claim withdraws_as_due(old self, self, [vacancy])
 
   spec was = old @sets[vacancy.set_id]
   spec is_due = (old self).holder(vacancy.set_id, vacancy.volume) is none
@@ -202,6 +198,8 @@ fn Shelf.repair_all(edit self, vacancies: [Vacancy]) {
     invariant identical(@books, filled.books) and has_same_stock(old self, self)
     invariant withdraws_as_due(old self, self, vacancies[..at])
 
+    spec earlier = self
     @withdraw_if_due(vacancy)
+    proof withdrawals_add_up(old self, earlier, self, vacancies, at)
   }
 }
