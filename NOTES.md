@@ -16,6 +16,9 @@
    from those, other sellers' loose copies that are on sale. A repair only uses the seller's own.
    Another seller's copy counts as loose unless it's in a set that's on sale now. If the copies of
    withdrawn sets and sets on hold were left out, the answer would give those sets away.
+6. **May members see how much others have added?** Ids come from counters that all members share, so
+   the gaps between them count others' copies, sets and reservations, though not whose or which they
+   are. Here that's accepted. Random ids would hide it, but spares and lists are ordered by id.
 
 ## Rules that must always hold
 1. A copy that I've reserved can't be reserved by or sold to anyone else, through any listing.
@@ -24,7 +27,8 @@
 4. A set that I've reserved is never changed without my agreement, and I get what I agreed to.
 5. When a copy leaves my set, the set is repaired in the way that I chose.
 6. Nobody else changes my stock, and only its buyer and seller see a reservation.
-7. Others learn no more of my stock and reservations than the market shows.
+7. Others learn no more of my stock and reservations than the market shows. A buyer also sees the
+   reports on what they've reserved, and the spares that are proposed to them.
 
 ## Other rules
 - A gap is filled by the spare in the best condition, and of those the one that was added first. That
