@@ -76,3 +76,22 @@ test "another seller's copy counts as loose while its set isn't on sale" {
     expect ids_of(bo.get(path), "gaps.0.from_other_sellers") == [shop.copies[1]]
   })
 }
+
+test "a volume that's reported missing is a gap, even while the set waits for its buyer" {
+  with_server(() => {
+    (shop, bo, kind) = (open_shop(), add_member("bo"), each("sets", "copies"))
+    _ = take_up(bo, kind, if kind == "sets" { shop.set } else { shop.copies[1] })
+    _ = shop.seller.patch("/copies/{shop.copies[1]}", `{"is_missing":true}`)
+    elsewhere = stock(bo, shop.edition, 2)
+
+    path = "/sets/{shop.set}/completion"
+    answer = shop.seller.get(path)
+    expect answer.json_at("spares_complete_it") == "false"
+    expect answer.int_at("gaps.size") == 1 and answer.int_at("gaps.0.volume") == 2
+    expect ids_of(answer, "gaps.0.from_other_sellers") == [elsewhere]
+    expect shop.shown().json_at("missing_volumes") == "[2]"
+
+    spare = stock(shop.seller, shop.edition, 2)
+    expect ids_of(shop.seller.get(path), "gaps.0.spares") == [spare]
+  })
+}
