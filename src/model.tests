@@ -61,8 +61,13 @@ pub fn Model.summary(self, lot: Lot) -> (Text, Condition?) {
   (if is_whole { "complete" } else { "incomplete" }, worst)
 }
 
+// Returns the volumes that the set lacks, if what's been reported is true.
 pub fn Model.gaps(self, lot: Lot) -> List<Int> {
-  List.filled_by(lot.volume_count, i => i + 1).filter(each => not @volumes(lot.members).has(each))
+  at_hand = lot.members
+    .map(id => @tomes[id].pending else @tomes[id].facts)
+    .filter(facts => facts.edition_id == lot.edition_id and not facts.is_missing)
+    .map(facts => Int(facts.volume))
+  List.filled_by(lot.volume_count, i => i + 1).filter(each => not at_hand.has(each))
 }
 
 pub fn Model.status(self, lot_id: Int) -> Text {
@@ -86,19 +91,25 @@ pub fn Model.offer(self, listing: Listing) -> Terms? {
   }
 }
 
-fn Model.fits(self, id: Int, lot_id: Int) -> Bool {
+fn Model.is_free_for(self, id: Int, lot_id: Int) -> Bool {
   facts = @tomes.get(id)?.facts else return false
-  lot = @lots[lot_id]
   @lot_of(id) is none
     and not @is_held(id)
     and not facts.is_missing
-    and facts.edition_id == lot.edition_id
-    and not @volumes(lot.members).has(facts.volume)
+    and facts.edition_id == @lots[lot_id].edition_id
+}
+
+fn Model.has_room(self, lot_id: Int, volume: Int) -> Bool {
+  not @volumes(@lots[lot_id].members).has(volume)
+}
+
+fn Model.fits(self, id: Int, lot_id: Int) -> Bool {
+  @is_free_for(id, lot_id) and @has_room(lot_id, @tomes[id].facts.volume)
 }
 
 // Returns the copies that could fill a gap in the set, best first.
 pub fn Model.spares(self, lot_id: Int, volume: Int) -> List<Int> {
-  found = @tomes.keys().filter(id => @tomes[id].facts.volume == volume and @fits(id, lot_id))
+  found = @tomes.keys().filter(id => @tomes[id].facts.volume == volume and @is_free_for(id, lot_id))
   found.sorted_by(id => (-@grade(id), id))
 }
 
@@ -126,13 +137,13 @@ fn Model.learn(edit self, news: [(Int, Facts?)]) {
 
   for (_, lot_id, volume) in gaps {
     best = @spares(lot_id, volume).first() else continue
-    if @lots[lot_id].on_loss is :fill_or_relabel | :fill_or_withdraw {
+    if @has_room(lot_id, volume) and @lots[lot_id].on_loss is :fill_or_relabel | :fill_or_withdraw {
       @lots[lot_id].members.push(best)
     }
   }
 
   for (_, lot_id, volume) in gaps {
-    is_gap = @gaps(@lots[lot_id]).has(volume)
+    is_gap = @has_room(lot_id, volume)
     edit lot = @lots[lot_id]
     if lot.members.is_empty() or (is_gap and lot.on_loss is :fill_or_withdraw | :withdraw) {
       lot.is_listed = false

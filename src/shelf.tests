@@ -25,6 +25,7 @@ fn expect_same(stock: Shelf, model: Model) {
     expect (set.price, set.on_loss, set.is_listed) == (lot.price, lot.on_loss, lot.is_listed)
     expect described.items == model.items(lot.members)
     expect ("{described.label}", described.condition) == model.summary(lot)
+    expect described.missing_volumes == model.gaps(lot)
   }
 
   for hold in model.holds {

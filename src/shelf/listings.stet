@@ -86,6 +86,16 @@ pub fn Shelf.describe(self, set_id: Int) -> Description {
     }
   }
 
+  // A volume is missing just when none of its books is that one, for all that the seller now knows.
+  claim if @is_sound() {
+    every volume: Int {
+      result.missing_volumes.has(volume)
+        == (1 <= volume <= set.volume_count and every _, book in @books {
+          book.set_id != set_id or not book.is_known_as(set.edition_id, volume)
+        })
+    }
+  }
+
   // Its stated condition is one of its books', and no book is worse than that.
   claim (result.condition is none) == (is_reported or result.items.is_empty())
   claim if result.condition is some(stated) {

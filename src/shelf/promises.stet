@@ -92,6 +92,12 @@ spec fn Shelf.has_exactly_one(self, set_id: Int, volume: Int) -> Bool {
   }
 }
 
+// The seller's last word is that the book is this volume, and isn't missing.
+spec fn Book.is_known_as(self, edition_id: Int, volume: Int) -> Bool {
+  facts = @report?.value else @facts
+  facts.edition_id == edition_id and facts.volume == volume and not facts.is_missing
+}
+
 spec fn Book.is_spare_for(self, set: BookSet, volume: Int) -> Bool {
   @set_id is none
     and @buyer_id is none
