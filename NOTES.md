@@ -51,4 +51,6 @@
   sold or never existed.
 - A proposal doesn't hold the spares that it names, so it can change before the buyer answers. Its
   price is always the agreed one. Accepting it doesn't restart the seven days.
+- While a report waits, its set's `copies` are still those that were reserved, but its
+  `missing_volumes` and its completion go by the report, so that the seller can look for a spare.
 - A seller takes a report back by correcting the copy to the facts that it was reserved on.

@@ -49,15 +49,33 @@ pub fn Shelf.set_terms(self, id: Int) -> Terms {
   Terms { price: @sets[id].price, copies: @items_in(id) }
 }
 
-fn missing_volumes(items: [Item], volume_count: Volume) -> List<Int> {
-  claim every volume: Int {
-    result.has(volume)
-      == (1 <= volume <= volume_count and every item in items { item.volume != volume })
+// A reported book keeps its place in the set, but only counts as what it's reported to be.
+fn Shelf.missing_volumes(self, set_id: Int) -> List<Int> {
+  require @sets.has(set_id)
+  claim every volume: Int { result.has(volume) == @lacks(set_id, volume) }
+
+  set = @sets[set_id]
+  var at_hand = Set<Int>()
+  for _, book in @books {
+    invariant every volume: Int {
+      if volume <= set.volume_count {
+        at_hand.has(volume) == any id, seen in @books {
+          not _rest.has(id) and seen.set_id == set_id and seen.is_known_as(set.edition_id, volume)
+        }
+      }
+    }
+
+    facts = book.latest_facts()
+    if book.set_id == set_id and set.suits(facts) { at_hand.add(facts.volume) }
   }
 
   var missing = List<Int>()
-  for volume in 1..volume_count + 1 {
-    if not items.any(item => item.volume == volume) { missing.push(volume) }
+  for volume in 1..set.volume_count + 1 {
+    invariant every each: Int {
+      missing.has(each) == (1 <= each < volume and not at_hand.has(each))
+    }
+
+    if not at_hand.has(volume) { missing.push(volume) }
   }
 
   missing
@@ -86,15 +104,7 @@ pub fn Shelf.describe(self, set_id: Int) -> Description {
     }
   }
 
-  // A volume is missing just when none of its books is that one, for all that the seller now knows.
-  claim if @is_sound() {
-    every volume: Int {
-      result.missing_volumes.has(volume)
-        == (1 <= volume <= set.volume_count and every _, book in @books {
-          book.set_id != set_id or not book.is_known_as(set.edition_id, volume)
-        })
-    }
-  }
+  claim every volume: Int { result.missing_volumes.has(volume) == @lacks(set_id, volume) }
 
   // Its stated condition is one of its books', and no book is worse than that.
   claim (result.condition is none) == (is_reported or result.items.is_empty())
@@ -104,8 +114,8 @@ pub fn Shelf.describe(self, set_id: Int) -> Description {
   }
 
   items = @items_in(set_id)
-  missing = missing_volumes(items, @sets[set_id].volume_count)
-  prove if missing.first() is some(gap) { missing.has(gap) and not @has_exactly_one(set_id, gap) }
+  missing = @missing_volumes(set_id)
+  prove if missing.first() is some(gap) { missing.has(gap) and @lacks(set_id, gap) }
   if not @reported_in(:set(set_id)).is_empty() {
     return Description { label: :in_question, condition: none, missing_volumes: missing, items }
   }

@@ -98,6 +98,13 @@ spec fn Book.is_known_as(self, edition_id: Int, volume: Int) -> Bool {
   facts.edition_id == edition_id and facts.volume == volume and not facts.is_missing
 }
 
+// The edition has this volume, and for all that the seller now knows, the set doesn't.
+spec fn Shelf.lacks(self, set_id: Int, volume: Int) -> Bool {
+  @sets.get(set_id) is some(set) and 1 <= volume <= set.volume_count and every _, book in @books {
+    book.set_id != set_id or not book.is_known_as(set.edition_id, volume)
+  }
+}
+
 spec fn Book.is_spare_for(self, set: BookSet, volume: Int) -> Bool {
   @set_id is none
     and @buyer_id is none
