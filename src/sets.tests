@@ -2,7 +2,8 @@ import json
 import keys { KeyChecks }
 import server/scenarios { Reply, TestClient }
 import ./scene {
-  add_edition, add_member, add_work, ids_of, is_refused, offer_set, stock, test_keys, with_server,
+  add_edition, add_member, add_work, ids_of, is_refused, offer_set, stock, take_up, test_keys,
+  with_server,
 }
 
 with scenarios
@@ -90,6 +91,24 @@ test "combined sets keep the better copy of each volume, and the rest become loo
     for spare in [these[1], those[1]] {
       expect ann.get("/copies/{spare}").json_at("set_id") == "null"
     }
+  })
+}
+
+test "a set isn't combined while one of its copies is in question" {
+  with_server(() => {
+    (ann, bo, edition) = (add_member("ann"), add_member("bo"), add_edition(add_work("Emma"), 2))
+    lost = stock(ann, edition, 1, "fine")
+    id = offer_set(ann, edition, [lost]).int_at("id")
+    those = [stock(ann, edition, 1), stock(ann, edition, 2)]
+    other_id = offer_set(ann, edition, those).int_at("id")
+    reservation = take_up(bo, "copies", lost).int_at("id")
+    _ = ann.patch("/copies/{lost}", `{"is_missing":true}`)
+
+    expect is_refused(combine(ann, id, other_id), "awaits_buyer")
+    expect is_refused(combine(ann, other_id, id), "awaits_buyer")
+
+    _ = bo.post("/reservations/{reservation}/cancel", "")
+    expect ids_of(combine(ann, id, other_id), "copies") == those
   })
 }
 
