@@ -162,6 +162,11 @@ pub fn Shelf.apply(edit self, command: Command) {
   // Any other command only changes the sets that it names.
   claim if succeeds and not command.may_lose_a_book() { leaves_other_sets(old self, self, command) }
 
+  // Combining two sets never loses a volume, or settles for a worse copy of one.
+  claim if succeeds and command is :combine_sets(id, other_id, price) {
+    keeps_best_of_both(old self, self, id, other_id) and @sets.get(id)?.price == price
+  }
+
   // A correction is always recorded, and nothing else changes what's said of a book.
   claim if succeeds { records_descriptions(old self, self, command) }
 

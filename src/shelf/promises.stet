@@ -178,6 +178,33 @@ spec fn Command.reserves(self) -> Listing? {
   if self is :reserve(listing, _, _) | :accept(listing, _, _) { listing } else { none }
 }
 
+// ## Combining
+
+// For all that the seller now knows, the set has this volume, in this condition or a better one.
+spec fn Shelf.has_as_good(self, set_id: Int, facts: Facts) -> Bool {
+  any _, book in @books {
+    book.set_id == set_id
+      and book.is_known_as(facts.edition_id, facts.volume)
+      and (book.report?.value else book.facts).condition.rank >= facts.condition.rank
+  }
+}
+
+// The set that remains is made of the two sets' books, and has the best of each volume.
+spec fn keeps_best_of_both(before: Shelf, after: Shelf, set_id: Int, other_id: Int) -> Bool {
+  has_no_others = every id, now in after.books {
+    now.set_id != set_id or before.is_member(id, set_id) or before.is_member(id, other_id)
+  }
+
+  has_no_others and every _, was in before.books {
+    facts = was.report?.value else was.facts
+    if (was.set_id == set_id or was.set_id == other_id)
+        and before.sets.get(set_id) is some(set)
+        and set.suits(facts) {
+      after.has_as_good(set_id, facts)
+    }
+  }
+}
+
 // ## Sales
 
 // The buyer has reserved the listing, it has a book, and none of its books is missing or reported.

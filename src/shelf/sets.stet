@@ -102,6 +102,10 @@ fn Shelf.combine_sets(edit self, id: Int, other_id: Int, price: Price) {
     accounts_for_stock(old self, self, :combine_sets(id, other_id, price))
   }
 
+  claim if succeeds {
+    keeps_best_of_both(old self, self, id, other_id) and @sets.get(id)?.price == price
+  }
+
   if id == other_id { fail Refusal.same_set }
   if @unreserved_set(id).edition_id != @unreserved_set(other_id).edition_id {
     fail Refusal.wrong_edition
