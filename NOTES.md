@@ -43,6 +43,8 @@
   and add it again.
 - When sets are combined, the one in the path remains, with its own `on_loss`, and stays withdrawn
   if it was. If both have a volume in the same condition, it keeps its own copy.
+- A set that's `in_question` can't be combined, since nobody can say which copies are the better. Nor
+  can a reserved copy be moved into another set that way. The seller can swap the copy out first.
 - A set whose copy is reserved by itself is only on hold. It's repaired if that copy is sold. To get
   it back on sale sooner, the seller can swap the copy out.
 - While a set is reserved, its seller may still change its `on_loss`, and its copies' single prices.

@@ -205,6 +205,7 @@ pub fn Model.apply(edit self, command: Command) fails Refused {
         id != other_id and [id, other_id].all(each => @lots.has(each) and not @has_hold(:set(each)))
       )
       need(@lots[id].edition_id == @lots[other_id].edition_id)
+      need([id, other_id].all(each => @summary(@lots[each]).0 != "in_question"))
       var chosen = List<Int>()
       for member in (@lots[id].members + @lots[other_id].members).sorted_by(each => -@grade(each)) {
         if not @volumes(chosen).has(@tomes[member].facts.volume) { chosen.push(member) }

@@ -2,7 +2,7 @@
 // beyond one shelf, so the rules are plain functions on this value, and `Shelf.apply` is the only
 // way to change it.
 part shelf/stock, shelf/sets, shelf/repairs, shelf/listings, shelf/holds, shelf/promises
-part shelf/repair_promises, shelf/repair_proof
+part shelf/repair_promises, shelf/repair_proof, shelf/combine_proof
 
 import json { AsText, Json }
 import sql { Row }

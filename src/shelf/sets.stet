@@ -29,12 +29,16 @@ fn Shelf.arrange(edit self, set_id: Int, book_ids: [Int]) {
   claim if succeeds { keeps_descriptions(old self, self) }
   claim if succeeds { leaves_other_sets(old self, self, :break_up_set(set_id)) }
   claim if succeeds { has_same_stock(old self, self) }
+  claim if succeeds and book_ids.is_empty() { only_loosens(old self, self, set_id) }
 
   for id, edit book in @books {
     if book.set_id == set_id and not book_ids.has(id) { book.set_id = none }
   }
 
+  spec loosened = self
   for id in book_ids {
+    invariant if book_ids.is_empty() { identical(self, loosened) }
+
     if @book(id).set_id != set_id { @join(id, set_id) }
   }
 }
@@ -111,18 +115,46 @@ fn Shelf.combine_sets(edit self, id: Int, other_id: Int, price: Price) {
     fail Refusal.wrong_edition
   }
 
+  // There's no telling which copy is the better until the report is settled.
+  if not @reported_in(:set(id)).is_empty() or not @reported_in(:set(other_id)).is_empty() {
+    fail Refusal.awaits_buyer
+  }
+
   newcomers = @items_in(other_id)
   @break_up_set(other_id)
-  for newcomer in newcomers {
-    if @holder(id, newcomer.volume) is some(rival_id) {
+  spec loosened = self
+  @admit_better(id, newcomers)
+  proof merging_keeps_the_best(old self, loosened, self, id, other_id, newcomers)
+  prove every book_id, was in old @books {
+    @books.get(book_id) is some(now)
+      and (now == was or was.set_id == id or was.set_id == other_id)
+      and (now.set_id == was.set_id or now.set_id == id or now.set_id is none)
+  }
+
+  @sets[id].price = price
+}
+
+// Each of these loose books joins the set, unless the set has one that's at least as good.
+fn Shelf.admit_better(edit self, set_id: Int, newcomers: [Item]) {
+  proved require @is_sound() and @buyer_of(:set(set_id)) is none
+  proved require every item in newcomers {
+    @books.get(item.id) is some(book) and book.set_id is none and book.as_item(item.id) == item
+  }
+
+  claim if succeeds {
+    @is_sound() and admits_the_best(old self, self, set_id, newcomers)
+  }
+
+  for at, newcomer in newcomers {
+    invariant @is_sound() and admits_the_best(old self, self, set_id, newcomers[..at])
+
+    if @holder(set_id, newcomer.volume) is some(rival_id) {
       if @books[rival_id].facts.condition.rank >= newcomer.condition.rank { continue }
       @books[rival_id].set_id = none
     }
 
-    @join(newcomer.id, id)
+    @join(newcomer.id, set_id)
   }
-
-  @sets[id].price = price
 }
 
 fn Shelf.sell_set(edit self, id: Int) {
@@ -153,6 +185,7 @@ fn Shelf.break_up_set(edit self, id: Int) {
   claim if succeeds { keeps_descriptions(old self, self) }
   claim if succeeds { leaves_other_sets(old self, self, :break_up_set(id)) }
   claim if succeeds { accounts_for_stock(old self, self, :break_up_set(id)) }
+  claim if succeeds { only_loosens(old self, self, id) }
 
   _ = @unreserved_set(id)
   @arrange(id, [])
