@@ -7,8 +7,8 @@ import server/request_search
 import server/scenarios { Reply, TestClient, anonymous, becomes_true }
 import server/test_db
 import ./scene {
-  add_edition, add_member, add_work, admin, offer_set, open_shop, stock, take_up, test_keys,
-  with_distinct_ids, with_server,
+  add_edition, add_member, add_work, admin, is_refused, offer_set, open_shop, stock, take_up,
+  test_keys, with_distinct_ids, with_server,
 }
 
 with scenarios
@@ -24,6 +24,12 @@ test "only staff hand out tokens, and a new token ends the last one" {
     expect ann.post("/accounts/2/token", "").status() == 403
     expect admin().post("/accounts/2/token", "").status() == 201
     expect ann.post("/works", work).status() == 401
+  })
+}
+
+test "the admin's token is a setting, so a request can't replace it" {
+  with_server(() => {
+    expect is_refused(admin().post("/accounts/1/token", ""), "token_is_a_setting")
   })
 }
 
