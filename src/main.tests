@@ -8,7 +8,7 @@ import server/scenarios { Reply, TestClient, anonymous, becomes_true }
 import server/test_db
 import ./scene {
   add_edition, add_member, add_work, admin, is_refused, offer_set, open_shop, stock, take_up,
-  test_keys, with_distinct_ids, with_server,
+  test_keys, with_distinct_ids, with_server, with_token,
 }
 
 with scenarios
@@ -30,6 +30,25 @@ test "only staff hand out tokens, and a new token ends the last one" {
 test "the admin's token is a setting, so a request can't replace it" {
   with_server(() => {
     expect is_refused(admin().post("/accounts/1/token", ""), "token_is_a_setting")
+  })
+}
+
+test "whoever asks for whose token, each account is left with just one that works" {
+  with_server(() => {
+    _ = admin().post("/accounts", `{"name":"sam","role":"staff"}`)
+    sam = with_token("sam", admin().post("/accounts/2/token", "").text_at("token"))
+    everyone = [admin(), sam, add_member("ann")]
+    (caller, owner) = (each(0..3), each(0..3))
+
+    reply = everyone[caller].post("/accounts/{owner + 1}/token", "")
+    is_replaced = reply.status() == 201
+    if is_replaced {
+      expect with_token("new", reply.text_at("token")).get("/works").status() == 200
+    }
+
+    for at, client in everyone {
+      expect client.get("/works").status() == if is_replaced and at == owner { 401 } else { 200 }
+    }
   })
 }
 
