@@ -175,5 +175,13 @@ pub Migrations is db.Schema {
         create index reservation_by_copy on reservation (copy_id)
         """,
     ),
+    db.step(
+      "admin_has_no_stored_token",
+      """
+        update account set token_hash = null where id = 1;
+        alter table account add constraint admin_token_is_a_setting
+          check (id <> 1 or token_hash is null)
+        """,
+    ).ignorable(),
   ]
 }

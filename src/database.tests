@@ -3,6 +3,7 @@ import keys { KeyChecks }
 import sql
 import server/scenarios
 import server/test_db
+import ./main
 import ./scene { add_edition, add_member, open_shop, stock, take_up, test_keys, with_server }
 
 with scenarios
@@ -52,5 +53,18 @@ test "the database refuses to change a reservation that has ended" {
     (shop, bo) = (open_shop(), add_member("bo"))
     _ = bo.post("/reservations/{take_up(bo, "sets", shop.set).int_at("id")}/cancel", "")
     expect is_rejected("update reservation set state = 'sold'")
+  })
+}
+
+test "a token that an earlier build stored for the admin is revoked, and the others are kept" {
+  inserts: [Sql] = [
+    "update account set token_hash = 'one'",
+    "insert into account (name, role, token_hash) values ('sam', 'staff', 'two')",
+  ]
+
+  // These are the steps before admin_has_no_stored_token.
+  test_db.run(main.main, Migrations.steps[..17], inserts: inserts, () => {
+    expect is_rejected("update account set token_hash = 'one' where id = 1")
+    expect test_db.rows("select name from account where token_hash is not null") == [[some("sam")]]
   })
 }
