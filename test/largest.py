@@ -1,32 +1,12 @@
 #!/usr/bin/env python3
 """Runs two copies of the built server on one database. Buyers race for overlapping listings through
 both, and then the largest shelf and the largest set that the limits allow go through each route."""
-import http.client
-import json
-import os
-import subprocess
 import time
 from concurrent.futures import ThreadPoolExecutor
 
-ADMIN = "the-admin-token-for-this-script"
-PORTS = [int(os.environ["PORT"]), int(os.environ["PORT"]) + 1]
+from service import PORTS, add_edition, add_member, call, send, serving
+
 VOLUMES, COPIES, OPEN_RESERVATIONS = 500, 2000, 1000
-
-
-def send(token, method, path, body=None, port=PORTS[0]):
-    connection = http.client.HTTPConnection("127.0.0.1", port, timeout=60)
-    headers = {"authorization": f"Bearer {token}", "content-type": "application/json"}
-    connection.request(method, path, None if body is None else json.dumps(body), headers)
-    response = connection.getresponse()
-    text = response.read()
-    connection.close()
-    return response.status, json.loads(text) if text else None
-
-
-def call(token, method, path, body=None):
-    status, reply = send(token, method, path, body)
-    assert status < 300, (method, path, status, reply)
-    return reply
 
 
 def timed(token, method, path, body=None):
@@ -34,26 +14,6 @@ def timed(token, method, path, body=None):
     reply = call(token, method, path, body)
     print(f"{time.monotonic() - start:6.3f} s  {method} {path}")
     return reply
-
-
-def wait_until_up(port):
-    for _ in range(300):
-        try:
-            return send(ADMIN, "GET", "/works", port=port)
-        except OSError:
-            time.sleep(0.1)
-    raise SystemExit("the server didn't start")
-
-
-def add_member(name):
-    account = call(ADMIN, "POST", "/accounts", {"name": name, "role": "member"})
-    return call(ADMIN, "POST", f"/accounts/{account['id']}/token")["token"]
-
-
-def add_edition(title, volume_count):
-    work = call(ADMIN, "POST", "/works", {"title": title, "author": title})
-    edition = {"imprint": title, "volume_count": volume_count}
-    return call(ADMIN, "POST", f"/works/{work['id']}/editions", edition)["id"]
 
 
 def new_copy(edition, volume):
@@ -123,17 +83,7 @@ def most_reservations(seller, buyer):
     assert len(timed(buyer, "GET", "/reservations")["items"]) == 100
 
 
-servers = []
-try:
-    for port in PORTS:
-        settings = {**os.environ, "PORT": str(port), "ADMIN_TOKEN": ADMIN}
-        with open(f"server-{port}.log", "w") as log:
-            servers.append(subprocess.Popen([os.environ["PROGRAM"]], env=settings, stderr=log))
-        wait_until_up(port)
+with serving(PORTS[0]), serving(PORTS[1]):
     race(add_member("ann"))
     largest(add_member("bo"), add_member("cy"))
     most_reservations(add_member("di"), add_member("ed"))
-finally:
-    for server in servers:
-        server.terminate()
-        server.wait()
