@@ -27,6 +27,7 @@ def seconds(action):
 
 # Adding these through the routes would take an hour. Ann, account 2, has set 1, which lacks 499 of
 # its 500 volumes. 75 others each have two whole sets of that edition, and as many loose copies.
+# One of them also has 2,000 sets of one volume, each from an edition of its own.
 def crowd_the_market():
     run_sql("""
         insert into work (title, author)
@@ -43,7 +44,13 @@ def crowd_the_market():
             (seller_id, work_id, edition_id, volume, condition, is_missing, price, set_id)
           select seller_id, 1, 1, volume, 'good', false, 1, nullif(id * is_member, 0)
           from book_set, generate_series(1, 500) volume, generate_series(0, 1) is_member
-          where seller_id <> 2
+          where seller_id <> 2;
+        insert into edition (work_id, imprint, volume_count)
+          select id, 'Short', 1 from work where id between 2 and 2001;
+        insert into book_set (seller_id, work_id, edition_id, volume_count, price)
+          select 3, work_id, id, 1, 1 from edition where volume_count = 1;
+        insert into book (seller_id, work_id, edition_id, volume, condition, is_missing, set_id)
+          select 3, work_id, edition_id, 1, 'good', false, id from book_set where volume_count = 1
         """)
 
 
@@ -67,3 +74,4 @@ with serving(PORTS[0], DATABASE_URL=DATABASE_URL + generic_plans):
     crowd_the_market()
     run_sql("analyze work, edition, book, book_set, reservation")
     expect_prompt(ann, "/works?search=" + "z" * 30_000)
+    expect_prompt(ann, "/sets/1/completion")
