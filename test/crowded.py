@@ -1,14 +1,16 @@
 #!/usr/bin/env python3
 """Reads from a crowded catalog and market. A slow read holds one of the few connections that all
 members share, so none may take much longer than it takes to sort every copy once."""
+import itertools
 import os
 import subprocess
 import time
 
-from service import PORTS, add_member, call, serving
+from service import PORTS, add_member, send, serving
 
 DATABASE_URL = os.environ["DATABASE_URL"]
 SORTS_ALLOWED = 10
+QUICK = 0.2  # A read that takes no more seconds than this needs no comparison.
 
 
 def run_sql(statements):
@@ -19,9 +21,9 @@ def run_sql(statements):
     )
 
 
-def seconds(action):
+def time_a_sort():
     start = time.monotonic()
-    action()
+    run_sql("select * from book order by volume, price, id offset 1e9")
     return time.monotonic() - start
 
 
@@ -54,24 +56,71 @@ def crowd_the_market():
         """)
 
 
+# Ann reserves half of them, which is as many as she may, and a dealer reserves the rest.
+def reserve_the_short_sets():
+    run_sql("""
+        alter table book_set set (autovacuum_enabled = false);
+        update book_set set buyer_id = 2 + id % 2 * 2 where volume_count = 1;
+        insert into reservation (seller_id, buyer_id, work_id, set_id, state, firm_until, terms)
+          select 3, whole.buyer_id, whole.work_id, whole.id, 'open', now(),
+            jsonb_build_object('price', 1, 'copies', jsonb_build_array(jsonb_build_object(
+              'id', book.id, 'edition_id', book.edition_id, 'volume', 1, 'condition', 'good')))
+          from book_set whole join book on book.set_id = whole.id where volume_count = 1
+        """)
+
+
 # The allowance is measured beside each try, so a slow or busy machine doesn't fail this.
-def expect_prompt(token, path):
+def is_prompt(token, path, port):
     for _ in range(3):
-        sort = seconds(lambda: run_sql("select * from book order by volume, price, id offset 1e9"))
-        taken = seconds(lambda: call(token, "GET", path))
-        print(f"{taken:6.3f} s, or {taken / sort:5.1f} sorts  {path[:70]}", flush=True)
-        if taken <= SORTS_ALLOWED * sort:
-            return
-    raise SystemExit(f"too slow: {path[:70]}")
+        start = time.monotonic()
+        status, reply = send(token, "GET", path, port=port)
+        taken = time.monotonic() - start
+        assert status == 200, (path, status, reply)
+        if taken <= QUICK or taken <= SORTS_ALLOWED * time_a_sort():
+            return True
+    print(f"too slow, at {taken:.1f} s: {path[:70]}", flush=True)
+    return False
 
 
-# After a statement's fifth run, Postgres may keep one plan for all values. This starts it there.
+def with_every_filter(path, *filters):
+    choices = itertools.product(*[[None, *values] for values in filters])
+    return [path + "?" + "&".join(filter(None, choice)) for choice in choices]
+
+
+def every_read():
+    work, edition = ["work_id=1", "work_id=2"], ["edition_id=1", "edition_id=2"]
+    seller = ["seller_id=3"]
+    return [
+        *with_every_filter("/works", [f"search={'z' * size}" for size in (1, 1000, 30_000)]),
+        "/works/1/editions",
+        *with_every_filter("/copies", work),
+        *with_every_filter("/sets", work),
+        "/sets/1",
+        "/sets/1/completion",
+        *with_every_filter("/listings/copies", work, edition, seller, ["volume=500"]),
+        *with_every_filter(
+            "/listings/sets", work, edition, seller, ["complete=true", "complete=false"]
+        ),
+        "/listings/sets/2",
+        *with_every_filter("/reservations", ["state=sold"], ["awaits_buyer=true"]),
+    ]
+
+
+def expect_prompt_reads(token):
+    slow = [path for port in PORTS for path in every_read() if not is_prompt(token, path, port)]
+    assert not slow, f"{len(slow)} reads were too slow"
+
+
+# After a statement's fifth run, Postgres may keep one plan for all values. One server starts there.
 generic_plans = "&" if "?" in DATABASE_URL else "?"
 generic_plans += "options=-c%20plan_cache_mode%3Dforce_generic_plan"
 
-with serving(PORTS[0], DATABASE_URL=DATABASE_URL + generic_plans):
+with serving(PORTS[0]), serving(PORTS[1], DATABASE_URL=DATABASE_URL + generic_plans):
     ann = add_member("ann")
     crowd_the_market()
     run_sql("analyze work, edition, book, book_set, reservation")
-    expect_prompt(ann, "/works?search=" + "z" * 30_000)
-    expect_prompt(ann, "/sets/1/completion")
+    expect_prompt_reads(ann)
+
+    # Postgres plans these reads as if no set were reserved, until it next counts them.
+    reserve_the_short_sets()
+    expect_prompt_reads(ann)
