@@ -43,8 +43,11 @@ data WorkFilter is http.Query { search: Text? = none }
 fn list_works(_: SignedIn<Text>, filter: WorkFilter, paging: Paging) -> Page<Work> {
   var rows = access.works().read_only()
   if filter.search is some(words) {
-    pattern = "%{db.escape_like(words)}%"
-    rows = rows.where("(title ilike {pattern} or author ilike {pattern})")
+    // Each subquery runs once. `ilike` would convert the words to lowercase again for every row.
+    rows = rows.where("""
+      (strpos(lower(title), (select lower({words}))) > 0
+        or strpos(lower(author), (select lower({words}))) > 0)
+      """)
   }
 
   db.page<Work>(rows, "id", paging.page())
