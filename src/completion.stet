@@ -41,6 +41,9 @@ fn show_completion(seller: SignedIn<Text>, edit tx: Tx, id: Int) -> Completion {
 // isn't on sale is private, so its copies count as loose, or their absence would give it away.
 fn offers_elsewhere(edit tx: Tx, row: SetRow, volumes: [Int]) -> List<BookRow> {
   best_first = Condition.all.sorted_by(condition => -condition.rank)
+
+  // A plan that's made for a typical edition takes many seconds on one that many sellers have.
+  _ = tx.one<Text>("select set_config('plan_cache_mode', 'force_custom_plan', true)")
   tx.all<BookRow>("""
     select * from (
       select *, row_number() over (

@@ -183,5 +183,11 @@ pub Migrations is db.Schema {
           check (id <> 1 or token_hash is null)
         """,
     ).ignorable(),
+
+    // Without this, finding out whether a set is on hold reads all of its books.
+    db.step(
+      "index_reserved_books",
+      "create index concurrently if not exists reserved_by_set on book (set_id) where buyer_id is not null",
+    ),
   ]
 }

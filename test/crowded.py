@@ -59,7 +59,6 @@ def crowd_the_market():
 # Ann reserves half of them, which is as many as she may, and a dealer reserves the rest.
 def reserve_the_short_sets():
     run_sql("""
-        alter table book_set set (autovacuum_enabled = false);
         update book_set set buyer_id = 2 + id % 2 * 2 where volume_count = 1;
         insert into reservation (seller_id, buyer_id, work_id, set_id, state, firm_until, terms)
           select 3, whole.buyer_id, whole.work_id, whole.id, 'open', now(),
@@ -117,10 +116,13 @@ generic_plans += "options=-c%20plan_cache_mode%3Dforce_generic_plan"
 
 with serving(PORTS[0]), serving(PORTS[1], DATABASE_URL=DATABASE_URL + generic_plans):
     ann = add_member("ann")
+
+    # Postgres plans by what it last counted, so each read is also tried while that's out of date.
+    for table in ["book", "book_set"]:
+        run_sql(f"alter table {table} set (autovacuum_enabled = false)")
     crowd_the_market()
+    expect_prompt_reads(ann)
     run_sql("analyze work, edition, book, book_set, reservation")
     expect_prompt_reads(ann)
-
-    # Postgres plans these reads as if no set were reserved, until it next counts them.
     reserve_the_short_sets()
     expect_prompt_reads(ann)
