@@ -64,6 +64,14 @@ fn Reservation.listing(self) -> Listing {
   :book(@copy_id else panic("a constraint gives each reservation a copy or a set"))
 }
 
+// It's open, and it's this buyer's reservation of this listing.
+spec fn Reservation.holds(self, listing: Listing, buyer_id: Int) -> Bool {
+  @state is :open and @buyer_id == buyer_id and match listing {
+    :book(id) => @copy_id == id and @set_id is none
+    :set(id) => @set_id == id
+  }
+}
+
 fn Reservation.may_cancel(self, member_id: Int, now: Moment) -> Bool {
   member_id == @buyer_id or (member_id == @seller_id and now >= @firm_until)
 }
@@ -181,9 +189,9 @@ fn offer_on(stock: Shelf, listing: Listing) -> Offer? {
 fn accept(member: SignedIn<Text>, edit tx: Tx, id: Int, terms: Terms) -> Reservation {
   // Only its buyer agrees to a change, and only to the terms that they sent.
   claim before change_shelf(_, held, command) {
-    held.state is :open
+    command is :accept(listing, buyer_id, agreed)
+      and held.holds(listing, buyer_id)
       and access.id_of(member) == held.buyer_id
-      and command is :accept(_, _, agreed)
       and agreed == terms
   }
 
@@ -207,13 +215,20 @@ fn end_as(edit tx: Tx, member: SignedIn<Text>, id: Int, state: State) -> Reserva
 fn cancel(member: SignedIn<Text>, edit tx: Tx, id: Int) -> Reservation {
   // While it's firm, only its buyer cancels it.
   claim before change_shelf(_, held, command) {
-    held.state is :open
-      and command is :release(_, _)
+    command is :release(listing, buyer_id)
+      and held.holds(listing, buyer_id)
       and (access.id_of(member) == held.buyer_id
         or (access.id_of(member) == held.seller_id
           and last Clock.now returned now
           and now >= held.firm_until))
   }
+
+  // It's recorded as canceled just when its stock has been freed.
+  claim before end_as(_, _, ended_id, state) {
+    ended_id == id and state is :canceled and change_shelf returned _
+  }
+
+  claim if succeeds { end_as returned _ }
 
   reservation = open_reservation(edit tx, member, id)
   if not reservation.may_cancel(access.id_of(member), Clock.now()) {
@@ -227,10 +242,17 @@ fn cancel(member: SignedIn<Text>, edit tx: Tx, id: Int) -> Reservation {
 fn record_sale(member: SignedIn<Text>, edit tx: Tx, id: Int) -> Reservation {
   // Only its seller records the sale.
   claim before change_shelf(_, held, command) {
-    held.state is :open
+    command is :sell_reserved(listing, buyer_id)
+      and held.holds(listing, buyer_id)
       and access.id_of(member) == held.seller_id
-      and command is :sell_reserved(_, _)
   }
+
+  // It's recorded as sold just when its stock has been taken.
+  claim before end_as(_, _, ended_id, state) {
+    ended_id == id and state is :sold and change_shelf returned _
+  }
+
+  claim if succeeds { end_as returned _ }
 
   reservation = open_reservation(edit tx, member, id)
   if access.id_of(member) != reservation.seller_id {
