@@ -9,6 +9,8 @@
 2. **How long does a reservation last?** The spec doesn't say. It never ends by itself. The buyer may
    cancel at any time, but the seller only after seven days. If sellers could cancel at once, they
    could change any reserved set. If they never could, a silent buyer would hold their stock forever.
+   A buyer who cancels and reserves again gets another seven days, so one who keeps doing that can
+   still hold it for good. A wait before reserving the same listing again would hinder that.
 3. **Can a copy be in two sets?** Here it's in at most one, and may be on sale by itself as well.
 4. **Does a copy lose its place when only its condition is corrected?** Here it doesn't. It's still
    the right volume, so it stays, and the set's stated condition follows.
@@ -19,6 +21,13 @@
 6. **May members see how much others have added?** Ids come from counters that all members share, so
    the gaps between them count others' copies, sets and reservations, though not whose or which they
    are. Here that's accepted. Random ids would hide it, but spares and lists are ordered by id.
+   The time that a reservation takes also shows roughly how many copies of that work its seller has.
+7. **May staff act as a member?** Staff are handed the tokens that they issue, so they can sign in as
+   anyone but the admin, and rules 6 and 7 don't bind them. It does end the member's own token. To
+   prevent it, members would need a secret that staff never see.
+8. **How much may one member add?** Nothing limits their works, editions or past reservations, and
+   nobody can remove those. So a member could fill the disk, or add enough long titles to make every
+   search slow. Here members are trusted, since staff add each one. A quota would stop it.
 
 ## Rules that must always hold
 1. A copy that I've reserved can't be reserved by or sold to anyone else, through any listing.
