@@ -34,7 +34,8 @@ fn show_completion(seller: SignedIn<Text>, edit tx: Tx, id: Int) -> Completion {
       .map(market.copy_listing),
   })
 
-  Completion { spares_complete_it: gaps.all(gap => not gap.spares.is_empty()), gaps }
+  spares_complete_it = gaps.all(gap => gap.spares.any(spare => row.set.would_take(spare)))
+  Completion { spares_complete_it, gaps }
 }
 
 // Returns the best few loose copies of each volume that other sellers have on sale. A set that

@@ -189,5 +189,6 @@ pub Migrations is db.Schema {
       "index_reserved_books",
       "create index concurrently if not exists reserved_by_set on book (set_id) where buyer_id is not null",
     ),
+    db.step("add_spare_floor", "alter table book_set add spare_floor text"),
   ]
 }

@@ -49,6 +49,7 @@ fn seller_command(edit rng: Rng, model: Model, new_id: Int) -> Command {
   (id, set_id) = (some_id(edit rng, model.tomes.keys()), some_id(edit rng, model.lots.keys()))
   price = one_of<Price?>(edit rng, [none, 10, 10, 10, 20])
   on_loss = one_of(edit rng, OnLoss.all)
+  spare_floor = one_of<Condition?>(edit rng, [none, none, :poor, :good, :very_good, :fine])
   match rng.below(20) {
     0..=3 => :add_book(new_id, some_facts(edit rng), price)
     4..=9 => :edit_book(
@@ -61,7 +62,7 @@ fn seller_command(edit rng: Rng, model: Model, new_id: Int) -> Command {
     12..=14 => {
       edition_id = some_facts(edit rng).edition_id
       copy_ids = some_books(edit rng, model, edition_id)
-      details = SetEdit { copy_ids, price: 50, on_loss, is_listed: true }
+      details = SetEdit { copy_ids, price: 50, on_loss, is_listed: true, spare_floor }
       :add_set(new_id, edition_id, volume_count(edition_id), details)
     }
     15 | 16 => {
@@ -77,6 +78,7 @@ fn seller_command(edit rng: Rng, model: Model, new_id: Int) -> Command {
         price: one_of<Price>(edit rng, [50, 50, 60]),
         on_loss,
         is_listed: rng.below(6) > 0,
+        spare_floor,
       })
     }
     17 => :combine_sets(set_id, some_id(edit rng, model.lots.keys()), 70)

@@ -12,6 +12,7 @@ pub data Lot {
   price: Price,
   on_loss: OnLoss,
   is_listed: Bool,
+  spare_floor: Condition?,
 }
 
 pub data Hold { listing: Listing, buyer_id: Int, terms: Terms }
@@ -113,6 +114,12 @@ pub fn Model.spares(self, lot_id: Int, volume: Int) -> List<Int> {
   found.sorted_by(id => (-@grade(id), id))
 }
 
+// Returns those that reach the set's floor.
+pub fn Model.usable_spares(self, lot_id: Int, volume: Int) -> List<Int> {
+  floor = @lots[lot_id].spare_floor else :poor
+  @spares(lot_id, volume).filter(id => worst_first[..=@grade(id)].has(floor))
+}
+
 // Each of these copies takes on new facts, or leaves the stock if it has none.
 fn Model.learn(edit self, news: [(Int, Facts?)]) {
   var gaps = List<(Int, Int, Int)>()
@@ -136,7 +143,7 @@ fn Model.learn(edit self, news: [(Int, Facts?)]) {
   }
 
   for (_, lot_id, volume) in gaps {
-    best = @spares(lot_id, volume).first() else continue
+    best = @usable_spares(lot_id, volume).first() else continue
     if @has_room(lot_id, volume) and @lots[lot_id].on_loss is :fill_or_relabel | :fill_or_withdraw {
       @lots[lot_id].members.push(best)
     }
@@ -187,9 +194,18 @@ pub fn Model.apply(edit self, command: Command) fails Refused {
       @learn([(id, none)])
     }
     :add_set(id, edition_id, volume_count, details) => {
-      SetEdit { copy_ids, price, on_loss, is_listed } = details
+      SetEdit { copy_ids, price, on_loss, is_listed, spare_floor } = details
       need(not (is_listed and copy_ids.is_empty()))
-      @lots[id] = Lot { edition_id, volume_count, members: [], price, on_loss, is_listed }
+      @lots[id] = Lot {
+        edition_id,
+        volume_count,
+        members: [],
+        price,
+        on_loss,
+        is_listed,
+        spare_floor,
+      }
+
       @fill(id, copy_ids)
     }
     :edit_set(id, change) => {
@@ -199,6 +215,7 @@ pub fn Model.apply(edit self, command: Command) fails Refused {
       @fill(id, change.copy_ids)
       need(not @has_hold(:set(id)) or @lots[id] == was)
       @lots[id].on_loss = change.on_loss
+      @lots[id].spare_floor = change.spare_floor
     }
     :combine_sets(id, other_id, price) => {
       need(

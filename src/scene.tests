@@ -95,6 +95,36 @@ pub fn open_shop(on_loss: Str = "fill_or_relabel") -> Shop {
   Shop { seller, edition, copies, set }
 }
 
+// Ann's three fine volumes, as a set at 60000 with a floor of very_good. The last of `copies` is
+// her spare of volume 2.
+pub fn open_fine_shop(spare: Str = "good", on_loss: Str = "fill_or_relabel") -> Shop {
+  (seller, edition) = (add_member("ann"), add_edition(add_work("Emma"), 3))
+  copies = [1, 2, 3].map(volume => stock(seller, edition, volume, "fine"))
+  body = json.object()
+    .put("edition_id", edition)
+    .put("copy_ids", copies)
+    .put("price", 60_000)
+    .put("on_loss", on_loss)
+    .put("spare_floor", "very_good")
+  set = seller.post("/sets", body.finish()).int_at("id")
+  Shop { seller: copy seller, edition, copies: copies + [stock(seller, edition, 2, spare)], set }
+}
+
+pub fn Shop.change(self, body: Str) -> Reply { @seller.patch("/sets/{@set}", body) }
+
+pub fn Shop.sell(self, volume: Int) {
+  expect @seller.post("/copies/{@copies[volume - 1]}/sale", "").status() == 204
+}
+
+pub fn Shop.correct(self, volume: Int, body: Str) {
+  expect @seller.patch("/copies/{@copies[volume - 1]}", body).status() == 200
+}
+
+// Returns the label and the condition of a set or an offer, as in "complete fine".
+pub fn summary(reply: Reply, prefix: Str = "") -> Text {
+  "{reply.text_at("{prefix}label")} {reply.text_at("{prefix}condition")}"
+}
+
 pub fn Shop.shown(self) -> Reply { @seller.get("/sets/{@set}") }
 
 // Looks at a listing of "copies" or "sets", and reserves it on the terms that it shows.

@@ -27,6 +27,7 @@ data SetView {
   volume_count: Volume,
   price: Price,
   on_loss: OnLoss,
+  spare_floor: Condition?,
   status: Status,
   label: Label,
   condition: Condition?,
@@ -45,6 +46,7 @@ fn view(stock: Shelf, work_id: Int, id: Int) -> SetView {
     volume_count: set.volume_count,
     price: set.price,
     on_loss: set.on_loss,
+    spare_floor: set.spare_floor,
     status: stock.set_status(id),
     label: described.label,
     condition: described.condition,
@@ -62,12 +64,18 @@ fn with_own_books(edit tx: Tx, seller: SignedIn<Text>, rows: [SetRow]) -> Shelf 
   store.with_their_books(edit tx, rows, access.book_rows_of(seller.owner()))
 }
 
-data NewSet is Json { edition_id: Int, copy_ids: CopyIds, price: Price, on_loss: OnLoss }
+data NewSet is Json {
+  edition_id: Int,
+  copy_ids: CopyIds,
+  price: Price,
+  on_loss: OnLoss,
+  spare_floor: Condition?,
+}
 
 fn add_set(seller: SignedIn<Text>, edit tx: Tx, new: NewSet) -> Created<SetView> {
-  NewSet { edition_id, copy_ids, price, on_loss } = new
+  NewSet { edition_id, copy_ids, price, on_loss, spare_floor } = new
   edition = catalog.edition_named(edit tx, edition_id)
-  details = SetEdit { copy_ids, price, on_loss, is_listed: true }
+  details = SetEdit { copy_ids, price, on_loss, is_listed: true, spare_floor }
   id = store.new_set_id(edit tx)
   command = Command.add_set(id, edition_id, edition.volume_count, details)
   saved = store.change(edit tx, seller.owner(), edition.work_id, command)
@@ -96,9 +104,9 @@ fn show_set(seller: SignedIn<Text>, edit tx: Tx, id: Int) -> SetView {
 
 fn edit_set(seller: SignedIn<Text>, edit tx: Tx, id: Int, patch: http.Patch<SetEdit>) -> SetView {
   row = own_set(edit tx, seller, id)
-  BookSet { price, on_loss, is_listed, .. } = row.set
+  BookSet { price, on_loss, is_listed, spare_floor, .. } = row.set
   copy_ids = with_own_books(edit tx, seller, [row]).books.keys()
-  change = patch.applied_to(SetEdit { copy_ids, price, on_loss, is_listed })
+  change = patch.applied_to(SetEdit { copy_ids, price, on_loss, is_listed, spare_floor })
   view(store.change(edit tx, seller.owner(), row.work_id, :edit_set(id, change)), row.work_id, id)
 }
 

@@ -33,7 +33,8 @@ pub data BookSet is Row {
   price: Price,
   on_loss: OnLoss,
   is_listed: Bool,
-  buyer_id: Int? = none,  // Who has reserved the set.
+  spare_floor: Condition? = none,  // The worst spare that a repair may use.
+  buyer_id: Int? = none,           // Who has reserved the set.
 }
 
 // The keys are the rows' ids. What's sold leaves the shelf.
@@ -162,9 +163,13 @@ pub fn Shelf.apply(edit self, command: Command) {
   // Any other command only changes the sets that it names.
   claim if succeeds and not command.may_lose_a_book() { leaves_other_sets(old self, self, command) }
 
-  // Combining two sets never loses a volume, or settles for a worse copy of one.
+  // A book below a set's floor only gets into it by its seller's own hand.
+  claim if succeeds { heeds_floors(old self, self, command) }
+
+  // Combining two sets never loses a volume, or settles for a worse copy of one. The set that
+  // remains keeps its settings.
   claim if succeeds and command is :combine_sets(id, other_id, price) {
-    keeps_best_of_both(old self, self, id, other_id) and @sets.get(id)?.price == price
+    keeps_best_of_both(old self, self, id, other_id) and only_reprices(old self, self, id, price)
   }
 
   // A correction is always recorded, and nothing else changes what's said of a book.

@@ -23,6 +23,7 @@ fn expect_same(stock: Shelf, model: Model) {
   for id, lot in model.lots {
     (set, described) = (stock.sets[id], stock.describe(id))
     expect (set.price, set.on_loss, set.is_listed) == (lot.price, lot.on_loss, lot.is_listed)
+    expect set.spare_floor == lot.spare_floor
     expect described.items == model.items(lot.members)
     expect ("{described.label}", described.condition) == model.summary(lot)
     expect described.missing_volumes == model.gaps(lot)

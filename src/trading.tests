@@ -71,11 +71,13 @@ fn Town.send(self, seller: TestClient, command: Command) -> Reply {
     :sell_book(id) => seller.post("/copies/{id}/sale", "")
     :remove_book(id) => seller.delete("/copies/{id}")
     :add_set(_, edition_id, _, details) => {
-      body = json.object().put("edition_id", edition_id).put("copy_ids", details.copy_ids)
-      seller.post(
-        "/sets",
-        body.put("price", details.price).put("on_loss", details.on_loss).finish(),
-      )
+      body = json.object()
+        .put("edition_id", edition_id)
+        .put("copy_ids", details.copy_ids)
+        .put("price", details.price)
+        .put("on_loss", details.on_loss)
+        .put("spare_floor", details.spare_floor)
+      seller.post("/sets", body.finish())
     }
     :edit_set(id, change) => seller.patch("/sets/{id}", json.encode(change))
     :combine_sets(id, other_id, price) => seller.post(
@@ -250,6 +252,7 @@ data OwnSet is Json {
   volume_count: Int,
   price: Int,
   on_loss: OnLoss,
+  spare_floor: Condition?,
   status: Text,
   label: Text,
   condition: Condition?,
@@ -278,6 +281,7 @@ fn Seller.expect_stock(self) {
       volume_count: lot.volume_count,
       price: lot.price,
       on_loss: lot.on_loss,
+      spare_floor: lot.spare_floor,
       status: @model.status(id),
       label,
       condition,
@@ -311,7 +315,8 @@ fn Seller.expect_completions(self, other: Seller) {
 
     reply = @client.get("/sets/{id}/completion")
     expect read_at<List<Gap>>(reply, "gaps") == gaps
-    expect read_at<Bool>(reply, "spares_complete_it") == gaps.all(gap => gap.spares.size > 0)
+    expect read_at<Bool>(reply, "spares_complete_it")
+      == gaps.all(gap => @model.usable_spares(id, gap.volume).size > 0)
   }
 }
 

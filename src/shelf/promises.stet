@@ -14,7 +14,7 @@ spec fn has_books_of(one: Shelf, other: Shelf, set_id: Int) -> Bool {
 spec fn keeps_set(before: Shelf, after: Shelf, id: Int) -> Bool {
   before.sets.get(id) is some(was)
     and after.sets.get(id) is some(now)
-    and now == BookSet { ..was, on_loss: now.on_loss }
+    and now == BookSet { ..was, on_loss: now.on_loss, spare_floor: now.spare_floor }
     and has_books_of(before, after, id)
     and has_books_of(after, before, id)
 }
@@ -105,12 +105,17 @@ spec fn Shelf.lacks(self, set_id: Int, volume: Int) -> Bool {
   }
 }
 
-spec fn Book.is_spare_for(self, set: BookSet, volume: Int) -> Bool {
+spec fn Book.is_loose_as(self, set: BookSet, volume: Int) -> Bool {
   @set_id is none
     and @buyer_id is none
     and not @facts.is_missing
     and @facts.edition_id == set.edition_id
     and @facts.volume == volume
+}
+
+spec fn Book.is_spare_for(self, set: BookSet, volume: Int) -> Bool {
+  @is_loose_as(set, volume)
+    and if set.spare_floor is some(floor) { @facts.condition.rank >= floor.rank }
 }
 
 // Each book has the price and the latest facts that its seller last gave it.
@@ -203,6 +208,10 @@ spec fn keeps_best_of_both(before: Shelf, after: Shelf, set_id: Int, other_id: I
       after.has_as_good(set_id, facts)
     }
   }
+}
+
+spec fn only_reprices(before: Shelf, after: Shelf, set_id: Int, price: Price) -> Bool {
+  before.sets.get(set_id) is some(was) and after.sets.get(set_id) == BookSet { ..was, price }
 }
 
 // ## Sales

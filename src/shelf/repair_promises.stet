@@ -129,3 +129,16 @@ spec fn leaves_other_sets(before: Shelf, after: Shelf, command: Command) -> Bool
     command.rearranges(id) or leaves_set_alone(before, after, id, set)
   }
 }
+
+// Each book that has joined a set reaches that set's floor, unless the seller was arranging it.
+spec fn heeds_floors(before: Shelf, after: Shelf, command: Command) -> Bool {
+  every set_id, set in before.sets {
+    if set.spare_floor is some(floor) and not command.rearranges(set_id) {
+      every id, now in after.books {
+        if now.set_id == set_id {
+          before.is_member(id, set_id) or now.facts.condition.rank >= floor.rank
+        }
+      }
+    }
+  }
+}

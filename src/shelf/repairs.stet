@@ -64,6 +64,7 @@ fn Book.is_spare(self) -> Bool {
 pub fn Shelf.spares(self, edition_id: Int, volume: Int) -> List<Item> {
   claim every item in result {
     @books.get(item.id) is some(book)
+      and item.condition == book.facts.condition
       and book.is_spare()
       and book.facts.edition_id == edition_id
       and book.facts.volume == volume
@@ -103,6 +104,12 @@ pub fn Shelf.spares(self, edition_id: Int, volume: Int) -> List<Item> {
   ranked
 }
 
+// Whether a repair may put this spare in the set.
+pub fn BookSet.would_take(self, spare: Item) -> Bool {
+  floor = @spare_floor else return true
+  spare.condition.rank >= floor.rank
+}
+
 fn Shelf.fill(edit self, vacancy: Vacancy) {
   proved require @is_sound() and @may_repair(vacancy)
   claim @is_sound() and keeps_reserved(old self, self, except: none)
@@ -137,7 +144,9 @@ fn Shelf.fill(edit self, vacancy: Vacancy) {
   Vacancy { set_id, volume, .. } = vacancy
   set = @sets[set_id]
   if not set.on_loss.fills or @holder(set_id, volume) is not none { return }
-  if @spares(set.edition_id, volume).first() is some(spare) { @books[spare.id].set_id = set_id }
+  if @spares(set.edition_id, volume).first() is some(best) and set.would_take(best) {
+    @books[best.id].set_id = set_id
+  }
 }
 
 fn Shelf.withdraw_if_due(edit self, vacancy: Vacancy) {

@@ -66,7 +66,15 @@ fn Shelf.add_set(edit self, id: Int, edition_id: Int, volume_count: Volume, deta
 pub type CopyIds = List<Int> where it.size <= max_volumes
 
 // All that a seller may change about a set.
-pub data SetEdit is Json { copy_ids: CopyIds, price: Price, on_loss: OnLoss, is_listed: Bool }
+pub data SetEdit {
+  copy_ids: CopyIds,
+  price: Price,
+  on_loss: OnLoss,
+  is_listed: Bool,
+  spare_floor: Condition? = none,
+}
+
+pub SetEdit is Json { writes_null = true }
 
 fn Shelf.edit_set(edit self, id: Int, change: SetEdit) {
   proved require @is_sound()
@@ -76,18 +84,19 @@ fn Shelf.edit_set(edit self, id: Int, change: SetEdit) {
   claim if succeeds { leaves_other_sets(old self, self, :edit_set(id, change)) }
   claim if succeeds { has_same_stock(old self, self) }
 
-  SetEdit { copy_ids, price, on_loss, is_listed } = change
+  SetEdit { copy_ids, price, on_loss, is_listed, spare_floor } = change
   set = @set(id)
   if set.buyer_id is not none {
-    // This is only about what the buyer would be offered after a loss, so it may still change.
-    @sets[id].on_loss = on_loss
+    // These are only about which copies the buyer would be offered after a loss, so they may still
+    // change.
+    @sets[id] = BookSet { ..set, on_loss, spare_floor }
     has_same_books = Set.of(copy_ids) == Set.of(@items_in(id).map(item => item.id))
     if has_same_books and price == set.price and is_listed == set.is_listed { return }
     fail Refusal.reserved
   }
 
   if is_listed and copy_ids.is_empty() { fail Refusal.empty_set }
-  @sets[id] = BookSet { ..set, price, on_loss, is_listed }
+  @sets[id] = BookSet { ..set, price, on_loss, is_listed, spare_floor }
   @arrange(id, copy_ids)
 }
 
@@ -107,7 +116,7 @@ fn Shelf.combine_sets(edit self, id: Int, other_id: Int, price: Price) {
   }
 
   claim if succeeds {
-    keeps_best_of_both(old self, self, id, other_id) and @sets.get(id)?.price == price
+    keeps_best_of_both(old self, self, id, other_id) and only_reprices(old self, self, id, price)
   }
 
   if id == other_id { fail Refusal.same_set }

@@ -1,0 +1,97 @@
+// Which spares a set's floor lets a repair use.
+import json
+import keys { KeyChecks }
+import server/scenarios
+import ./scene {
+  add_member, ids_of, offer_set, open_fine_shop, open_shop, stock, summary, take_up, test_keys,
+  with_server,
+}
+
+with scenarios
+with Keys, KeyChecks = test_keys()
+
+test "a spare below the floor stays loose, until the seller adds it by hand" {
+  with_server(() => {
+    shop = open_fine_shop()
+    (ann, spare) = (shop.seller, shop.copies[3])
+    shop.sell(2)
+    expect summary(shop.shown()) == "incomplete fine"
+    expect ann.get("/copies/{spare}").json_at("set_id") == "null"
+
+    completion = ann.get("/sets/{shop.set}/completion")
+    expect ids_of(completion, "gaps.0.spares") == [spare]
+    expect completion.json_at("spares_complete_it") == "false"
+
+    body = json.object().put("copy_ids", [shop.copies[0], spare, shop.copies[2]]).finish()
+    expect summary(shop.change(body)) == "complete good"
+  })
+}
+
+test "a spare that just reaches the floor is used" {
+  with_server(() => {
+    shop = open_fine_shop("very_good")
+    shop.sell(2)
+    expect summary(shop.shown()) == "complete very_good"
+  })
+}
+
+test "a set whose only spare is below the floor is withdrawn, if its seller chose that" {
+  with_server(() => {
+    shop = open_fine_shop(on_loss: "fill_or_withdraw")
+    shop.sell(2)
+    expect shop.shown().text_at("status") == "withdrawn"
+  })
+}
+
+test "the floor doesn't bind a set's own copies, however they're corrected" {
+  with_server(() => {
+    shop = open_fine_shop()
+    shop.correct(1, `{"condition":"poor"}`)
+    expect summary(shop.shown()) == "complete poor"
+
+    shop.sell(3)
+    shop.correct(1, `{"volume":3}`)
+    expect ids_of(shop.shown(), "copies") == [shop.copies[1], shop.copies[0]]
+  })
+}
+
+test "the floor doesn't bind combining, and the set that remains keeps its own" {
+  with_server(() => {
+    shop = open_fine_shop()
+    shop.sell(2)
+    other = offer_set(shop.seller, shop.edition, [shop.copies[3]]).int_at("id")
+    _ = shop.seller.patch("/sets/{other}", `{"spare_floor":"poor"}`)
+    body = json.object().put("other_set_id", other).put("price", 50_000).finish()
+    combined = shop.seller.post("/sets/{shop.set}/combine", body)
+    expect summary(combined) == "complete good" and combined.text_at("spare_floor") == "very_good"
+  })
+}
+
+test "a proposal follows the floor, which may change while the set is reserved" {
+  with_server(() => {
+    (shop, bo) = (open_fine_shop(), add_member("bo"))
+    path = "/reservations/{take_up(bo, "sets", shop.set).int_at("id")}/proposal"
+    shop.correct(2, `{"is_missing":true}`)
+    expect summary(bo.get(path), "offer.") == "incomplete fine"
+    expect shop.change(`{"spare_floor":"good"}`).text_at("status") == "reserved"
+    expect summary(bo.get(path), "offer.") == "complete good"
+  })
+}
+
+test "a floor is null until it's given, outlasts other edits, and is cleared by null" {
+  with_server(() => {
+    shop = open_shop()
+    expect shop.shown().json_at("spare_floor") == "null"
+    expect shop.change(`{"spare_floor":"mint"}`).status() == 400
+    _ = shop.change(`{"spare_floor":"fine"}`)
+    expect shop.change(`{"price":1}`).text_at("spare_floor") == "fine"
+    expect shop.change(`{"spare_floor":null}`).json_at("spare_floor") == "null"
+
+    body = json.object()
+      .put("edition_id", shop.edition)
+      .put("copy_ids", [stock(shop.seller, shop.edition, 1)])
+      .put("price", 1)
+      .put("on_loss", "relabel")
+    expect shop.seller.post("/sets", body.put("spare_floor", "mint").finish()).status() == 400
+  })
+}
