@@ -190,5 +190,78 @@ pub Migrations is db.Schema {
       "create index concurrently if not exists reserved_by_set on book (set_id) where buyer_id is not null",
     ),
     db.step("add_spare_floor", "alter table book_set add spare_floor text"),
+
+    // Until now, everything was reserved at its own price. An older build would leave this column
+    // out of step.
+    db.step(
+      "add_copy_agreed_price",
+      """
+        alter table book
+          add agreed_price bigint check (agreed_price between 0 and price),
+          add constraint copy_hold_has_price
+            check ((buyer_id is null) = (agreed_price is null)) not valid;
+        update book set agreed_price = price where buyer_id is not null
+        """,
+    ).block_rollback(),
+    db.step("check_copy_holds", "alter table book validate constraint copy_hold_has_price"),
+    db.step(
+      "add_set_agreed_price",
+      """
+        alter table book_set
+          add agreed_price bigint check (agreed_price between 0 and price),
+          add constraint set_hold_has_price
+            check ((buyer_id is null) = (agreed_price is null)) not valid;
+        update book_set set agreed_price = price where buyer_id is not null
+        """,
+    ),
+    db.step("check_set_holds", "alter table book_set validate constraint set_hold_has_price"),
+
+    // These take over from the two rules above, which tied a reservation to its listing's own
+    // price.
+    db_rules.always(
+      "set_is_held_as_agreed",
+      "reservation",
+      """
+        state <> 'open' or set_id is null or (
+          exists (
+            select 1 from book_set
+            where book_set.id = reservation.set_id and book_set.buyer_id = reservation.buyer_id
+              and book_set.agreed_price = (reservation.terms->>'price')::bigint)
+          and terms->'copies' = (
+            select jsonb_agg(
+              jsonb_build_object(
+                'id', id, 'edition_id', edition_id, 'volume', volume, 'condition', condition)
+              order by volume)
+            from book where book.set_id = reservation.set_id))
+        """,
+    ),
+    db_rules.always(
+      "copy_is_held_as_agreed",
+      "reservation",
+      """
+        state <> 'open' or copy_id is null or terms = (
+          select jsonb_build_object('price', agreed_price, 'copies', jsonb_build_array(
+            jsonb_build_object(
+              'id', id, 'edition_id', edition_id, 'volume', volume, 'condition', condition)))
+          from book where book.id = reservation.copy_id and book.buyer_id = reservation.buyer_id)
+        """,
+    ),
+    db_rules.on_update(
+      "held_set_keeps_its_price",
+      "book_set",
+      "old.buyer_id is null or new.price = old.price",
+    ),
+    db_rules.on_update(
+      "held_copy_keeps_its_price",
+      "book",
+      "old.buyer_id is null or new.price = old.price",
+    ),
+    db_rules.on_update(
+      "agreed_price_never_rises",
+      "reservation",
+      "(new.terms->>'price')::bigint <= (old.terms->>'price')::bigint",
+    ),
+    db_rules.drop("reserved_set_is_as_agreed"),
+    db_rules.drop("reserved_copy_is_as_agreed"),
   ]
 }

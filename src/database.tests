@@ -4,18 +4,26 @@ import sql
 import server/scenarios
 import server/test_db
 import ./main
-import ./scene { add_edition, add_member, open_shop, stock, take_up, test_keys, with_server }
+import ./scene {
+  add_edition, add_member, admin, open_shop, stock, take_up, test_keys, with_server, with_token,
+}
 
 with scenarios
 with Keys, KeyChecks = test_keys()
 
-fn is_rejected(statement: Sql) -> Bool {
+fn are_rejected(statements: [Sql]) -> Bool {
   with db.Pool = db.new_pool(), db.Db = test_db.of_scene() {
-    db.transaction(tx => tx.execute(db.unchecked(statement))) catch _ { return true }
+    db.transaction(tx => {
+      for statement in statements { tx.execute(db.unchecked(statement)) }
+    }) catch _ {
+      return true
+    }
   }
 
   false
 }
+
+fn is_rejected(statement: Sql) -> Bool { are_rejected([statement]) }
 
 test "the database refuses a set with a repeated, foreign or missing volume" {
   with_server(() => {
@@ -39,12 +47,34 @@ test "the database refuses to let stock differ from an open reservation's terms"
     expect is_rejected("update book set set_id = null where id = 2")
     expect is_rejected("delete from book where id = 2")
     expect is_rejected("update book_set set price = 1")
+    expect is_rejected("update book_set set price = 9000")
+    expect is_rejected("update book_set set agreed_price = 1")
     expect is_rejected("update book_set set buyer_id = null")
+    expect is_rejected("update book_set set buyer_id = null, agreed_price = null")
     expect is_rejected("update book set condition = 'poor' where id = 4")
     expect is_rejected("update book set price = 1 where id = 4")
+    expect is_rejected("update book set price = 9000 where id = 4")
+    expect is_rejected("update book set price = null where id = 4")
+    expect is_rejected("update book set agreed_price = 1 where id = 4")
     expect is_rejected("update book set buyer_id = null where id = 4")
+    expect is_rejected("update book set buyer_id = null, agreed_price = null where id = 4")
     expect is_rejected("delete from book where id = 4")
     expect not is_rejected("update book set price = 1 where id = 2")
+  })
+}
+
+test "the database lets an agreed price fall, but never rise" {
+  with_server(() => {
+    _ = take_up(add_member("bo"), "sets", open_shop().set)
+    expect not are_rejected([
+      "update book_set set agreed_price = 10",
+      `update reservation set terms = terms || '{"price":10}'`,
+    ])
+
+    expect are_rejected([
+      "update book_set set agreed_price = 11",
+      `update reservation set terms = terms || '{"price":11}'`,
+    ])
   })
 }
 
@@ -66,5 +96,34 @@ test "a token that an earlier build stored for the admin is revoked, and the oth
   test_db.run(main.main, Migrations.steps[..17], inserts: inserts, () => {
     expect is_rejected("update account set token_hash = 'one' where id = 1")
     expect test_db.rows("select name from account where token_hash is not null") == [[some("sam")]]
+  })
+}
+
+test "what an earlier build reserved is sold at the price that was agreed" {
+  inserts: [Sql] = [
+    """
+      insert into account (name, role) values ('ann', 'member'), ('bo', 'member');
+      insert into work (title, author) values ('Emma', 'Austen');
+      insert into edition (work_id, imprint, volume_count) values (1, 'Murray', 3);
+      insert into book_set (seller_id, work_id, edition_id, volume_count, price, buyer_id)
+        values (2, 1, 1, 3, 60000, 3);
+      insert into book
+          (seller_id, work_id, edition_id, volume, condition, is_missing, price, set_id, buyer_id)
+        values (2, 1, 1, 1, 'fine', false, null, 1, null), (2, 1, 1, 2, 'fine', false, 4000, null, 3);
+      insert into reservation (seller_id, buyer_id, work_id, copy_id, set_id, state, firm_until, terms)
+        select 2, 3, 1, case when set_id is null then id end, set_id, 'open', now(),
+          jsonb_build_object('price', coalesce(price, 60000), 'copies', jsonb_build_array(
+            jsonb_build_object('id', id, 'edition_id', 1, 'volume', volume, 'condition', 'fine')))
+        from book order by id
+      """,
+  ]
+
+  // These are the steps before add_spare_floor.
+  test_db.run(main.main, Migrations.steps[..19], inserts: inserts, () => {
+    ann = with_token("ann", admin().post("/accounts/2/token", "").text_at("token"))
+    set = ann.get("/sets/1")
+    expect set.text_at("label") == "incomplete" and set.json_at("spare_floor") == "null"
+    expect ann.post("/reservations/1/sale", "").int_at("terms.price") == 60_000
+    expect ann.post("/reservations/2/sale", "").int_at("terms.price") == 4000
   })
 }

@@ -1,5 +1,6 @@
 // The routes by which a buyer reserves a listing, and either party ends the reservation. The shelf
-// only marks what's reserved now. A reservation's row has the agreed terms, and stays as a record.
+// only marks what's reserved now, and at what price. A reservation's row has all of the agreed
+// terms, and stays as a record.
 import error
 import format { Flat }
 import json { AsText, Json }

@@ -12,11 +12,15 @@ import ./books { Condition, Facts, Price, Volume, max_volumes }
 pub const max_books = 2000
 pub const max_sets = 2000
 
+// Who has reserved a book or a set, if anyone has, and the price that they last agreed to.
+pub data Hold is Row { buyer_id: Int? = none, agreed_price: Price? = none }
+  where (buyer_id is none) == (agreed_price is none)
+
 pub data Book is Row {
   facts: Facts,
-  price: Price?,          // It's on sale by itself if it has one.
-  set_id: Int? = none,    // It's loose if it has none.
-  buyer_id: Int? = none,  // Who has reserved it by itself.
+  price: Price?,         // It's on sale by itself if it has one.
+  set_id: Int? = none,   // It's loose if it has none.
+  hold: Hold = Hold {},  // This is only for reserving it by itself.
 
   // What the seller has found out since it was reserved. It replaces `facts` once the buyer accepts
   // it, or the reservation is canceled.
@@ -34,7 +38,7 @@ pub data BookSet is Row {
   on_loss: OnLoss,
   is_listed: Bool,
   spare_floor: Condition? = none,  // The worst spare that a repair may use.
-  buyer_id: Int? = none,           // Who has reserved the set.
+  hold: Hold = Hold {},
 }
 
 // The keys are the rows' ids. What's sold leaves the shelf.
@@ -82,7 +86,7 @@ fn BookSet.suits(self, facts: Facts) -> Bool {
 fn Shelf.suits_its_set(self, book: Book) -> Bool {
   set_id = book.set_id else return true
   set = @sets.get(set_id) else return false
-  set.suits(book.facts) and (book.buyer_id is none or set.buyer_id is none)
+  set.suits(book.facts) and (book.hold.buyer_id is none or set.hold.buyer_id is none)
 }
 
 // This runs on every change, so it only searches for the rivals of a book that's in a set.
@@ -117,7 +121,7 @@ pub fn Shelf.apply(edit self, command: Command) {
   // A reservation is only made or renewed on exactly the terms that its buyer sent.
   claim if succeeds
       and command is :reserve(listing, buyer_id, terms) | :accept(listing, buyer_id, terms) {
-    @buyer_of(listing) == buyer_id and @has_terms(listing, terms)
+    @is_held_on(listing, buyer_id, terms)
   }
 
   // What's on sale can always be reserved on the terms that it shows, and nothing else can.
@@ -217,15 +221,15 @@ fn Shelf.is_empty_set(self, set_id: Int) -> Bool { @books.all((_, book) => book.
 
 // Whether a buyer has reserved the book, by itself or in its set.
 pub fn Shelf.is_reserved(self, book: Book) -> Bool {
-  book.buyer_id is not none or (book.set_id is some(id) and @buyer_of(:set(id)) is not none)
+  book.hold.buyer_id is not none or (book.set_id is some(id) and @buyer_of(:set(id)) is not none)
 }
 
 fn Shelf.has_reserved_part(self, set_id: Int) -> Bool {
-  @books.any((_, book) => book.set_id == set_id and book.buyer_id is not none)
+  @books.any((_, book) => book.set_id == set_id and book.hold.buyer_id is not none)
 }
 
 fn Shelf.unreserved_set(self, id: Int) -> BookSet {
   set = @set(id)
-  if set.buyer_id is not none { fail Refusal.reserved }
+  if set.hold.buyer_id is not none { fail Refusal.reserved }
   set
 }

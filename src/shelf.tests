@@ -31,9 +31,10 @@ fn expect_same(stock: Shelf, model: Model) {
 
   for hold in model.holds {
     expect stock.buyer_of(hold.listing) == hold.buyer_id
-    expect hold.terms == match hold.listing {
-      :book(id) => stock.books[id].terms(id)
-      :set(id) => some(stock.set_terms(id))
+    expect stock.hold_on(hold.listing).agreed_price == hold.terms.price
+    expect hold.terms.copies == match hold.listing {
+      :book(id) => [stock.books[id].as_item(id)]
+      :set(id) => stock.items_in(id)
     }
   }
 }

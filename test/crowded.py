@@ -59,7 +59,7 @@ def crowd_the_market():
 # Ann reserves half of them, which is as many as she may, and a dealer reserves the rest.
 def reserve_the_short_sets():
     run_sql("""
-        update book_set set buyer_id = 2 + id % 2 * 2 where volume_count = 1;
+        update book_set set buyer_id = 2 + id % 2 * 2, agreed_price = 1 where volume_count = 1;
         insert into reservation (seller_id, buyer_id, work_id, set_id, state, firm_until, terms)
           select 3, whole.buyer_id, whole.work_id, whole.id, 'open', now(),
             jsonb_build_object('price', 1, 'copies', jsonb_build_array(jsonb_build_object(

@@ -4,17 +4,19 @@ part of shelf
 // Names a book that's offered by itself, or a set.
 pub type Listing = book(Int) | set(Int)
 
-fn Shelf.buyer_of(self, listing: Listing) -> Int? {
+fn Shelf.hold_on(self, listing: Listing) -> Hold {
   match listing {
-    :book(id) => @books.get(id)?.buyer_id
-    :set(id) => @sets.get(id)?.buyer_id
+    :book(id) => @books.get(id)?.hold else Hold {}
+    :set(id) => @sets.get(id)?.hold else Hold {}
   }
 }
 
-fn Shelf.mark_buyer(edit self, listing: Listing, buyer_id: Int?) {
+fn Shelf.buyer_of(self, listing: Listing) -> Int? { @hold_on(listing).buyer_id }
+
+fn Shelf.put_hold(edit self, listing: Listing, hold: Hold) {
   match listing {
-    :book(id) => @books[id].buyer_id = buyer_id
-    :set(id) => @sets[id].buyer_id = buyer_id
+    :book(id) => @books[id].hold = hold
+    :set(id) => @sets[id].hold = hold
   }
 }
 
@@ -27,8 +29,8 @@ pub fn Shelf.available_terms(self, listing: Listing) -> Terms? {
   claim if result is not none {
     every id, book in @books {
       if listing.covers(id, book) {
-        book.buyer_id is none
-          and every set_id, set in @sets { book.set_id != set_id or set.buyer_id is none }
+        book.hold.buyer_id is none
+          and every set_id, set in @sets { book.set_id != set_id or set.hold.buyer_id is none }
       }
     }
   }
@@ -59,7 +61,7 @@ fn Shelf.reserve(edit self, listing: Listing, buyer_id: Int, agreed: Terms) {
 
   terms = @available_terms(listing) else fail Refusal.unavailable
   if terms != agreed { fail Refusal.terms_changed }
-  @mark_buyer(listing, buyer_id)
+  @put_hold(listing, Hold { buyer_id, agreed_price: terms.price })
 }
 
 fn Listing.covers(self, id: Int, book: Book) -> Bool {
@@ -110,7 +112,7 @@ fn Shelf.release(edit self, listing: Listing, buyer_id: Int) {
 
   if @buyer_of(listing) != buyer_id { fail Refusal.not_reserved }
   reported = @reported_in(listing)
-  @mark_buyer(listing, none)
+  @put_hold(listing, Hold {})
 
   spec freed = self
   vacancies = @restate_all(reported)
@@ -182,7 +184,7 @@ fn Shelf.sell_reserved(edit self, listing: Listing, buyer_id: Int) {
     }
     :set(id) => {
       prove @books == old @books
-      prove @sets.get(id) is some(set) and set.buyer_id is none
+      prove @sets.get(id) is some(set) and set.hold.buyer_id is none
       prove not @has_reserved_part(id)
       prove @is_empty_set(id) == (old self).is_empty_set(id)
       @sell_set(id)

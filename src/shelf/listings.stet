@@ -131,7 +131,7 @@ pub fn Shelf.describe(self, set_id: Int) -> Description {
 pub fn Shelf.set_status(self, id: Int) -> Status {
   require @sets.has(id)
 
-  if @sets[id].buyer_id is not none { return :reserved }
+  if @sets[id].hold.buyer_id is not none { return :reserved }
   if not @sets[id].is_listed { return :withdrawn }
   if @has_reserved_part(id) { :on_hold } else { :available }
 }

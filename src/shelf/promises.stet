@@ -25,28 +25,30 @@ spec fn keeps_book(before: Shelf, after: Shelf, id: Int) -> Bool {
     and after.books.get(id) is some(now)
     and now.facts == was.facts
     and now.price == was.price
-    and now.buyer_id == was.buyer_id
+    and now.hold == was.hold
 }
 
 // All that was reserved is kept as it was, apart from one listing if that's given.
 spec fn keeps_reserved(before: Shelf, after: Shelf, except: Listing?) -> Bool {
   keeps_sets = every id, set in before.sets {
-    if set.buyer_id is not none and except != Listing.set(id) { keeps_set(before, after, id) }
+    if set.hold.buyer_id is not none and except != Listing.set(id) { keeps_set(before, after, id) }
   }
 
   keeps_sets and every id, book in before.books {
-    if book.buyer_id is not none and except != Listing.book(id) { keeps_book(before, after, id) }
+    if book.hold.buyer_id is not none and except != Listing.book(id) {
+      keeps_book(before, after, id)
+    }
   }
 }
 
 // The listing has no buyer now, and the books and sets are otherwise as they were.
 spec fn only_frees(before: Shelf, after: Shelf, listing: Listing) -> Bool {
   keeps_sets = every id, set in before.sets {
-    after.sets.get(id) == if listing == :set(id) { BookSet { ..set, buyer_id: none } } else { set }
+    after.sets.get(id) == if listing == :set(id) { BookSet { ..set, hold: Hold {} } } else { set }
   }
 
   keeps_sets and every id, book in before.books {
-    after.books.get(id) == if listing == :book(id) { Book { ..book, buyer_id: none } } else { book }
+    after.books.get(id) == if listing == :book(id) { Book { ..book, hold: Hold {} } } else { book }
   }
 }
 
@@ -83,6 +85,13 @@ spec fn Shelf.has_terms(self, listing: Listing, terms: Terms) -> Bool {
   }
 }
 
+// The buyer has reserved exactly these copies, at this price.
+spec fn Shelf.is_held_on(self, listing: Listing, buyer_id: Int, terms: Terms) -> Bool {
+  @is_itemized(listing, terms.copies)
+    and @hold_on(listing).buyer_id == buyer_id
+    and @hold_on(listing).agreed_price == terms.price
+}
+
 // One of the set's books is this volume, and no other is that volume.
 spec fn Shelf.has_exactly_one(self, set_id: Int, volume: Int) -> Bool {
   any id, book in @books {
@@ -107,7 +116,7 @@ spec fn Shelf.lacks(self, set_id: Int, volume: Int) -> Bool {
 
 spec fn Book.is_loose_as(self, set: BookSet, volume: Int) -> Bool {
   @set_id is none
-    and @buyer_id is none
+    and @hold.buyer_id is none
     and not @facts.is_missing
     and @facts.edition_id == set.edition_id
     and @facts.volume == volume
@@ -149,32 +158,34 @@ spec fn Shelf.is_on_sale(self, listing: Listing) -> Bool {
   is_offered = match listing {
     :book(id) =>
       @books.get(id) is some(book) and book.price is not none and not book.facts.is_missing
-    :set(id) => @sets.get(id) is some(set) and set.is_listed and set.buyer_id is none
+    :set(id) => @sets.get(id) is some(set) and set.is_listed and set.hold.buyer_id is none
   }
 
   is_offered and every id, book in @books {
     if listing.covers(id, book) {
-      book.buyer_id is none
-        and every set_id, set in @sets { book.set_id != set_id or set.buyer_id is none }
+      book.hold.buyer_id is none
+        and every set_id, set in @sets { book.set_id != set_id or set.hold.buyer_id is none }
     }
   }
 }
 
 // The market's SQL looks for reserved sets among the listed ones.
 spec fn Shelf.lists_reserved_sets(self) -> Bool {
-  every _, set in @sets { set.buyer_id is none or set.is_listed }
+  every _, set in @sets { set.hold.buyer_id is none or set.is_listed }
 }
 
 // Nothing has a buyer that it didn't have before, apart from one listing if that's given.
 spec fn reserves_nothing(before: Shelf, after: Shelf, except: Listing?) -> Bool {
   spares_sets = every id, set in after.sets {
-    set.buyer_id is none or except == Listing.set(id) or before.buyer_of(:set(id)) == set.buyer_id
+    set.hold.buyer_id is none
+      or except == Listing.set(id)
+      or before.buyer_of(:set(id)) == set.hold.buyer_id
   }
 
   spares_sets and every id, book in after.books {
-    book.buyer_id is none
+    book.hold.buyer_id is none
       or except == Listing.book(id)
-      or before.buyer_of(:book(id)) == book.buyer_id
+      or before.buyer_of(:book(id)) == book.hold.buyer_id
   }
 }
 
@@ -274,12 +285,13 @@ pub proof fn agreed_terms_last(
   after: Shelf,
   command: Command,
   listing: Listing,
+  buyer_id: Int,
   agreed: Terms,
 ) {
   require keeps_reserved(before, after, except: command.settles()), command.settles() != listing
-  require before.buyer_of(listing) is not none, before.has_terms(listing, agreed)
+  require before.is_held_on(listing, buyer_id, agreed)
 
-  claim after.buyer_of(listing) == before.buyer_of(listing) and after.has_terms(listing, agreed)
+  claim after.is_held_on(listing, buyer_id, agreed)
 }
 
 pub proof fn sale_takes_agreed_copies(
@@ -290,7 +302,7 @@ pub proof fn sale_takes_agreed_copies(
   agreed: Terms,
 ) {
   require accounts_for_stock(before, after, :sell_reserved(listing, buyer_id))
-  require before.has_terms(listing, agreed)
+  require before.is_held_on(listing, buyer_id, agreed)
 
   claim every item in agreed.copies { before.books.has(item.id) and not after.books.has(item.id) }
   claim every id, _ in before.books {

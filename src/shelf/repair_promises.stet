@@ -83,8 +83,7 @@ spec fn is_listed_as_chosen(before: Shelf, after: Shelf, set_id: Int, set: BookS
   }
 
   is_listed = set.is_listed and not (has_new_gap and after.bears_no_gap(set_id, set))
-  after.sets.get(set_id) is some(now)
-    and now == BookSet { ..set, is_listed, buyer_id: now.buyer_id }
+  after.sets.get(set_id) is some(now) and now == BookSet { ..set, is_listed, hold: now.hold }
 }
 
 // For a set that has lost nothing, this says that it hasn't changed.
@@ -119,7 +118,7 @@ spec fn Command.rearranges(self, set_id: Int) -> Bool {
 // The set has the same books, price and choice, and is no more or less withdrawn.
 spec fn leaves_set_alone(before: Shelf, after: Shelf, id: Int, set: BookSet) -> Bool {
   after.sets.get(id) is some(now)
-    and now == BookSet { ..set, buyer_id: now.buyer_id }
+    and now == BookSet { ..set, hold: now.hold }
     and has_books_of(before, after, id)
     and has_books_of(after, before, id)
 }

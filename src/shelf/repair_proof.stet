@@ -96,7 +96,7 @@ spec fn mends(before: Shelf, after: Shelf, vacancies: [Vacancy]) -> Bool {
 // Each book that has gone, or is no longer the same volume, has left its set and a vacancy there.
 spec fn opens(before: Shelf, after: Shelf, vacancies: [Vacancy]) -> Bool {
   keeps_sets = every id, set in before.sets {
-    after.sets.get(id) is some(now) and now == BookSet { ..set, buyer_id: now.buyer_id }
+    after.sets.get(id) is some(now) and now == BookSet { ..set, hold: now.hold }
   }
 
   moves_books = every id, now in after.books {
@@ -106,7 +106,7 @@ spec fn opens(before: Shelf, after: Shelf, vacancies: [Vacancy]) -> Bool {
       } else if is_same_volume(was.facts, now.facts) {
         now.set_id == was.set_id
       } else {
-        now.set_id is none and now.buyer_id is none
+        now.set_id is none and now.hold.buyer_id is none
       }
   }
 
@@ -187,12 +187,12 @@ proof fn reserving_keeps_repairs(before: Shelf, repaired: Shelf, after: Shelf, l
 // The reservation has ended, and the reports on its books have been taken as true.
 spec fn is_released(before: Shelf, after: Shelf, listing: Listing) -> Bool {
   keeps_sets = every id, set in before.sets {
-    after.sets.get(id) == if listing == :set(id) { BookSet { ..set, buyer_id: none } } else { set }
+    after.sets.get(id) == if listing == :set(id) { BookSet { ..set, hold: Hold {} } } else { set }
   }
 
   has_same_stock(before, after) and keeps_sets and every id, was in before.books {
     after.books.get(id)
-      == if listing.covers(id, was) { Book { ..was.restated(), buyer_id: none } } else { was }
+      == if listing.covers(id, was) { Book { ..was.restated(), hold: Hold {} } } else { was }
   }
 }
 

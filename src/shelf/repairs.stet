@@ -18,7 +18,7 @@ data Vacancy { book_id: Int, set_id: Int, volume: Volume }
 
 spec fn Shelf.may_repair(self, vacancy: Vacancy) -> Bool {
   @sets.get(vacancy.set_id) is some(set)
-    and set.buyer_id is none
+    and set.hold.buyer_id is none
     and vacancy.volume <= set.volume_count
 }
 
@@ -57,7 +57,7 @@ fn Shelf.restate_all(edit self, ids: [Int]) -> List<Vacancy> {
 }
 
 fn Book.is_spare(self) -> Bool {
-  @set_id is none and @buyer_id is none and not @facts.is_missing
+  @set_id is none and @hold.buyer_id is none and not @facts.is_missing
 }
 
 // Returns the spares of one volume, best first, and then in the order that they were added.

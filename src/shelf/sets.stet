@@ -6,7 +6,7 @@ fn Shelf.objection(self, id: Int, set_id: Int) -> Refusal? {
   book = @books.get(id) else return :not_found
   set = @sets.get(set_id) else return :not_found
   if book.set_id is not none { return :in_another_set }
-  if book.buyer_id is not none or set.buyer_id is not none { return :reserved }
+  if book.hold.buyer_id is not none or set.hold.buyer_id is not none { return :reserved }
   if book.facts.is_missing { return :missing }
   if not set.suits(book.facts) { return :wrong_edition }
   if @holder(set_id, book.facts.volume) is not none { return :repeated_volume }
@@ -86,7 +86,7 @@ fn Shelf.edit_set(edit self, id: Int, change: SetEdit) {
 
   SetEdit { copy_ids, price, on_loss, is_listed, spare_floor } = change
   set = @set(id)
-  if set.buyer_id is not none {
+  if set.hold.buyer_id is not none {
     // These are only about which copies the buyer would be offered after a loss, so they may still
     // change.
     @sets[id] = BookSet { ..set, on_loss, spare_floor }
@@ -174,7 +174,7 @@ fn Shelf.sell_set(edit self, id: Int) {
   claim if succeeds { leaves_other_sets(old self, self, :sell_set(id)) }
   claim succeeds
     == ((old @sets).get(id) is some(set)
-      and set.buyer_id is none
+      and set.hold.buyer_id is none
       and not (old self).has_reserved_part(id)
       and not (old self).is_empty_set(id))
   claim if succeeds { accounts_for_stock(old self, self, :sell_set(id)) }

@@ -34,7 +34,7 @@ fn Shelf.edit_book(edit self, id: Int, facts: Facts, price: Price?) {
   claim if succeeds { has_same_stock(old self, self) }
 
   book = @book(id)
-  if book.buyer_id is not none and price != book.price { fail Refusal.reserved }
+  if book.hold.buyer_id is not none and price != book.price { fail Refusal.reserved }
   @books[id].price = price
   if @is_reserved(book) {
     @books[id].report = if facts == book.facts { none } else { AsText(facts) }
