@@ -11,6 +11,9 @@ pub type Volume = Int where 1 <= it <= max_volumes
 // In the currency's smallest unit, such as pence.
 pub type Price = Int where 0 <= it <= 1_000_000_000_000
 
+// A whole percentage.
+pub type Discount = Int where 0 <= it <= 99
+
 // The trade's usual grades. A higher rank is better.
 pub table Condition | rank: Int {
   poor              | 1

@@ -263,5 +263,14 @@ pub Migrations is db.Schema {
     ),
     db_rules.drop("reserved_set_is_as_agreed"),
     db_rules.drop("reserved_copy_is_as_agreed"),
+    db.step(
+      "add_broken_discount",
+      "alter table book_set add broken_discount bigint check (broken_discount between 0 and 99)",
+    ),
+    db_rules.on_update(
+      "held_set_keeps_its_discount",
+      "book_set",
+      "old.buyer_id is null or new.broken_discount is not distinct from old.broken_discount",
+    ),
   ]
 }

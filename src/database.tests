@@ -48,6 +48,7 @@ test "the database refuses to let stock differ from an open reservation's terms"
     expect is_rejected("delete from book where id = 2")
     expect is_rejected("update book_set set price = 1")
     expect is_rejected("update book_set set price = 9000")
+    expect is_rejected("update book_set set broken_discount = 0")
     expect is_rejected("update book_set set agreed_price = 1")
     expect is_rejected("update book_set set buyer_id = null")
     expect is_rejected("update book_set set buyer_id = null, agreed_price = null")
@@ -123,6 +124,7 @@ test "what an earlier build reserved is sold at the price that was agreed" {
     ann = with_token("ann", admin().post("/accounts/2/token", "").text_at("token"))
     set = ann.get("/sets/1")
     expect set.text_at("label") == "incomplete" and set.json_at("spare_floor") == "null"
+    expect set.json_at("broken_discount") == "null" and set.int_at("asking_price") == 60_000
     expect ann.post("/reservations/1/sale", "").int_at("terms.price") == 60_000
     expect ann.post("/reservations/2/sale", "").int_at("terms.price") == 4000
   })

@@ -1,6 +1,6 @@
 // Draws random commands that suit the state of a plain model. The buyers' ids are 1 and 2.
 import random { Rng }
-import ./books { Condition, Facts, Price, Volume }
+import ./books { Condition, Discount, Facts, Price, Volume }
 import ./model { Model }
 import ./shelf { Command, Listing, OnLoss, SetEdit, Terms }
 
@@ -50,6 +50,7 @@ fn seller_command(edit rng: Rng, model: Model, new_id: Int) -> Command {
   price = one_of<Price?>(edit rng, [none, 10, 10, 10, 20])
   on_loss = one_of(edit rng, OnLoss.all)
   spare_floor = one_of<Condition?>(edit rng, [none, none, :poor, :good, :very_good, :fine])
+  broken_discount = one_of<Discount?>(edit rng, [none, 0, 33, 33, 99])
   match rng.below(20) {
     0..=3 => :add_book(new_id, some_facts(edit rng), price)
     4..=9 => :edit_book(
@@ -62,7 +63,15 @@ fn seller_command(edit rng: Rng, model: Model, new_id: Int) -> Command {
     12..=14 => {
       edition_id = some_facts(edit rng).edition_id
       copy_ids = some_books(edit rng, model, edition_id)
-      details = SetEdit { copy_ids, price: 50, on_loss, is_listed: true, spare_floor }
+      details = SetEdit {
+        copy_ids,
+        price: 50,
+        on_loss,
+        is_listed: true,
+        spare_floor,
+        broken_discount,
+      }
+
       :add_set(new_id, edition_id, volume_count(edition_id), details)
     }
     15 | 16 => {
@@ -79,6 +88,7 @@ fn seller_command(edit rng: Rng, model: Model, new_id: Int) -> Command {
         on_loss,
         is_listed: rng.below(6) > 0,
         spare_floor,
+        broken_discount: if rng.below(2) == 0 { lot.broken_discount } else { broken_discount },
       })
     }
     17 => :combine_sets(set_id, some_id(edit rng, model.lots.keys()), 70)
@@ -112,9 +122,7 @@ fn reservation_command(edit rng: Rng, model: Model) -> Command {
     0 => :release(hold.listing, buyer_id)
     1 => :sell_reserved(hold.listing, buyer_id)
     else => {
-      var trial = copy model
-      trial.apply(:release(hold.listing, hold.buyer_id)) catch _ { panic("it's held") }
-      proposed = trial.offer(hold.listing) else stale
+      proposed = model.proposal(hold) else stale
       :accept(hold.listing, buyer_id, if rng.below(8) == 0 { hold.terms } else { proposed })
     }
   }

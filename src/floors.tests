@@ -31,7 +31,7 @@ test "a spare that just reaches the floor is used" {
   with_server(() => {
     shop = open_fine_shop("very_good")
     shop.sell(2)
-    expect summary(shop.shown()) == "complete very_good"
+    expect summary(shop.shown()) == "complete very_good" and shop.market_price() == 60_000
   })
 }
 
@@ -47,7 +47,7 @@ test "the floor doesn't bind a set's own copies, however they're corrected" {
   with_server(() => {
     shop = open_fine_shop()
     shop.correct(1, `{"condition":"poor"}`)
-    expect summary(shop.shown()) == "complete poor"
+    expect summary(shop.shown()) == "complete poor" and shop.market_price() == 60_000
 
     shop.sell(3)
     shop.correct(1, `{"volume":3}`)

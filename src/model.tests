@@ -1,6 +1,6 @@
 // A slow, plain model of a shelf, written from SPEC.md and NOTES.md. It shares the shelf's types
 // for commands, but calls none of its functions.
-import ./books { Condition, Facts, Price }
+import ./books { Condition, Discount, Facts, Price }
 import ./shelf { Command, Item, Listing, OnLoss, SetEdit, Terms }
 
 pub data Tome { facts: Facts, price: Price?, pending: Facts? = none }
@@ -13,6 +13,7 @@ pub data Lot {
   on_loss: OnLoss,
   is_listed: Bool,
   spare_floor: Condition?,
+  broken_discount: Discount?,
 }
 
 pub data Hold { listing: Listing, buyer_id: Int, terms: Terms }
@@ -71,6 +72,13 @@ pub fn Model.gaps(self, lot: Lot) -> List<Int> {
   List.filled_by(lot.volume_count, i => i + 1).filter(each => not at_hand.has(each))
 }
 
+pub fn Model.asks(self, lot: Lot) -> Price {
+  has_gaps = @volumes(lot.members).sorted() != List.filled_by(lot.volume_count, i => i + 1)
+  if not has_gaps { return lot.price }
+  percent_kept = 100 - (lot.broken_discount else return lot.price)
+  lot.price * percent_kept * lot.members.size / 100 / lot.volume_count
+}
+
 pub fn Model.status(self, lot_id: Int) -> Text {
   if @has_hold(:set(lot_id)) { return "reserved" }
   if not @lots[lot_id].is_listed { return "withdrawn" }
@@ -87,7 +95,7 @@ pub fn Model.offer(self, listing: Listing) -> Terms? {
     :set(id) => {
       lot = try @lots.get(id)
       if not lot.is_listed or lot.members.any(member => @is_held(member)) { return none }
-      Terms { price: lot.price, copies: @items(lot.members) }
+      Terms { price: @asks(lot), copies: @items(lot.members) }
     }
   }
 }
@@ -176,6 +184,14 @@ fn Model.end_hold(edit self, listing: Listing, buyer_id: Int) -> Bool {
   not news.is_empty()
 }
 
+// Returns what the hold's buyer would be offered, if the reports on it were taken as true.
+pub fn Model.proposal(self, hold: Hold) -> Terms? {
+  var trial = copy self
+  _ = trial.end_hold(hold.listing, hold.buyer_id) catch _ { panic("it's held") }
+  repaired = try trial.offer(hold.listing)
+  Terms { price: try [repaired.price, hold.terms.price].min(), copies: repaired.copies }
+}
+
 pub fn Model.apply(edit self, command: Command) fails Refused {
   match command {
     :add_book(id, facts, price) => @tomes[id] = Tome { facts, price }
@@ -194,7 +210,7 @@ pub fn Model.apply(edit self, command: Command) fails Refused {
       @learn([(id, none)])
     }
     :add_set(id, edition_id, volume_count, details) => {
-      SetEdit { copy_ids, price, on_loss, is_listed, spare_floor } = details
+      SetEdit { copy_ids, price, on_loss, is_listed, spare_floor, broken_discount } = details
       need(not (is_listed and copy_ids.is_empty()))
       @lots[id] = Lot {
         edition_id,
@@ -204,6 +220,7 @@ pub fn Model.apply(edit self, command: Command) fails Refused {
         on_loss,
         is_listed,
         spare_floor,
+        broken_discount,
       }
 
       @fill(id, copy_ids)
@@ -212,6 +229,7 @@ pub fn Model.apply(edit self, command: Command) fails Refused {
       need(@lots.has(id) and not (change.is_listed and change.copy_ids.is_empty()))
       was = copy @lots[id]
       @lots[id] = Lot { ..copy was, price: change.price, is_listed: change.is_listed }
+      @lots[id].broken_discount = change.broken_discount
       @fill(id, change.copy_ids)
       need(not @has_hold(:set(id)) or @lots[id] == was)
       @lots[id].on_loss = change.on_loss
@@ -244,8 +262,9 @@ pub fn Model.apply(edit self, command: Command) fails Refused {
     }
     :release(listing, buyer_id) => _ = @end_hold(listing, buyer_id)
     :accept(listing, buyer_id, terms) => {
+      need(@holds.any(hold => hold.listing == listing and @proposal(hold) == terms))
       need(@end_hold(listing, buyer_id))
-      @apply(:reserve(listing, buyer_id, terms))
+      @holds.push(Hold { listing, buyer_id, terms })
     }
     :sell_reserved(listing, buyer_id) => {
       need(not @end_hold(listing, buyer_id))

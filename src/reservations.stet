@@ -12,7 +12,7 @@ import server/verbs { Verbs }
 import ./access { BookRow, SetRow }
 import ./books { Condition, Facts }
 import ./catalog { Paging }
-import ./shelf { Command, Description, Label, Listing, Shelf, Terms }
+import ./shelf { Command, Description, Hold, Label, Listing, Shelf, Terms }
 import ./store
 
 pub fn add_routes(edit router: http.Router<Text>) {
@@ -176,11 +176,11 @@ fn show_proposal(member: SignedIn<Text>, edit tx: Tx, id: Int) -> Proposal {
     panic("an open reservation is marked on its shelf")
   }
 
-  Proposal { reports, offer: offer_on(repaired, listing) }
+  Proposal { reports, offer: offer_on(repaired, listing, stock.hold_on(listing)) }
 }
 
-fn offer_on(stock: Shelf, listing: Listing) -> Offer? {
-  terms = try stock.available_terms(listing)
+fn offer_on(stock: Shelf, listing: Listing, earlier: Hold) -> Offer? {
+  terms = try stock.terms_after(earlier, listing)
   :set(id) = listing
     else return Offer { label: none, condition: none, missing_volumes: none, terms }
   Description { label, condition, missing_volumes, .. } = stock.describe(id)

@@ -95,8 +95,8 @@ pub fn open_shop(on_loss: Str = "fill_or_relabel") -> Shop {
   Shop { seller, edition, copies, set }
 }
 
-// Ann's three fine volumes, as a set at 60000 with a floor of very_good. The last of `copies` is
-// her spare of volume 2.
+// Ann's three fine volumes, as a set at 60000 with a floor of very_good and a discount of 25. The
+// last of `copies` is her spare of volume 2.
 pub fn open_fine_shop(spare: Str = "good", on_loss: Str = "fill_or_relabel") -> Shop {
   (seller, edition) = (add_member("ann"), add_edition(add_work("Emma"), 3))
   copies = [1, 2, 3].map(volume => stock(seller, edition, volume, "fine"))
@@ -106,11 +106,14 @@ pub fn open_fine_shop(spare: Str = "good", on_loss: Str = "fill_or_relabel") -> 
     .put("price", 60_000)
     .put("on_loss", on_loss)
     .put("spare_floor", "very_good")
+    .put("broken_discount", 25)
   set = seller.post("/sets", body.finish()).int_at("id")
   Shop { seller: copy seller, edition, copies: copies + [stock(seller, edition, 2, spare)], set }
 }
 
 pub fn Shop.change(self, body: Str) -> Reply { @seller.patch("/sets/{@set}", body) }
+
+pub fn Shop.market_price(self) -> Int { admin().get("/listings/sets/{@set}").int_at("terms.price") }
 
 pub fn Shop.sell(self, volume: Int) {
   expect @seller.post("/copies/{@copies[volume - 1]}/sale", "").status() == 204

@@ -5,7 +5,7 @@ import server/db { Page, Tx }
 import server/http { Created, SignedIn }
 import server/verbs { Verbs }
 import ./access { SetRow }
-import ./books { Condition, Price, Volume }
+import ./books { Condition, Discount, Price, Volume }
 import ./catalog { Paging }
 import ./shelf { BookSet, Command, CopyIds, Item, Label, OnLoss, SetEdit, Shelf, Status }
 import ./store
@@ -26,8 +26,10 @@ data SetView {
   edition_id: Int,
   volume_count: Volume,
   price: Price,
+  asking_price: Price,
   on_loss: OnLoss,
   spare_floor: Condition?,
+  broken_discount: Discount?,
   status: Status,
   label: Label,
   condition: Condition?,
@@ -45,8 +47,10 @@ fn view(stock: Shelf, work_id: Int, id: Int) -> SetView {
     edition_id: set.edition_id,
     volume_count: set.volume_count,
     price: set.price,
+    asking_price: set.asking_price(described.items.size),
     on_loss: set.on_loss,
     spare_floor: set.spare_floor,
+    broken_discount: set.broken_discount,
     status: stock.set_status(id),
     label: described.label,
     condition: described.condition,
@@ -70,12 +74,13 @@ data NewSet is Json {
   price: Price,
   on_loss: OnLoss,
   spare_floor: Condition?,
+  broken_discount: Discount?,
 }
 
 fn add_set(seller: SignedIn<Text>, edit tx: Tx, new: NewSet) -> Created<SetView> {
-  NewSet { edition_id, copy_ids, price, on_loss, spare_floor } = new
+  NewSet { edition_id, copy_ids, price, on_loss, spare_floor, broken_discount } = new
   edition = catalog.edition_named(edit tx, edition_id)
-  details = SetEdit { copy_ids, price, on_loss, is_listed: true, spare_floor }
+  details = SetEdit { copy_ids, price, on_loss, is_listed: true, spare_floor, broken_discount }
   id = store.new_set_id(edit tx)
   command = Command.add_set(id, edition_id, edition.volume_count, details)
   saved = store.change(edit tx, seller.owner(), edition.work_id, command)
@@ -104,9 +109,10 @@ fn show_set(seller: SignedIn<Text>, edit tx: Tx, id: Int) -> SetView {
 
 fn edit_set(seller: SignedIn<Text>, edit tx: Tx, id: Int, patch: http.Patch<SetEdit>) -> SetView {
   row = own_set(edit tx, seller, id)
-  BookSet { price, on_loss, is_listed, spare_floor, .. } = row.set
+  BookSet { price, on_loss, is_listed, spare_floor, broken_discount, .. } = row.set
   copy_ids = with_own_books(edit tx, seller, [row]).books.keys()
-  change = patch.applied_to(SetEdit { copy_ids, price, on_loss, is_listed, spare_floor })
+  change =
+    patch.applied_to(SetEdit { copy_ids, price, on_loss, is_listed, spare_floor, broken_discount })
   view(store.change(edit tx, seller.owner(), row.work_id, :edit_set(id, change)), row.work_id, id)
 }
 

@@ -6,7 +6,7 @@ part shelf/repair_promises, shelf/repair_proof, shelf/combine_proof
 
 import json { AsText, Json }
 import sql { Row }
-import ./books { Condition, Facts, Price, Volume, max_volumes }
+import ./books { Condition, Discount, Facts, Price, Volume, max_volumes }
 
 // Each change loads its whole shelf, so a shelf's size is limited.
 pub const max_books = 2000
@@ -29,15 +29,16 @@ pub data Book is Row {
 
 pub fn Book.latest_facts(self) -> Facts { @report?.value else @facts }
 
-// A set's label and condition aren't stored. They're worked out from its books, so they can't be
-// out of date.
+// A set's label, condition and asking price aren't stored. They're worked out from its books, so
+// they can't be out of date.
 pub data BookSet is Row {
   edition_id: Int,
   volume_count: Volume,  // The edition's, which never changes.
   price: Price,
   on_loss: OnLoss,
   is_listed: Bool,
-  spare_floor: Condition? = none,  // The worst spare that a repair may use.
+  spare_floor: Condition? = none,     // The worst spare that a repair may use.
+  broken_discount: Discount? = none,  // With one, `price` is the price when it's complete.
   hold: Hold = Hold {},
 }
 
@@ -129,6 +130,14 @@ pub fn Shelf.apply(edit self, command: Command) {
     succeeds == ((old self).available_terms(listing) == terms)
   }
 
+  // A change is accepted at the lowest price that applies to it.
+  claim if succeeds and command is :accept(listing, _, terms) {
+    @has_lowest_price(listing, (old self).hold_on(listing), terms)
+  }
+
+  // The price of what's reserved never rises, and only changes when its buyer accepts.
+  claim if succeeds { honors_prices(old self, self, command) }
+
   // Nothing is reserved unasked, and a reservation can always be canceled.
   claim if succeeds { reserves_nothing(old self, self, except: command.reserves()) }
   claim if command is :release(listing, buyer_id) and (old self).buyer_of(listing) == buyer_id {
@@ -190,7 +199,7 @@ pub fn Shelf.apply(edit self, command: Command) {
     :combine_sets(id, other_id, price) => @combine_sets(id, other_id, price)
     :sell_set(id) => @sell_set(id)
     :break_up_set(id) => @break_up_set(id)
-    :reserve(listing, buyer_id, terms) => @reserve(listing, buyer_id, terms)
+    :reserve(listing, buyer_id, terms) => @reserve(listing, buyer_id, terms, earlier: Hold {})
     :release(listing, buyer_id) => @release(listing, buyer_id)
     :accept(listing, buyer_id, terms) => @accept(listing, buyer_id, terms)
     :sell_reserved(listing, buyer_id) => @sell_reserved(listing, buyer_id)

@@ -23,7 +23,8 @@ fn expect_same(stock: Shelf, model: Model) {
   for id, lot in model.lots {
     (set, described) = (stock.sets[id], stock.describe(id))
     expect (set.price, set.on_loss, set.is_listed) == (lot.price, lot.on_loss, lot.is_listed)
-    expect set.spare_floor == lot.spare_floor
+    expect (set.spare_floor, set.broken_discount) == (lot.spare_floor, lot.broken_discount)
+    expect stock.set_terms(id).price == model.asks(lot)
     expect described.items == model.items(lot.members)
     expect ("{described.label}", described.condition) == model.summary(lot)
     expect described.missing_volumes == model.gaps(lot)
@@ -32,6 +33,8 @@ fn expect_same(stock: Shelf, model: Model) {
   for hold in model.holds {
     expect stock.buyer_of(hold.listing) == hold.buyer_id
     expect stock.hold_on(hold.listing).agreed_price == hold.terms.price
+    repaired = stock.if_released(hold.listing, hold.buyer_id) catch _ { panic("it's held") }
+    expect repaired.terms_after(stock.hold_on(hold.listing), hold.listing) == model.proposal(hold)
     expect hold.terms.copies == match hold.listing {
       :book(id) => [stock.books[id].as_item(id)]
       :set(id) => stock.items_in(id)

@@ -77,6 +77,7 @@ fn Town.send(self, seller: TestClient, command: Command) -> Reply {
         .put("price", details.price)
         .put("on_loss", details.on_loss)
         .put("spare_floor", details.spare_floor)
+        .put("broken_discount", details.broken_discount)
       seller.post("/sets", body.finish())
     }
     :edit_set(id, change) => seller.patch("/sets/{id}", json.encode(change))
@@ -251,8 +252,10 @@ data OwnSet is Json {
   edition_id: Int,
   volume_count: Int,
   price: Int,
+  asking_price: Int,
   on_loss: OnLoss,
   spare_floor: Condition?,
+  broken_discount: Int?,
   status: Text,
   label: Text,
   condition: Condition?,
@@ -280,8 +283,10 @@ fn Seller.expect_stock(self) {
       edition_id: lot.edition_id,
       volume_count: lot.volume_count,
       price: lot.price,
+      asking_price: @model.asks(lot),
       on_loss: lot.on_loss,
       spare_floor: lot.spare_floor,
+      broken_discount: lot.broken_discount,
       status: @model.status(id),
       label,
       condition,
@@ -336,15 +341,14 @@ fn Seller.expect_deal(self, buyer: TestClient, deal: Deal) {
     return
   }
 
-  var trial = copy @model
-  trial.apply(:release(deal.listing, deal.buyer)) catch _ { panic("it's held") }
+  hold = @model.holds.first_where(each => each.listing == deal.listing) else panic("it's held")
   offered = if proposal.json_at("offer") == "null" {
     none
   } else {
     some(read_at<Terms>(proposal, "offer.terms"))
   }
 
-  expect ids_of(proposal, "reports") == reported and offered == trial.offer(deal.listing)
+  expect ids_of(proposal, "reports") == reported and offered == @model.proposal(hold)
 }
 
 fn Town.expect_deals(self) {

@@ -4,7 +4,7 @@ part of shelf
 // Names a book that's offered by itself, or a set.
 pub type Listing = book(Int) | set(Int)
 
-fn Shelf.hold_on(self, listing: Listing) -> Hold {
+pub fn Shelf.hold_on(self, listing: Listing) -> Hold {
   match listing {
     :book(id) => @books.get(id)?.hold else Hold {}
     :set(id) => @sets.get(id)?.hold else Hold {}
@@ -44,8 +44,22 @@ pub fn Shelf.available_terms(self, listing: Listing) -> Terms? {
   }
 }
 
+// Returns what's offered in place of an earlier hold, which has been released. It's what anyone
+// could reserve, but perhaps for less.
+pub fn Shelf.terms_after(self, earlier: Hold, listing: Listing) -> Terms? {
+  claim if earlier == Hold {} { result == @available_terms(listing) }
+  claim (result is not none) == @is_on_sale(listing)
+  claim if result is some(terms) {
+    @is_itemized(listing, terms.copies) and @has_lowest_price(listing, earlier, terms)
+  }
+
+  var terms = try @available_terms(listing)
+  if earlier.agreed_price is some(agreed) { terms.price = min(terms.price, agreed) }
+  terms
+}
+
 // The buyer sends the terms that they saw, since a listing may be repaired while they look at it.
-fn Shelf.reserve(edit self, listing: Listing, buyer_id: Int, agreed: Terms) {
+fn Shelf.reserve(edit self, listing: Listing, buyer_id: Int, agreed: Terms, earlier: Hold) {
   proved require @is_sound()
   claim if succeeds { @is_sound() and keeps_reserved(old self, self, except: none) }
   claim if succeeds and listing is :set(id) { @sets.get(id) is some(set) and set.is_listed }
@@ -57,9 +71,11 @@ fn Shelf.reserve(edit self, listing: Listing, buyer_id: Int, agreed: Terms) {
 
   claim if succeeds { only_frees(self, old self, listing) }
   claim if succeeds { has_same_stock(old self, self) }
-  claim succeeds == ((old self).available_terms(listing) == agreed)
+  claim succeeds == ((old self).terms_after(earlier, listing) == agreed)
+  claim if succeeds { @is_held_on(listing, buyer_id, agreed) }
+  claim if succeeds { @has_lowest_price(listing, earlier, agreed) }
 
-  terms = @available_terms(listing) else fail Refusal.unavailable
+  terms = @terms_after(earlier, listing) else fail Refusal.unavailable
   if terms != agreed { fail Refusal.terms_changed }
   @put_hold(listing, Hold { buyer_id, agreed_price: terms.price })
 }
@@ -124,8 +140,8 @@ fn Shelf.release(edit self, listing: Listing, buyer_id: Int) {
   proof mending_repairs(old self, opened, self, vacancies)
 }
 
-// Returns the shelf as it would be if the reservation ended. What the listing offers there is what
-// its buyer may accept.
+// Returns the shelf as it would be if the reservation ended. Its `terms_after` are what the buyer
+// may accept.
 pub fn Shelf.if_released(self, listing: Listing, buyer_id: Int) -> Shelf {
   require @is_sound()
 
@@ -145,11 +161,16 @@ fn Shelf.accept(edit self, listing: Listing, buyer_id: Int, agreed: Terms) {
   claim if succeeds { keeps_descriptions(old self, self) }
   claim if succeeds { repairs_every_set(old self, self) }
   claim if succeeds { has_same_stock(old self, self) }
+  claim if succeeds { @is_held_on(listing, buyer_id, agreed) }
+  claim if succeeds {
+    @has_lowest_price(listing, (old self).hold_on(listing), agreed)
+  }
 
   if @reported_in(listing).is_empty() { fail Refusal.nothing_to_accept }
+  earlier = @hold_on(listing)
   @release(listing, buyer_id)
   spec repaired = self
-  @reserve(listing, buyer_id, agreed)
+  @reserve(listing, buyer_id, agreed, earlier)
   proof reserving_keeps_repairs(old self, repaired, self, listing)
 }
 

@@ -43,10 +43,23 @@ fn Shelf.items_in(self, set_id: Int) -> List<Item> {
 // Returns none if the book isn't on sale by itself.
 pub fn Book.terms(self, id: Int) -> Terms? { Terms { price: try @price, copies: [@as_item(id)] } }
 
+pub fn BookSet.asking_price(self, copy_count: Size) -> Price {
+  claim result == @asks(copy_count)
+
+  // A gap never makes a set dearer.
+  claim result <= @price
+
+  discount = @broken_discount else return @price
+  if copy_count >= @volume_count { return @price }
+  @price * copy_count * (100 - discount) / (@volume_count * 100)
+}
+
 pub fn Shelf.set_terms(self, id: Int) -> Terms {
   require @sets.has(id)
+  claim @has_terms(:set(id), result)
 
-  Terms { price: @sets[id].price, copies: @items_in(id) }
+  copies = @items_in(id)
+  Terms { price: @sets[id].asking_price(copies.size), copies }
 }
 
 // A reported book keeps its place in the set, but only counts as what it's reported to be.

@@ -79,10 +79,9 @@ spec fn Shelf.is_itemized(self, listing: Listing, items: [Item]) -> Bool {
 }
 
 spec fn Shelf.has_terms(self, listing: Listing, terms: Terms) -> Bool {
-  @is_itemized(listing, terms.copies) and match listing {
-    :book(id) => @books.get(id) is some(book) and book.price == terms.price
-    :set(id) => @sets.get(id) is some(set) and set.price == terms.price
-  }
+  @is_itemized(listing, terms.copies)
+    and @asks(listing, terms.copies.size) is some(asked)
+    and terms.price == asked
 }
 
 // The buyer has reserved exactly these copies, at this price.
@@ -192,6 +191,42 @@ spec fn reserves_nothing(before: Shelf, after: Shelf, except: Listing?) -> Bool 
 // The listing that a command reserves, or agrees afresh.
 spec fn Command.reserves(self) -> Listing? {
   if self is :reserve(listing, _, _) | :accept(listing, _, _) { listing } else { none }
+}
+
+// ## Prices
+
+// What the set asks when it has this many books.
+spec fn BookSet.asks(self, copies: Int) -> Int {
+  opaque
+  if @broken_discount is some(discount) and copies < @volume_count {
+    (@price * copies * (100 - discount)).floor_div(@volume_count * 100)
+  } else {
+    @price
+  }
+}
+
+spec fn Shelf.asks(self, listing: Listing, copies: Int) -> Int? {
+  match listing {
+    :book(id) => if @books.get(id)?.price is some(price) { some(price) } else { none }
+    :set(id) => if @sets.get(id) is some(set) { some(set.asks(copies)) } else { none }
+  }
+}
+
+// The price is the lower of what the listing asks and what was agreed before.
+spec fn Shelf.has_lowest_price(self, listing: Listing, earlier: Hold, terms: Terms) -> Bool {
+  @asks(listing, terms.copies.size) is some(asked)
+    and (terms.price == asked or earlier.agreed_price == terms.price)
+    and terms.price <= asked
+    and if earlier.agreed_price is some(agreed) { terms.price <= agreed }
+}
+
+spec fn honors_prices(before: Shelf, after: Shelf, command: Command) -> Bool {
+  every listing: Listing {
+    if before.hold_on(listing).agreed_price is some(was)
+        and after.hold_on(listing).agreed_price is some(now) {
+      now == was or (now < was and command is :accept(accepted, _, _) and accepted == listing)
+    }
+  }
 }
 
 // ## Combining
