@@ -272,5 +272,19 @@ pub Migrations is db.Schema {
       "book_set",
       "old.buyer_id is null or new.broken_discount is not distinct from old.broken_discount",
     ),
+    db.step(
+      "add_copy_reduction",
+      """
+        alter table book add reduction bigint
+          check (reduction is null or (buyer_id is not null and reduction between 0 and agreed_price))
+        """,
+    ),
+    db.step(
+      "add_set_reduction",
+      """
+        alter table book_set add reduction bigint
+          check (reduction is null or (buyer_id is not null and reduction between 0 and agreed_price))
+        """,
+    ),
   ]
 }

@@ -114,10 +114,14 @@ fn reservation_command(edit rng: Rng, model: Model) -> Command {
   }
 
   hold = one_of(edit rng, model.holds)
-  match rng.below(8) {
+  match rng.below(10) {
     4..=7 => {
       id = one_of(edit rng, hold.terms.copies).id
       :edit_book(id, corrected(edit rng, model.tomes[id].facts), model.tomes[id].price)
+    }
+    8 | 9 => {
+      agreed = hold.terms.price
+      :reduce(hold.listing, buyer_id, one_of<Price>(edit rng, [0, agreed / 2, agreed, agreed + 1]))
     }
     0 => :release(hold.listing, buyer_id)
     1 => :sell_reserved(hold.listing, buyer_id)

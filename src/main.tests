@@ -155,6 +155,7 @@ fn set_up_traders(name: Str) -> Customer {
   _ = seller.patch("/copies/{ids[0]}", `{"condition":"poor"}`)
   _ = buyer.post("{path}/accept", buyer.get("{path}/proposal").json_at("offer.terms"))
   _ = seller.patch("/copies/{ids[1]}", `{"is_missing":true}`)
+  _ = seller.post("{path}/reduction", `{"price":4000}`)
   _ = seller.get("/sets/{parts[0]}/completion")
 
   // An example has to work again later, so this one has a set that nothing else touches.
@@ -166,7 +167,10 @@ fn set_up_traders(name: Str) -> Customer {
     people: [seller, copy buyer],
     never_changes: [
       ([copy buyer], "select id, price from book where seller_id = {seller_id}"),
-      ([buyer], "select id, price, on_loss from book_set where seller_id = {seller_id}"),
+      (
+        [buyer],
+        "select id, price, on_loss, spare_floor, broken_discount from book_set where seller_id = {seller_id}",
+      ),
     ],
   }
 }

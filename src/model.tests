@@ -16,7 +16,7 @@ pub data Lot {
   broken_discount: Discount?,
 }
 
-pub data Hold { listing: Listing, buyer_id: Int, terms: Terms }
+pub data Hold { listing: Listing, buyer_id: Int, terms: Terms, reduction: Price? = none }
 
 pub data Model {
   tomes: Map<Int, Tome> = Map(),
@@ -45,6 +45,10 @@ fn Model.is_held(self, id: Int) -> Bool {
 }
 
 fn Model.has_hold(self, listing: Listing) -> Bool { @holds.any(hold => hold.listing == listing) }
+
+fn Model.awaits_buyer(self, hold: Hold) -> Bool {
+  hold.terms.copies.any(item => @tomes[item.id].pending is not none)
+}
 
 fn Model.volumes(self, ids: [Int]) -> List<Int> { ids.map(id => Int(@tomes[id].facts.volume)) }
 
@@ -189,7 +193,8 @@ pub fn Model.proposal(self, hold: Hold) -> Terms? {
   var trial = copy self
   _ = trial.end_hold(hold.listing, hold.buyer_id) catch _ { panic("it's held") }
   repaired = try trial.offer(hold.listing)
-  Terms { price: try [repaired.price, hold.terms.price].min(), copies: repaired.copies }
+  prices = [repaired.price, hold.terms.price, hold.reduction else hold.terms.price]
+  Terms { price: try prices.min(), copies: repaired.copies }
 }
 
 pub fn Model.apply(edit self, command: Command) fails Refused {
@@ -200,6 +205,9 @@ pub fn Model.apply(edit self, command: Command) fails Refused {
       @tomes[id].price = price
       if not @is_held(id) { return @learn([(id, some(facts))]) }
       @tomes[id].pending = if facts == @tomes[id].facts { none } else { facts }
+      for at in 0..@holds.size {
+        if not @awaits_buyer(@holds[at]) { @holds[at].reduction = none }
+      }
     }
     :sell_book(id) => {
       need(@tomes.get(id) is some(tome) and not tome.facts.is_missing)
@@ -265,6 +273,12 @@ pub fn Model.apply(edit self, command: Command) fails Refused {
       need(@holds.any(hold => hold.listing == listing and @proposal(hold) == terms))
       need(@end_hold(listing, buyer_id))
       @holds.push(Hold { listing, buyer_id, terms })
+    }
+    :reduce(listing, buyer_id, price) => {
+      at = @holds.find_where(hold => hold.listing == listing and hold.buyer_id == buyer_id)
+        else fail Refused {}
+      need(@awaits_buyer(@holds[at]) and price <= @holds[at].terms.price)
+      @holds[at].reduction = price
     }
     :sell_reserved(listing, buyer_id) => {
       need(not @end_hold(listing, buyer_id))

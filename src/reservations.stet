@@ -10,7 +10,7 @@ import server/http { Created, SignedIn }
 import server/row
 import server/verbs { Verbs }
 import ./access { BookRow, SetRow }
-import ./books { Condition, Facts }
+import ./books { Condition, Facts, Price }
 import ./catalog { Paging }
 import ./shelf { Command, Description, Hold, Label, Listing, Shelf, Terms }
 import ./store
@@ -21,6 +21,7 @@ pub fn add_routes(edit router: http.Router<Text>) {
   router.read("GET /reservations", list_reservations)
   router.query("GET /reservations/:id", show_reservation)
   router.query("GET /reservations/:id/proposal", show_proposal)
+  router.change("POST /reservations/:id/reduction", reduce)
   router.change("POST /reservations/:id/accept", accept)
   router.change("POST /reservations/:id/cancel", cancel)
   router.change("POST /reservations/:id/sale", record_sale)
@@ -185,6 +186,27 @@ fn offer_on(stock: Shelf, listing: Listing, earlier: Hold) -> Offer? {
     else return Offer { label: none, condition: none, missing_volumes: none, terms }
   Description { label, condition, missing_volumes, .. } = stock.describe(id)
   Offer { label, condition, missing_volumes, terms }
+}
+
+data Reduction is Json { price: Price }
+
+fn reduce(member: SignedIn<Text>, edit tx: Tx, id: Int, wanted: Reduction) -> Proposal {
+  // Only its seller offers less, and at the price that they sent.
+  claim before change_shelf(_, held, command) {
+    command is :reduce(listing, buyer_id, price)
+      and held.holds(listing, buyer_id)
+      and access.id_of(member) == held.seller_id
+      and price == wanted.price
+  }
+
+  reservation = open_reservation(edit tx, member, id)
+  if access.id_of(member) != reservation.seller_id {
+    fail error.forbidden("Only the seller can reduce the price.", "not_the_seller")
+  }
+
+  command = Command.reduce(reservation.listing(), reservation.buyer_id, wanted.price)
+  change_shelf(edit tx, reservation, command)
+  show_proposal(member, edit tx, id)
 }
 
 fn accept(member: SignedIn<Text>, edit tx: Tx, id: Int, terms: Terms) -> Reservation {

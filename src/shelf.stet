@@ -13,8 +13,11 @@ pub const max_books = 2000
 pub const max_sets = 2000
 
 // Who has reserved a book or a set, if anyone has, and the price that they last agreed to.
-pub data Hold is Row { buyer_id: Int? = none, agreed_price: Price? = none }
-  where (buyer_id is none) == (agreed_price is none)
+pub data Hold is Row {
+  buyer_id: Int? = none,
+  agreed_price: Price? = none,
+  reduction: Price? = none,  // The most that the seller asks, for as long as a report waits.
+} where (buyer_id is none) == (agreed_price is none) and (reduction is none or buyer_id is not none)
 
 pub data Book is Row {
   facts: Facts,
@@ -58,23 +61,25 @@ pub type Command =
   | reserve(listing: Listing, buyer_id: Int, terms: Terms)
   | release(listing: Listing, buyer_id: Int)
   | accept(listing: Listing, buyer_id: Int, terms: Terms)
+  | reduce(listing: Listing, buyer_id: Int, price: Price)
   | sell_reserved(listing: Listing, buyer_id: Int)
 
-pub table Refusal   | status: u16 | message: Literal {
-  not_found         | 404         | "There's no such copy or set of this work."
-  shelf_full        | 409         | "You have too many copies or sets of this work."
-  missing           | 409         | "The copy is missing."
-  in_another_set    | 409         | "The copy is in another set."
-  wrong_edition     | 409         | "A set's copies all have to be from its edition."
-  repeated_volume   | 409         | "A set can have only one copy of each volume."
-  empty_set         | 409         | "A set that's on sale needs at least one copy."
-  same_set          | 409         | "A set can't be combined with itself."
-  reserved          | 409         | "A buyer has reserved it, or a part of it."
-  not_reserved      | 409         | "It isn't reserved for that buyer."
-  unavailable       | 409         | "It isn't available now."
-  terms_changed     | 409         | "Those aren't the terms that are on offer now."
-  awaits_buyer      | 409         | "The buyer hasn't accepted a change that was reported."
-  nothing_to_accept | 409         | "No change has been reported."
+pub table Refusal    | status: u16 | message: Literal {
+  not_found          | 404         | "There's no such copy or set of this work."
+  shelf_full         | 409         | "You have too many copies or sets of this work."
+  missing            | 409         | "The copy is missing."
+  in_another_set     | 409         | "The copy is in another set."
+  wrong_edition      | 409         | "A set's copies all have to be from its edition."
+  repeated_volume    | 409         | "A set can have only one copy of each volume."
+  empty_set          | 409         | "A set that's on sale needs at least one copy."
+  same_set           | 409         | "A set can't be combined with itself."
+  reserved           | 409         | "A buyer has reserved it, or a part of it."
+  not_reserved       | 409         | "It isn't reserved for that buyer."
+  unavailable        | 409         | "It isn't available now."
+  terms_changed      | 409         | "Those aren't the terms that are on offer now."
+  awaits_buyer       | 409         | "The buyer hasn't accepted a change that was reported."
+  nothing_to_accept  | 409         | "No change has been reported."
+  above_agreed_price | 409         | "That's more than the buyer has agreed to pay."
 }
 
 // ## What always holds
@@ -137,6 +142,15 @@ pub fn Shelf.apply(edit self, command: Command) {
 
   // The price of what's reserved never rises, and only changes when its buyer accepts.
   claim if succeeds { honors_prices(old self, self, command) }
+
+  // A seller can offer less just while a report waits, and for no more than was agreed.
+  claim if command is :reduce(listing, buyer_id, price) {
+    succeeds == (old self).may_reduce(listing, buyer_id, price)
+  }
+
+  // A reduction lasts until it's replaced, its reservation is settled or its last report is taken
+  // back.
+  claim if succeeds { tracks_reductions(old self, self, command) }
 
   // Nothing is reserved unasked, and a reservation can always be canceled.
   claim if succeeds { reserves_nothing(old self, self, except: command.reserves()) }
@@ -202,6 +216,7 @@ pub fn Shelf.apply(edit self, command: Command) {
     :reserve(listing, buyer_id, terms) => @reserve(listing, buyer_id, terms, earlier: Hold {})
     :release(listing, buyer_id) => @release(listing, buyer_id)
     :accept(listing, buyer_id, terms) => @accept(listing, buyer_id, terms)
+    :reduce(listing, buyer_id, price) => @reduce(listing, buyer_id, price)
     :sell_reserved(listing, buyer_id) => @sell_reserved(listing, buyer_id)
   }
 }
@@ -227,6 +242,13 @@ fn Shelf.holder(self, set_id: Int, volume: Int) -> Int? {
 }
 
 fn Shelf.is_empty_set(self, set_id: Int) -> Bool { @books.all((_, book) => book.set_id != set_id) }
+
+// Returns the listing through which a buyer has reserved the book.
+fn Shelf.reserved_as(self, id: Int, book: Book) -> Listing? {
+  if book.hold.buyer_id is not none { return :book(id) }
+  whole = Listing.set(try book.set_id)
+  if @buyer_of(whole) is none { none } else { whole }
+}
 
 // Whether a buyer has reserved the book, by itself or in its set.
 pub fn Shelf.is_reserved(self, book: Book) -> Bool {

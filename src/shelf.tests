@@ -33,6 +33,7 @@ fn expect_same(stock: Shelf, model: Model) {
   for hold in model.holds {
     expect stock.buyer_of(hold.listing) == hold.buyer_id
     expect stock.hold_on(hold.listing).agreed_price == hold.terms.price
+    expect stock.hold_on(hold.listing).reduction == hold.reduction
     repaired = stock.if_released(hold.listing, hold.buyer_id) catch _ { panic("it's held") }
     expect repaired.terms_after(stock.hold_on(hold.listing), hold.listing) == model.proposal(hold)
     expect hold.terms.copies == match hold.listing {

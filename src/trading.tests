@@ -95,11 +95,12 @@ fn Town.send(self, seller: TestClient, command: Command) -> Reply {
       "/reservations/{@deals[@open_deal(listing)].id}/accept",
       json.encode(terms),
     )
-    :sell_reserved(listing, buyer) => {
-      // A request can't name the wrong buyer, so that buyer tries to record the sale instead.
+    :sell_reserved(listing, buyer) | :reduce(listing, buyer, _) => {
+      // A request can't name the wrong buyer, so that buyer tries to act as the seller instead.
       deal = @deals[@open_deal(listing)]
       caller = if deal.buyer == buyer { seller } else { @buyers[buyer - 1] }
-      caller.post("/reservations/{deal.id}/sale", "")
+      :reduce(_, _, price) = command else return caller.post("/reservations/{deal.id}/sale", "")
+      caller.post("/reservations/{deal.id}/reduction", json.object().put("price", price).finish())
     }
   }
 }

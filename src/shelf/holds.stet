@@ -20,6 +20,12 @@ fn Shelf.put_hold(edit self, listing: Listing, hold: Hold) {
   }
 }
 
+fn Shelf.put_reduction(edit self, listing: Listing, reduction: Price?) {
+  require @buyer_of(listing) is not none
+
+  @put_hold(listing, Hold { ..@hold_on(listing), reduction })
+}
+
 // Returns what a buyer could reserve now, or none if the listing isn't available.
 pub fn Shelf.available_terms(self, listing: Listing) -> Terms? {
   claim if result is some(terms) { @has_terms(listing, terms) }
@@ -55,6 +61,7 @@ pub fn Shelf.terms_after(self, earlier: Hold, listing: Listing) -> Terms? {
 
   var terms = try @available_terms(listing)
   if earlier.agreed_price is some(agreed) { terms.price = min(terms.price, agreed) }
+  if earlier.reduction is some(reduced) { terms.price = min(terms.price, reduced) }
   terms
 }
 
@@ -69,6 +76,7 @@ fn Shelf.reserve(edit self, listing: Listing, buyer_id: Int, agreed: Terms, earl
     leaves_other_sets(old self, self, :reserve(listing, buyer_id, agreed))
   }
 
+  claim if succeeds { keeps_reductions(old self, self, except: none) }
   claim if succeeds { only_frees(self, old self, listing) }
   claim if succeeds { has_same_stock(old self, self) }
   claim succeeds == ((old self).terms_after(earlier, listing) == agreed)
@@ -117,6 +125,8 @@ fn Shelf.release(edit self, listing: Listing, buyer_id: Int) {
   }
 
   claim if succeeds { keeps_descriptions(old self, self) }
+  claim if succeeds { keeps_reductions(old self, self, except: listing) }
+  claim if succeeds { @hold_on(listing).reduction is none }
   claim if succeeds { repairs_every_set(old self, self) }
 
   claim if succeeds and (old self).reported_in(listing).is_empty() {
@@ -159,6 +169,8 @@ fn Shelf.accept(edit self, listing: Listing, buyer_id: Int, agreed: Terms) {
   claim if succeeds and listing is :set(id) { @sets.get(id) is some(set) and set.is_listed }
   claim if succeeds { reserves_nothing(old self, self, except: listing) }
   claim if succeeds { keeps_descriptions(old self, self) }
+  claim if succeeds { keeps_reductions(old self, self, except: listing) }
+  claim if succeeds { @hold_on(listing).reduction is none }
   claim if succeeds { repairs_every_set(old self, self) }
   claim if succeeds { has_same_stock(old self, self) }
   claim if succeeds { @is_held_on(listing, buyer_id, agreed) }
@@ -174,6 +186,29 @@ fn Shelf.accept(edit self, listing: Listing, buyer_id: Int, agreed: Terms) {
   proof reserving_keeps_repairs(old self, repaired, self, listing)
 }
 
+fn Shelf.reduce(edit self, listing: Listing, buyer_id: Int, price: Price) {
+  proved require @is_sound()
+  claim if succeeds { @is_sound() and keeps_reserved(old self, self, except: none) }
+  claim if succeeds { reserves_nothing(old self, self, except: none) }
+  claim if succeeds { keeps_descriptions(old self, self) }
+  claim if succeeds {
+    leaves_other_sets(old self, self, :reduce(listing, buyer_id, price))
+  }
+
+  claim if succeeds { has_same_stock(old self, self) }
+  claim if succeeds {
+    tracks_reductions(old self, self, :reduce(listing, buyer_id, price))
+  }
+
+  claim succeeds == (old self).may_reduce(listing, buyer_id, price)
+
+  hold = @hold_on(listing)
+  if hold.buyer_id != buyer_id { fail Refusal.not_reserved }
+  if @reported_in(listing).is_empty() { fail Refusal.nothing_to_accept }
+  if hold.agreed_price is some(agreed) and price > agreed { fail Refusal.above_agreed_price }
+  @put_reduction(listing, price)
+}
+
 fn Shelf.sell_reserved(edit self, listing: Listing, buyer_id: Int) {
   proved require @is_sound()
   claim if succeeds {
@@ -181,6 +216,8 @@ fn Shelf.sell_reserved(edit self, listing: Listing, buyer_id: Int) {
   }
 
   claim if succeeds { reserves_nothing(old self, self, except: none) }
+  claim if succeeds { keeps_reductions(old self, self, except: listing) }
+  claim if succeeds { @hold_on(listing).reduction is none }
   claim if succeeds { keeps_descriptions(old self, self) }
   claim if succeeds and listing is :set(id) { leaves_other_sets(old self, self, :sell_set(id)) }
   claim if succeeds and listing is :book(_) { repairs_every_set(old self, self) }

@@ -10,11 +10,16 @@ spec fn has_books_of(one: Shelf, other: Shelf, set_id: Int) -> Bool {
   }
 }
 
+spec fn is_same_deal(was: Hold, now: Hold) -> Bool {
+  now.buyer_id == was.buyer_id and now.agreed_price == was.agreed_price
+}
+
 // The set has the same books, with the same facts, at the same price and for the same buyer.
 spec fn keeps_set(before: Shelf, after: Shelf, id: Int) -> Bool {
   before.sets.get(id) is some(was)
     and after.sets.get(id) is some(now)
-    and now == BookSet { ..was, on_loss: now.on_loss, spare_floor: now.spare_floor }
+    and now == BookSet { ..was, on_loss: now.on_loss, spare_floor: now.spare_floor, hold: now.hold }
+    and is_same_deal(was.hold, now.hold)
     and has_books_of(before, after, id)
     and has_books_of(after, before, id)
 }
@@ -25,7 +30,7 @@ spec fn keeps_book(before: Shelf, after: Shelf, id: Int) -> Bool {
     and after.books.get(id) is some(now)
     and now.facts == was.facts
     and now.price == was.price
-    and now.hold == was.hold
+    and is_same_deal(was.hold, now.hold)
 }
 
 // All that was reserved is kept as it was, apart from one listing if that's given.
@@ -212,12 +217,15 @@ spec fn Shelf.asks(self, listing: Listing, copies: Int) -> Int? {
   }
 }
 
-// The price is the lower of what the listing asks and what was agreed before.
+// The price is the lowest of what the listing asks, what was agreed before and any reduction.
 spec fn Shelf.has_lowest_price(self, listing: Listing, earlier: Hold, terms: Terms) -> Bool {
   @asks(listing, terms.copies.size) is some(asked)
-    and (terms.price == asked or earlier.agreed_price == terms.price)
+    and (terms.price == asked
+      or earlier.agreed_price == terms.price
+      or earlier.reduction == terms.price)
     and terms.price <= asked
-    and if earlier.agreed_price is some(agreed) { terms.price <= agreed }
+    and terms.price <= (earlier.agreed_price else asked)
+    and terms.price <= (earlier.reduction else asked)
 }
 
 spec fn honors_prices(before: Shelf, after: Shelf, command: Command) -> Bool {
@@ -225,6 +233,40 @@ spec fn honors_prices(before: Shelf, after: Shelf, command: Command) -> Bool {
     if before.hold_on(listing).agreed_price is some(was)
         and after.hold_on(listing).agreed_price is some(now) {
       now == was or (now < was and command is :accept(accepted, _, _) and accepted == listing)
+    }
+  }
+}
+
+spec fn Shelf.has_report(self, listing: Listing) -> Bool {
+  any id, book in @books { listing.covers(id, book) and book.report is not none }
+}
+
+spec fn Shelf.may_reduce(self, listing: Listing, buyer_id: Int, price: Price) -> Bool {
+  @buyer_of(listing) == buyer_id
+    and @has_report(listing)
+    and @hold_on(listing).agreed_price is some(agreed)
+    and price <= agreed
+}
+
+spec fn keeps_reductions(before: Shelf, after: Shelf, except: Listing?) -> Bool {
+  every listing: Listing {
+    except == listing or after.hold_on(listing).reduction == before.hold_on(listing).reduction
+  }
+}
+
+spec fn tracks_reductions(before: Shelf, after: Shelf, command: Command) -> Bool {
+  every listing: Listing {
+    is_taken_back = command is :edit_book(id, _, _)
+      and before.books.get(id) is some(book)
+      and listing.covers(id, book)
+      and not after.has_report(listing)
+    now = after.hold_on(listing).reduction
+    if command is :reduce(reduced, _, price) and reduced == listing {
+      now == price
+    } else if command.settles() == listing or is_taken_back {
+      now is none
+    } else {
+      now == before.hold_on(listing).reduction
     }
   }
 }

@@ -174,6 +174,7 @@ fn Shelf.repair_all(edit self, vacancies: [Vacancy]) {
 
   claim @is_sound() and keeps_reserved(old self, self, except: none)
   claim reserves_nothing(old self, self, except: none)
+  claim keeps_reductions(old self, self, except: none)
   claim only_places_books(old self, self)
   claim if vacancies.is_empty() { identical(self, old self) }
   claim mends(old self, self, vacancies)

@@ -26,6 +26,7 @@ fn Shelf.arrange(edit self, set_id: Int, book_ids: [Int]) {
   proved require @is_sound() and @buyer_of(:set(set_id)) is none
   claim if succeeds { @is_sound() and keeps_reserved(old self, self, except: none) }
   claim if succeeds { reserves_nothing(old self, self, except: none) }
+  claim if succeeds { keeps_reductions(old self, self, except: none) }
   claim if succeeds { keeps_descriptions(old self, self) }
   claim if succeeds { leaves_other_sets(old self, self, :break_up_set(set_id)) }
   claim if succeeds { has_same_stock(old self, self) }
@@ -47,6 +48,7 @@ fn Shelf.add_set(edit self, id: Int, edition_id: Int, volume_count: Volume, deta
   proved require @is_sound()
   claim if succeeds { @is_sound() and keeps_reserved(old self, self, except: none) }
   claim if succeeds { reserves_nothing(old self, self, except: none) }
+  claim if succeeds { keeps_reductions(old self, self, except: none) }
   claim if succeeds { keeps_descriptions(old self, self) }
   claim if succeeds {
     leaves_other_sets(old self, self, :add_set(id, edition_id, volume_count, details))
@@ -81,6 +83,7 @@ fn Shelf.edit_set(edit self, id: Int, change: SetEdit) {
   proved require @is_sound()
   claim if succeeds { @is_sound() and keeps_reserved(old self, self, except: none) }
   claim if succeeds { reserves_nothing(old self, self, except: none) }
+  claim if succeeds { keeps_reductions(old self, self, except: none) }
   claim if succeeds { keeps_descriptions(old self, self) }
   claim if succeeds { leaves_other_sets(old self, self, :edit_set(id, change)) }
   claim if succeeds { has_same_stock(old self, self) }
@@ -108,6 +111,7 @@ fn Shelf.combine_sets(edit self, id: Int, other_id: Int, price: Price) {
   proved require @is_sound()
   claim if succeeds { @is_sound() and keeps_reserved(old self, self, except: none) }
   claim if succeeds { reserves_nothing(old self, self, except: none) }
+  claim if succeeds { keeps_reductions(old self, self, except: none) }
   claim if succeeds { keeps_descriptions(old self, self) }
   claim if succeeds {
     leaves_other_sets(old self, self, :combine_sets(id, other_id, price))
@@ -172,6 +176,7 @@ fn Shelf.sell_set(edit self, id: Int) {
   proved require @is_sound()
   claim if succeeds { @is_sound() and keeps_reserved(old self, self, except: none) }
   claim if succeeds { reserves_nothing(old self, self, except: none) }
+  claim if succeeds { keeps_reductions(old self, self, except: none) }
   claim if succeeds { keeps_descriptions(old self, self) }
   claim if succeeds { leaves_other_sets(old self, self, :sell_set(id)) }
   claim succeeds
@@ -193,6 +198,7 @@ fn Shelf.break_up_set(edit self, id: Int) {
   proved require @is_sound()
   claim if succeeds { @is_sound() and keeps_reserved(old self, self, except: none) }
   claim if succeeds { reserves_nothing(old self, self, except: none) }
+  claim if succeeds { keeps_reductions(old self, self, except: none) }
   claim if succeeds { keeps_descriptions(old self, self) }
   claim if succeeds { leaves_other_sets(old self, self, :break_up_set(id)) }
   claim if succeeds { accounts_for_stock(old self, self, :break_up_set(id)) }

@@ -5,6 +5,7 @@ fn Shelf.add_book(edit self, id: Int, facts: Facts, price: Price?) {
   proved require @is_sound()
   claim if succeeds { @is_sound() and keeps_reserved(old self, self, except: none) }
   claim if succeeds { reserves_nothing(old self, self, except: none) }
+  claim if succeeds { keeps_reductions(old self, self, except: none) }
   claim if succeeds {
     records_descriptions(old self, self, :add_book(id, facts, price))
   }
@@ -27,6 +28,10 @@ fn Shelf.edit_book(edit self, id: Int, facts: Facts, price: Price?) {
   claim if succeeds { @is_sound() and keeps_reserved(old self, self, except: none) }
   claim if succeeds { reserves_nothing(old self, self, except: none) }
   claim if succeeds {
+    tracks_reductions(old self, self, :edit_book(id, facts, price))
+  }
+
+  claim if succeeds {
     records_descriptions(old self, self, :edit_book(id, facts, price))
   }
 
@@ -36,8 +41,9 @@ fn Shelf.edit_book(edit self, id: Int, facts: Facts, price: Price?) {
   book = @book(id)
   if book.hold.buyer_id is not none and price != book.price { fail Refusal.reserved }
   @books[id].price = price
-  if @is_reserved(book) {
+  if @reserved_as(id, book) is some(listing) {
     @books[id].report = if facts == book.facts { none } else { AsText(facts) }
+    if @reported_in(listing).is_empty() { @put_reduction(listing, none) }
   } else if @restate(id, facts) is some(vacancy) {
     spec opened = self
     @repair_all([vacancy])
@@ -49,6 +55,7 @@ fn Shelf.sell_book(edit self, id: Int) {
   proved require @is_sound()
   claim if succeeds { @is_sound() and keeps_reserved(old self, self, except: none) }
   claim if succeeds { reserves_nothing(old self, self, except: none) }
+  claim if succeeds { keeps_reductions(old self, self, except: none) }
   claim if succeeds { keeps_descriptions(old self, self) }
   claim succeeds
     == ((old @books).get(id) is some(book)
@@ -65,6 +72,7 @@ fn Shelf.remove_book(edit self, id: Int) {
   proved require @is_sound()
   claim if succeeds { @is_sound() and keeps_reserved(old self, self, except: none) }
   claim if succeeds { reserves_nothing(old self, self, except: none) }
+  claim if succeeds { keeps_reductions(old self, self, except: none) }
   claim if succeeds { keeps_descriptions(old self, self) }
   claim succeeds == ((old @books).get(id) is some(book) and not (old self).is_reserved(book))
   claim if succeeds { repairs_every_set(old self, self) }

@@ -1,0 +1,129 @@
+// A seller offers less while a report waits.
+import json
+import keys { KeyChecks }
+import server/scenarios { Reply, TestClient }
+import ./scene {
+  Shop, add_member, is_refused, open_fine_shop, summary, take_up, test_keys, with_server,
+}
+
+with scenarios
+with Keys, KeyChecks = test_keys()
+
+data Deal { seller: TestClient, buyer: TestClient, path: Text }
+
+fn reserve(shop: Shop, kind: Str, id: Int) -> Deal {
+  bo = add_member("bo")
+  path = "/reservations/{take_up(bo, kind, id).int_at("id")}"
+  Deal { seller: shop.seller, buyer: bo, path }
+}
+
+fn Deal.reduce(self, price: Int) -> Reply {
+  @seller.post("{@path}/reduction", json.object().put("price", price).finish())
+}
+
+fn Deal.proposal(self) -> Reply { @buyer.get("{@path}/proposal") }
+fn Deal.proposed_price(self) -> Int { @proposal().int_at("offer.terms.price") }
+
+fn Deal.accept_at(self, price: Int) -> Reply {
+  copies = @proposal().json_at("offer.terms.copies")
+  @buyer.post("{@path}/accept", "\{\"price\":{price},\"copies\":{copies}}")
+}
+
+// Bo accepts the good spare in place of a missing volume, for 45000.
+fn settle_for_less(shop: Shop) -> Deal {
+  deal = reserve(shop, "sets", shop.set)
+  shop.correct(2, `{"is_missing":true}`)
+  _ = shop.change(`{"spare_floor":"good"}`)
+  expect summary(deal.proposal(), "offer.") == "complete good" and deal.proposed_price() == 60_000
+
+  reduced = deal.reduce(45_000)
+  expect reduced.status() == 200 and reduced.body == deal.proposal().body
+  expect deal.buyer.get(deal.path).int_at("terms.price") == 60_000
+  expect is_refused(deal.accept_at(60_000), "terms_changed")
+  expect deal.accept_at(45_000).int_at("terms.price") == 45_000
+  deal
+}
+
+test "a reduction never alters the set's own price" {
+  with_server(() => {
+    shop = open_fine_shop()
+    deal = settle_for_less(shop)
+    expect shop.shown().int_at("price") == 60_000 and shop.shown().int_at("asking_price") == 60_000
+    _ = deal.buyer.post("{deal.path}/cancel", "")
+    expect shop.market_price() == 60_000
+  })
+}
+
+test "a proposal is at the lowest of the agreed price, the asking price and the last reduction" {
+  with_server(() => {
+    shop = open_fine_shop()
+    deal = settle_for_less(shop)
+    shop.correct(1, `{"condition":"near_fine"}`)
+    expect deal.proposed_price() == 45_000
+    expect is_refused(deal.reduce(50_000), "above_agreed_price")
+    expect deal.reduce(40_000).int_at("offer.terms.price") == 40_000
+    shop.correct(3, `{"is_missing":true}`)
+    expect deal.proposed_price() == 30_000
+    expect deal.reduce(20_000).int_at("offer.terms.price") == 20_000
+    expect deal.reduce(25_000).int_at("offer.terms.price") == 25_000
+
+    expect deal.accept_at(25_000).status() == 200
+    expect shop.seller.post("{deal.path}/sale", "").text_at("state") == "sold"
+    expect deal.buyer.get(deal.path).int_at("terms.price") == 25_000
+  })
+}
+
+test "a single copy can be reduced too, by its seller and while a report waits" {
+  with_server(() => {
+    (shop, cy) = (open_fine_shop("fine"), add_member("cy"))
+    (ann, single) = (shop.seller, "/copies/{shop.copies[3]}")
+    _ = ann.patch(single, `{"price":4000}`)
+    deal = reserve(shop, "copies", shop.copies[3])
+    expect is_refused(deal.reduce(2500), "nothing_to_accept")
+
+    _ = ann.patch(single, `{"condition":"good"}`)
+    expect deal.reduce(2500).int_at("offer.terms.price") == 2500
+    refusal = deal.buyer.post("{deal.path}/reduction", `{"price":1}`)
+    expect refusal.status() == 403 and refusal.text_at("code") == "not_the_seller"
+    expect cy.post("{deal.path}/reduction", `{"price":1}`).status() == 404
+    expect deal.reduce(-1).status() == 400 and deal.proposed_price() == 2500
+
+    _ = ann.patch(single, `{"condition":"fine"}`)
+    _ = ann.patch(single, `{"condition":"fair"}`)
+    expect deal.proposed_price() == 4000
+    _ = deal.reduce(2000)
+    expect deal.accept_at(2000).status() == 200
+
+    _ = deal.buyer.post("{deal.path}/cancel", "")
+    listing = cy.get("/listings{single}")
+    expect listing.text_at("terms.copies.0.condition") == "fair"
+    expect listing.int_at("terms.price") == 4000
+    expect is_refused(deal.reduce(1000), "already_ended")
+  })
+}
+
+test "a set's reduction lapses when the last of its reports is taken back" {
+  with_server(() => {
+    shop = open_fine_shop()
+    deal = reserve(shop, "sets", shop.set)
+    for volume in [1, 2] { shop.correct(volume, `{"condition":"good"}`) }
+    _ = deal.reduce(0)
+    shop.correct(1, `{"condition":"fine"}`)
+    expect deal.proposed_price() == 0
+
+    shop.correct(2, `{"condition":"fine"}`)
+    shop.correct(2, `{"condition":"good"}`)
+    expect deal.proposed_price() == 60_000
+  })
+}
+
+test "a reduction creates no offer, but applies to one that appears" {
+  with_server(() => {
+    shop = open_fine_shop(on_loss: "fill_or_withdraw")
+    deal = reserve(shop, "sets", shop.set)
+    shop.correct(2, `{"is_missing":true}`)
+    expect deal.reduce(45_000).json_at("offer") == "null"
+    _ = shop.change(`{"spare_floor":null}`)
+    expect deal.proposed_price() == 45_000
+  })
+}
