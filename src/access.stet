@@ -132,10 +132,12 @@ pub fn books_on_sale() -> sql.Rows<BookRow> {
     """)
 }
 
+// This counts, so that each set's books are looked up by index. With `not exists` and no
+// statistics, Postgres may read every book for each set.
 pub fn sets_on_sale() -> sql.Rows<SetRow> {
   Sets.whole().any_owner_read<SetRow>("""
-    is_listed and buyer_id is null and not exists (
-      select 1 from {books_in_listed_sets()} member
+    is_listed and buyer_id is null and 1 > (
+      select count(*) from {books_in_listed_sets()} member
       where member.set_id = book_set.id and member.buyer_id is not null)
     """)
 }

@@ -58,8 +58,9 @@ data SetListing is Json {
 }
 
 fn set_listings(edit tx: Tx, rows: [SetRow]) -> List<SetListing> {
-  stock = store.with_their_books(edit tx, rows, access.books_in_listed_sets())
+  shelves = store.with_their_books(edit tx, rows, access.books_in_listed_sets())
   rows.map(row => {
+    stock = shelves[row.id]
     described = stock.describe(row.id)
     SetListing {
       id: row.id,

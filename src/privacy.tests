@@ -28,6 +28,7 @@ fn Rival.pry(self, edit worlds: Worlds, shop: Shop, copy_id: Int) {
   _ = @client.post("/listings/copies/{copy_id}/reservation", stale_terms)
   _ = @client.post("/reservations/1/accept", stale_terms)
   _ = @client.post("/reservations/1/sale", "")
+  _ = @client.post("/reservations/1/reduction", `{"price":4500}`)
 
   combination = json.object().put("other_set_id", shop.set).put("price", 1).finish()
   _ = @client.post("/sets/{@set}/combine", combination)
@@ -115,5 +116,46 @@ test "a buyer learns of no spare but the one that's proposed" {
 
     expect rival.client.get("{path}/proposal").text_at("offer.label") == "complete"
     rival.pry(edit worlds, shop, runner_up)
+  })
+}
+
+test "nobody but its buyer learns of a reduction" {
+  set_time_limit(10m)
+  two_worlds.run(with_server, worlds => {
+    (shop, bo) = (open_shop(), add_member("bo"))
+    rival = add_rival(shop)
+    path = "/reservations/{take_up(bo, "copies", shop.copies[1]).int_at("id")}"
+    shop.correct(2, `{"condition":"poor"}`)
+    _ = worlds.secretly(
+      owner: shop.seller,
+      outsiders: [rival.client],
+      () => shop.seller.post("{path}/reduction", `{"price":700}`),
+    )
+
+    // Cy looks while it waits, once it's accepted, and when the copy is back on sale.
+    rival.pry(edit worlds, shop, shop.copies[1])
+    terms = bo.get("{path}/proposal").json_at("offer.terms")
+    for (action, body) in [("accept", terms[..]), ("cancel", "")] {
+      for page in [path[..], "{path}/proposal", "/listings/copies", "/listings/sets"] {
+        _ = rival.client.get(page)
+      }
+
+      expect bo.post("{path}/{action}", body).status() == 200
+    }
+  })
+}
+
+test "nobody can tell whether a complete set has a floor or a discount" {
+  set_time_limit(10m)
+  two_worlds.run(with_server, worlds => {
+    shop = open_shop()
+    rival = add_rival(shop)
+    _ = worlds.secretly(
+      owner: shop.seller,
+      outsiders: [rival.client],
+      () => shop.change(`{"spare_floor":"fine","broken_discount":25}`),
+    )
+
+    rival.pry(edit worlds, shop, shop.copies[1])
   })
 }

@@ -1,6 +1,7 @@
 // A seller offers less while a report waits.
 import json
 import keys { KeyChecks }
+import tasks
 import server/scenarios { Reply, TestClient }
 import ./scene {
   Shop, add_member, is_refused, open_fine_shop, summary, take_up, test_keys, with_server,
@@ -125,5 +126,40 @@ test "a reduction creates no offer, but applies to one that appears" {
     expect deal.reduce(45_000).json_at("offer") == "null"
     _ = shop.change(`{"spare_floor":null}`)
     expect deal.proposed_price() == 45_000
+  })
+}
+
+test "a buyer who accepts as the seller replaces a reduction pays just what they sent" {
+  with_server(() => {
+    shop = open_fine_shop()
+    deal = reserve(shop, "sets", shop.set)
+    shop.correct(1, `{"condition":"good"}`)
+    seen = deal.reduce(40_000).json_at("offer.terms")
+    first = each(0..2)
+    statuses = tasks.map_index(2, i => if i == first {
+      deal.buyer.post("{deal.path}/accept", seen).status()
+    } else {
+      deal.reduce(50_000).status()
+    })
+
+    agreed = deal.buyer.get(deal.path).int_at("terms.price")
+    expect (statuses[first], statuses[1 - first], agreed) is (200, 409, 40_000) | (409, 200, 60_000)
+  })
+}
+
+test "a reduction that races the taking back of its report never outlasts it" {
+  with_server(() => {
+    shop = open_fine_shop()
+    deal = reserve(shop, "sets", shop.set)
+    shop.correct(1, `{"condition":"good"}`)
+    first = each(0..2)
+    _ = tasks.map_index(2, i => if i == first {
+      expect deal.reduce(40_000).status() is 200 | 409
+    } else {
+      shop.correct(1, `{"condition":"fine"}`)
+    })
+
+    shop.correct(1, `{"condition":"good"}`)
+    expect deal.proposed_price() == 60_000
   })
 }

@@ -64,7 +64,7 @@ fn own_set(edit tx: Tx, seller: SignedIn<Text>, id: Int) -> SetRow {
   error.found(tx.find<SetRow>(access.sets_of(seller.owner()), id))
 }
 
-fn with_own_books(edit tx: Tx, seller: SignedIn<Text>, rows: [SetRow]) -> Shelf {
+fn with_own_books(edit tx: Tx, seller: SignedIn<Text>, rows: [SetRow]) -> Map<Int, Shelf> {
   store.with_their_books(edit tx, rows, access.book_rows_of(seller.owner()))
 }
 
@@ -98,19 +98,19 @@ fn list_sets(
   var rows = access.sets_of(seller.owner())
   if filter.work_id is some(work_id) { rows = rows.where("work_id = {work_id}") }
   page = tx.page<SetRow>(rows, "id", paging.page())
-  stock = with_own_books(edit tx, seller, page.items)
-  Page { items: page.items.map(row => view(stock, row.work_id, row.id)), next: page.next }
+  shelves = with_own_books(edit tx, seller, page.items)
+  Page { items: page.items.map(row => view(shelves[row.id], row.work_id, row.id)), next: page.next }
 }
 
 fn show_set(seller: SignedIn<Text>, edit tx: Tx, id: Int) -> SetView {
   row = own_set(edit tx, seller, id)
-  view(with_own_books(edit tx, seller, [row]), row.work_id, id)
+  view(with_own_books(edit tx, seller, [row])[id], row.work_id, id)
 }
 
 fn edit_set(seller: SignedIn<Text>, edit tx: Tx, id: Int, patch: http.Patch<SetEdit>) -> SetView {
   row = own_set(edit tx, seller, id)
   BookSet { price, on_loss, is_listed, spare_floor, broken_discount, .. } = row.set
-  copy_ids = with_own_books(edit tx, seller, [row]).books.keys()
+  copy_ids = with_own_books(edit tx, seller, [row])[id].books.keys()
   change =
     patch.applied_to(SetEdit { copy_ids, price, on_loss, is_listed, spare_floor, broken_discount })
   view(store.change(edit tx, seller.owner(), row.work_id, :edit_set(id, change)), row.work_id, id)

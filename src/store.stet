@@ -37,10 +37,17 @@ fn shelf_of(sets: [SetRow], books: [BookRow]) -> Shelf {
   }
 }
 
-// Returns these sets with the books that are in them, which is enough to describe them.
-pub fn with_their_books(edit tx: Tx, sets: [SetRow], books: sql.Rows<BookRow>) -> Shelf {
+// Returns each of these sets with the books that are in it, which is enough to describe it. Each
+// has a shelf to itself, since describing a set reads all of its shelf.
+pub fn with_their_books(edit tx: Tx, sets: [SetRow], books: sql.Rows<BookRow>) -> Map<Int, Shelf> {
   ids = sets.map(row => row.id)
-  shelf_of(sets, tx.all<BookRow>("select * from {books} member where member.set_id = any({ids})"))
+  var shelves = Map.of(sets, row => (row.id, shelf_of([row], [])))
+  for row in tx.all<BookRow>("select * from {books} member where member.set_id = any({ids})") {
+    set_id = row.book.set_id else panic("the statement asks for books in sets")
+    shelves[set_id].books[row.id] = row.book
+  }
+
+  shelves
 }
 
 // Returns a whole shelf, for reading.

@@ -56,8 +56,10 @@ def largest(seller, buyer):
     whole = timed(seller, "POST", "/sets", new_set(edition, ids[:1]))["id"]
     assert timed(seller, "GET", f"/sets/{whole}/completion")["spares_complete_it"]
     timed(seller, "PATCH", f"/sets/{whole}", {"copy_ids": ids[: VOLUMES - 1]})
+    timed(seller, "PATCH", f"/sets/{whole}", {"spare_floor": "very_good", "broken_discount": 1})
+    assert timed(buyer, "GET", f"/listings/sets/{whole}")["terms"]["price"] == 988_020_000_000
     part = timed(seller, "POST", "/sets", new_set(edition, ids[VOLUMES + 1 : 2 * VOLUMES]))["id"]
-    combination = {"other_set_id": part, "price": 1}
+    combination = {"other_set_id": part, "price": 10**12}
     assert timed(seller, "POST", f"/sets/{whole}/combine", combination)["label"] == "complete"
     timed(seller, "GET", "/sets")
     timed(buyer, "GET", "/listings/copies")
@@ -67,8 +69,9 @@ def largest(seller, buyer):
     path = f"/reservations/{reserved['id']}"
     for item in listing["terms"]["copies"]:
         call(seller, "PATCH", f"/copies/{item['id']}", {"is_missing": True})
+    timed(seller, "POST", f"{path}/reduction", {"price": 10**12 - 1})
     offer = timed(buyer, "GET", f"{path}/proposal")["offer"]
-    assert offer["label"] == "complete"
+    assert offer["label"] == "complete" and offer["terms"]["price"] == 10**12 - 1
     timed(buyer, "POST", f"{path}/accept", offer["terms"])
     assert timed(seller, "POST", f"{path}/sale")["terms"] == offer["terms"]
 
