@@ -119,6 +119,11 @@ pub fn Shelf.describe(self, set_id: Int) -> Description {
 
   claim every volume: Int { result.missing_volumes.has(volume) == @lacks(set_id, volume) }
 
+  // The asking price counts the books, and that agrees with the label.
+  claim if @is_sound() and not is_reported {
+    (result.label is :incomplete) == (result.items.size < set.volume_count)
+  }
+
   // Its stated condition is one of its books', and no book is worse than that.
   claim (result.condition is none) == (is_reported or result.items.is_empty())
   claim if result.condition is some(stated) {
@@ -129,6 +134,12 @@ pub fn Shelf.describe(self, set_id: Int) -> Description {
   items = @items_in(set_id)
   missing = @missing_volumes(set_id)
   prove if missing.first() is some(gap) { missing.has(gap) and @lacks(set_id, gap) }
+  prove if @is_sound() and not is_reported {
+    missing.is_empty() == (items.size >= set.volume_count)
+  } by {
+    counting_finds_gaps(self, set_id, items, missing)
+  }
+
   if not @reported_in(:set(set_id)).is_empty() {
     return Description { label: :in_question, condition: none, missing_volumes: missing, items }
   }
@@ -138,6 +149,30 @@ pub fn Shelf.describe(self, set_id: Int) -> Description {
     condition: worst_condition(items),
     missing_volumes: missing,
     items,
+  }
+}
+
+proof fn counting_finds_gaps(stock: Shelf, set_id: Int, items: [Item], missing: [Int]) {
+  require stock.is_sound(), stock.sets.has(set_id), stock.is_itemized(:set(set_id), items)
+  require every _, book in stock.books { book.set_id != set_id or book.report is none }
+  require every volume: Int { missing.has(volume) == stock.lacks(set_id, volume) }
+  claim missing.is_empty() == (items.size >= stock.sets[set_id].volume_count)
+
+  count = stock.sets[set_id].volume_count
+  prove items.all_distinct(item => item.id)
+  prove items.all_distinct(item => Int(item.volume))
+  pigeonhole_in_range(items, item => Int(item.volume), 1, count + 1)
+  if missing.first() is some(gap) {
+    prove missing.has(gap) and stock.lacks(set_id, gap)
+    prove every item in items { item.volume != gap }
+  } else {
+    volumes = items.map(item => Int(item.volume))
+    prove every volume in 1..count + 1 { volumes.has(volume) } by {
+      prove not missing.has(volume) and not stock.lacks(set_id, volume)
+      prove any item in items { item.volume == volume }
+    }
+
+    pigeonhole(range_list(1, count + 1), volume => volume, volumes)
   }
 }
 

@@ -54,13 +54,14 @@ spec fn keeps_its_own(before: Shelf, after: Shelf, set_id: Int, set: BookSet) ->
 }
 
 // A book only joins if the seller chose that, in place of a lost one, and if it was the best spare.
-// So it was in no set, and nobody had reserved it.
+// So it was in no set, nobody had reserved it, and it reaches the floor.
 spec fn takes_only_best_spares(before: Shelf, after: Shelf, set_id: Int, set: BookSet) -> Bool {
   every id, now in after.books {
     if now.set_id == set_id and not before.is_member(id, set_id) {
       set.wants_spares()
         and before.has_volume(set_id, now.facts.volume)
         and before.books.get(id) is some(was)
+        and was.facts == now.facts
         and was.is_spare_for(set, now.facts.volume)
         and after.has_no_better_spare(set, id, now.facts)
     }
