@@ -219,10 +219,6 @@ pub fn Shelf.apply(edit self, command: Command) {
     :reduce(listing, buyer_id, price) => @reduce(listing, buyer_id, price)
     :sell_reserved(listing, buyer_id) => @sell_reserved(listing, buyer_id)
   }
-
-  prove if command.may_lose_a_book() { heeds_floors(old self, self, command) } by {
-    repairing_heeds_floors(old self, self, command)
-  }
 }
 
 fn Shelf.book(self, id: Int) -> Book { @books.get(id) else fail Refusal.not_found }

@@ -159,18 +159,12 @@ proof fn counting_finds_gaps(stock: Shelf, set_id: Int, items: [Item], missing: 
   claim missing.is_empty() == (items.size >= stock.sets[set_id].volume_count)
 
   count = stock.sets[set_id].volume_count
-  prove items.all_distinct(item => item.id)
-  prove items.all_distinct(item => Int(item.volume))
   pigeonhole_in_range(items, item => Int(item.volume), 1, count + 1)
   if missing.first() is some(gap) {
     prove missing.has(gap) and stock.lacks(set_id, gap)
-    prove every item in items { item.volume != gap }
   } else {
     volumes = items.map(item => Int(item.volume))
-    prove every volume in 1..count + 1 { volumes.has(volume) } by {
-      prove not missing.has(volume) and not stock.lacks(set_id, volume)
-      prove any item in items { item.volume == volume }
-    }
+    prove every volume in 1..count + 1 { volumes.has(volume) }
 
     pigeonhole(range_list(1, count + 1), volume => volume, volumes)
   }

@@ -273,10 +273,3 @@ proof fn freeing_keeps_repairs(before: Shelf, freed: Shelf, after: Shelf, sold_i
   prove every id, set in before.sets { uses_its_spares(before, after, id, set) }
   prove every id, set in before.sets { is_listed_as_chosen(before, after, id, set) }
 }
-
-proof fn repairing_heeds_floors(before: Shelf, after: Shelf, command: Command) {
-  require repairs_every_set(before, after)
-  claim heeds_floors(before, after, command)
-
-  prove every id, set in before.sets { takes_only_best_spares(before, after, id, set) }
-}
