@@ -2,23 +2,12 @@
 """Reads from a crowded catalog and market. A slow read holds one of the few connections that all
 members share, so none may take much longer than it takes to sort every copy once."""
 import itertools
-import os
-import subprocess
 import time
 
-from service import PORTS, add_member, send, serving
+from service import DATABASE_URL, PORTS, add_member, run_sql, send, serving
 
-DATABASE_URL = os.environ["DATABASE_URL"]
 SORTS_ALLOWED = 10
 QUICK = 0.2  # A read that takes no more seconds than this needs no comparison.
-
-
-def run_sql(statements):
-    subprocess.run(
-        ["psql", DATABASE_URL, "-qX", "-v", "ON_ERROR_STOP=1", "-c", statements],
-        check=True,
-        stdout=subprocess.DEVNULL,
-    )
 
 
 def time_a_sort():

@@ -4,7 +4,7 @@ both, and then the largest shelf and the largest set that the limits allow go th
 import time
 from concurrent.futures import ThreadPoolExecutor
 
-from service import PORTS, add_edition, add_member, call, send, serving
+from service import PORTS, add_edition, add_member, call, run_sql, send, serving
 
 VOLUMES, COPIES, OPEN_RESERVATIONS = 500, 2000, 1000
 
@@ -45,12 +45,16 @@ def race(seller):
 
 def largest(seller, buyer):
     edition = add_edition("x" * 1000, VOLUMES)
-    start = time.monotonic()
-    ids = [
-        call(seller, "POST", "/copies", new_copy(edition, n % VOLUMES + 1))["id"]
-        for n in range(COPIES)
-    ]
-    print(f"{time.monotonic() - start:6.3f} s  for {COPIES} copies")
+
+    # Each request loads the whole shelf, so only the first and the last copy go through the route.
+    first = call(seller, "POST", "/copies", new_copy(edition, 1))["id"]
+    run_sql(f"""
+        insert into book (seller_id, work_id, edition_id, volume, condition, is_missing, price)
+          select seller_id, work_id, edition_id, n % {VOLUMES} + 1, condition, false, price
+          from book, generate_series(1, {COPIES - 2}) n where id = {first} order by n
+        """)
+    ids = list(range(first, first + COPIES))
+    assert timed(seller, "POST", "/copies", new_copy(edition, VOLUMES))["id"] == ids[-1]
     assert send(seller, "POST", "/copies", new_copy(edition, 1))[1]["code"] == "shelf_full"
 
     whole = timed(seller, "POST", "/sets", new_set(edition, ids[:1]))["id"]
@@ -67,9 +71,14 @@ def largest(seller, buyer):
 
     reserved = timed(buyer, "POST", f"/listings/sets/{whole}/reservation", listing["terms"])
     path = f"/reservations/{reserved['id']}"
-    for item in listing["terms"]["copies"]:
-        call(seller, "PATCH", f"/copies/{item['id']}", {"is_missing": True})
-    timed(seller, "POST", f"{path}/reduction", {"price": 10**12 - 1})
+    run_sql(f"""
+        update book set report = jsonb_build_object(
+            'edition_id', edition_id, 'volume', volume, 'condition', condition, 'is_missing', true)
+          where set_id = {whole} and id <> {first}
+        """)
+    timed(seller, "PATCH", f"/copies/{first}", {"is_missing": True})
+    reduced = timed(seller, "POST", f"{path}/reduction", {"price": 10**12 - 1})
+    assert len(reduced["reports"]) == VOLUMES
     offer = timed(buyer, "GET", f"{path}/proposal")["offer"]
     assert offer["label"] == "complete" and offer["terms"]["price"] == 10**12 - 1
     timed(buyer, "POST", f"{path}/accept", offer["terms"])

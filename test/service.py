@@ -7,6 +7,7 @@ import time
 from contextlib import contextmanager
 
 ADMIN = "the-admin-token-for-this-script"
+DATABASE_URL = os.environ["DATABASE_URL"]
 PORTS = [int(os.environ["PORT"]), int(os.environ["PORT"]) + 1]
 
 
@@ -24,6 +25,14 @@ def call(token, method, path, body=None):
     status, reply = send(token, method, path, body)
     assert status < 300, (method, path, status, reply)
     return reply
+
+
+def run_sql(statements):
+    subprocess.run(
+        ["psql", DATABASE_URL, "-qX", "-v", "ON_ERROR_STOP=1", "-c", statements],
+        check=True,
+        stdout=subprocess.DEVNULL,
+    )
 
 
 def wait_until_up(port):
