@@ -1,7 +1,11 @@
 # Notes
 
 ## Open questions about the spec
-None.
+1. **Should a set take an arrival once its reservation ends?** The ticket makes no exception for a
+   reserved set, but rule 4 does, so the arrival passes it over. Canceling isn't an arrival, so the
+   seller then has to add the copy by hand.
+2. **Should a reserved copy join a set when it's found?** It doesn't now, since it can't be added by
+   hand either, and it would take the set off the market.
 
 ## Rules that must always hold
 1. A copy that I've reserved can't be reserved by or sold to anyone else, through any listing.
@@ -15,7 +19,10 @@ None.
 8. A repair never brings a spare below my floor into my set.
 9. A set on the market always asks exactly what its copies and my settings give.
 10. The price of what I've reserved changes only when I accept, and never rises.
-11. Only the seller and I learn of a reduction, and only its seller sees a set's floor and discount.
+11. Only the seller and I learn of a reduction, and only its seller sees a set's floor, discount and
+    `takes_arrivals`.
+12. An arrival only joins a set for which I asked that, and never one whose floor it's below.
+13. An arrival moves no other copy, and changes at most one set.
 
 ## Other rules
 ### The owner's decisions
@@ -51,17 +58,23 @@ These are settled.
 - A repair never changes a set's `price`, only what it asks, and never puts a withdrawn set back on
   sale. A set that has a discount and no copies asks 0.
 - A withdrawn set keeps its copies, and is still repaired. They aren't spares until it's broken up.
-- A spare that arrives later, or a missing copy that's found, doesn't join a set by itself.
+- A copy arrives when it's added, or corrected from missing to not missing. It then joins a set that
+  `takes_arrivals`, as README.md says. A copy that's freed in any other way doesn't.
+- An arrival passes over a reserved set, and goes to the next that could take it. A set that's only
+  on hold does take it. A reserved copy that's found stays where it is, in its set or loose.
+- For an arrival, a set's gaps are its `missing_volumes`, which go by any report. But a reported copy
+  keeps its place until its reservation is settled, so an arrival can't take that place.
 - A correction can move a copy to another edition of its work. For another work, remove the copy
   and add it again.
-- When sets are combined, the one in the path remains, with its own `on_loss`, floor and discount,
-  and stays withdrawn if it was. If both have a volume in the same condition, it keeps its own copy.
+- When sets are combined, the one in the path remains, with its own `on_loss`, floor, discount and
+  `takes_arrivals`, and stays withdrawn if it was. If both have a volume in the same condition, it
+  keeps its own copy.
 - A set that's `in_question` can't be combined, since nobody can say which copies are the better. Nor
   can a reserved copy be moved into another set that way. The seller can swap the copy out first.
 - A set whose copy is reserved by itself is only on hold. It's repaired if that copy is sold. To get
   it back on sale sooner, the seller can swap the copy out.
-- While a set is reserved, its seller may still change its `on_loss`, its floor and its copies' single
-  prices, but not its price or its discount.
+- While a set is reserved, its seller may still change its `on_loss`, its floor, `takes_arrivals` and
+  its copies' single prices, but not its price or its discount.
 - Members can't reserve their own stock.
 - Reserving anything that isn't on sale gets 409 `unavailable`, whether it's reserved, withdrawn,
   sold or never existed.
