@@ -286,5 +286,9 @@ pub Migrations is db.Schema {
           check (reduction is null or (buyer_id is not null and reduction between 0 and agreed_price))
         """,
     ),
+    db.step(
+      "add_takes_arrivals",
+      "alter table book_set add takes_arrivals boolean not null default false",
+    ),
   ]
 }

@@ -125,6 +125,7 @@ test "what an earlier build reserved is sold at the price that was agreed" {
     set = ann.get("/sets/1")
     expect set.text_at("label") == "incomplete" and set.json_at("spare_floor") == "null"
     expect set.json_at("broken_discount") == "null" and set.int_at("asking_price") == 60_000
+    expect set.json_at("takes_arrivals") == "false"
     expect ann.post("/reservations/1/sale", "").int_at("terms.price") == 60_000
     expect ann.post("/reservations/2/sale", "").int_at("terms.price") == 4000
   })

@@ -51,6 +51,7 @@ fn seller_command(edit rng: Rng, model: Model, new_id: Int) -> Command {
   on_loss = one_of(edit rng, OnLoss.all)
   spare_floor = one_of<Condition?>(edit rng, [none, none, :poor, :good, :very_good, :fine])
   broken_discount = one_of<Discount?>(edit rng, [none, 0, 33, 33, 99])
+  takes_arrivals = rng.below(3) > 0
   match rng.below(20) {
     0..=3 => :add_book(new_id, some_facts(edit rng), price)
     4..=9 => :edit_book(
@@ -70,6 +71,7 @@ fn seller_command(edit rng: Rng, model: Model, new_id: Int) -> Command {
         is_listed: true,
         spare_floor,
         broken_discount,
+        takes_arrivals,
       }
 
       :add_set(new_id, edition_id, volume_count(edition_id), details)
@@ -89,6 +91,7 @@ fn seller_command(edit rng: Rng, model: Model, new_id: Int) -> Command {
         is_listed: rng.below(6) > 0,
         spare_floor,
         broken_discount: if rng.below(2) == 0 { lot.broken_discount } else { broken_discount },
+        takes_arrivals,
       })
     }
     17 => :combine_sets(set_id, some_id(edit rng, model.lots.keys()), 70)

@@ -169,7 +169,7 @@ fn set_up_traders(name: Str) -> Customer {
       ([copy buyer], "select id, price from book where seller_id = {seller_id}"),
       (
         [buyer],
-        "select id, price, on_loss, spare_floor, broken_discount from book_set where seller_id = {seller_id}",
+        "select id, price, on_loss, spare_floor, broken_discount, takes_arrivals from book_set where seller_id = {seller_id}",
       ),
     ],
   }

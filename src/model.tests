@@ -14,6 +14,7 @@ pub data Lot {
   is_listed: Bool,
   spare_floor: Condition?,
   broken_discount: Discount?,
+  takes_arrivals: Bool,
 }
 
 pub data Hold { listing: Listing, buyer_id: Int, terms: Terms, reduction: Price? = none }
@@ -218,7 +219,16 @@ pub fn Model.apply(edit self, command: Command) fails Refused {
       @learn([(id, none)])
     }
     :add_set(id, edition_id, volume_count, details) => {
-      SetEdit { copy_ids, price, on_loss, is_listed, spare_floor, broken_discount } = details
+      SetEdit {
+        copy_ids,
+        price,
+        on_loss,
+        is_listed,
+        spare_floor,
+        broken_discount,
+        takes_arrivals,
+      } = details
+
       need(not (is_listed and copy_ids.is_empty()))
       @lots[id] = Lot {
         edition_id,
@@ -229,6 +239,7 @@ pub fn Model.apply(edit self, command: Command) fails Refused {
         is_listed,
         spare_floor,
         broken_discount,
+        takes_arrivals,
       }
 
       @fill(id, copy_ids)
@@ -242,6 +253,7 @@ pub fn Model.apply(edit self, command: Command) fails Refused {
       need(not @has_hold(:set(id)) or @lots[id] == was)
       @lots[id].on_loss = change.on_loss
       @lots[id].spare_floor = change.spare_floor
+      @lots[id].takes_arrivals = change.takes_arrivals
     }
     :combine_sets(id, other_id, price) => {
       need(

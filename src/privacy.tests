@@ -145,7 +145,7 @@ test "nobody but its buyer learns of a reduction" {
   })
 }
 
-test "nobody can tell whether a complete set has a floor or a discount" {
+test "nobody can tell whether a complete set has a floor or a discount, or takes arrivals" {
   set_time_limit(10m)
   two_worlds.run(with_server, worlds => {
     shop = open_shop()
@@ -153,7 +153,7 @@ test "nobody can tell whether a complete set has a floor or a discount" {
     _ = worlds.secretly(
       owner: shop.seller,
       outsiders: [rival.client],
-      () => shop.change(`{"spare_floor":"fine","broken_discount":25}`),
+      () => shop.change(`{"spare_floor":"fine","broken_discount":25,"takes_arrivals":true}`),
     )
 
     rival.pry(edit worlds, shop, shop.copies[1])

@@ -30,6 +30,7 @@ data SetView {
   on_loss: OnLoss,
   spare_floor: Condition?,
   broken_discount: Discount?,
+  takes_arrivals: Bool,
   status: Status,
   label: Label,
   condition: Condition?,
@@ -51,6 +52,7 @@ fn view(stock: Shelf, work_id: Int, id: Int) -> SetView {
     on_loss: set.on_loss,
     spare_floor: set.spare_floor,
     broken_discount: set.broken_discount,
+    takes_arrivals: set.takes_arrivals,
     status: stock.set_status(id),
     label: described.label,
     condition: described.condition,
@@ -75,12 +77,23 @@ data NewSet is Json {
   on_loss: OnLoss,
   spare_floor: Condition?,
   broken_discount: Discount?,
+  takes_arrivals: Bool = false,
 }
 
 fn add_set(seller: SignedIn<Text>, edit tx: Tx, new: NewSet) -> Created<SetView> {
-  NewSet { edition_id, copy_ids, price, on_loss, spare_floor, broken_discount } = new
+  NewSet { edition_id, copy_ids, price, on_loss, spare_floor, broken_discount, takes_arrivals } =
+    new
   edition = catalog.edition_named(edit tx, edition_id)
-  details = SetEdit { copy_ids, price, on_loss, is_listed: true, spare_floor, broken_discount }
+  details = SetEdit {
+    copy_ids,
+    price,
+    on_loss,
+    is_listed: true,
+    spare_floor,
+    broken_discount,
+    takes_arrivals,
+  }
+
   id = store.new_set_id(edit tx)
   command = Command.add_set(id, edition_id, edition.volume_count, details)
   saved = store.change(edit tx, seller.owner(), edition.work_id, command)
@@ -109,10 +122,18 @@ fn show_set(seller: SignedIn<Text>, edit tx: Tx, id: Int) -> SetView {
 
 fn edit_set(seller: SignedIn<Text>, edit tx: Tx, id: Int, patch: http.Patch<SetEdit>) -> SetView {
   row = own_set(edit tx, seller, id)
-  BookSet { price, on_loss, is_listed, spare_floor, broken_discount, .. } = row.set
+  BookSet { price, on_loss, is_listed, spare_floor, broken_discount, takes_arrivals, .. } = row.set
   copy_ids = with_own_books(edit tx, seller, [row])[id].books.keys()
-  change =
-    patch.applied_to(SetEdit { copy_ids, price, on_loss, is_listed, spare_floor, broken_discount })
+  change = patch.applied_to(SetEdit {
+    copy_ids,
+    price,
+    on_loss,
+    is_listed,
+    spare_floor,
+    broken_discount,
+    takes_arrivals,
+  })
+
   view(store.change(edit tx, seller.owner(), row.work_id, :edit_set(id, change)), row.work_id, id)
 }
 

@@ -42,6 +42,7 @@ pub data BookSet is Row {
   is_listed: Bool,
   spare_floor: Condition? = none,     // The worst spare that a repair may use.
   broken_discount: Discount? = none,  // With one, `price` is the price when it's complete.
+  takes_arrivals: Bool = false,
   hold: Hold = Hold {},
 }
 

@@ -24,6 +24,7 @@ fn expect_same(stock: Shelf, model: Model) {
     (set, described) = (stock.sets[id], stock.describe(id))
     expect (set.price, set.on_loss, set.is_listed) == (lot.price, lot.on_loss, lot.is_listed)
     expect (set.spare_floor, set.broken_discount) == (lot.spare_floor, lot.broken_discount)
+    expect set.takes_arrivals == lot.takes_arrivals
     expect stock.set_terms(id).price == model.asks(lot)
     expect described.items == model.items(lot.members)
     expect ("{described.label}", described.condition) == model.summary(lot)

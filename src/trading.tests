@@ -78,6 +78,7 @@ fn Town.send(self, seller: TestClient, command: Command) -> Reply {
         .put("on_loss", details.on_loss)
         .put("spare_floor", details.spare_floor)
         .put("broken_discount", details.broken_discount)
+        .put("takes_arrivals", details.takes_arrivals)
       seller.post("/sets", body.finish())
     }
     :edit_set(id, change) => seller.patch("/sets/{id}", json.encode(change))
@@ -257,6 +258,7 @@ data OwnSet is Json {
   on_loss: OnLoss,
   spare_floor: Condition?,
   broken_discount: Int?,
+  takes_arrivals: Bool,
   status: Text,
   label: Text,
   condition: Condition?,
@@ -288,6 +290,7 @@ fn Seller.expect_stock(self) {
       on_loss: lot.on_loss,
       spare_floor: lot.spare_floor,
       broken_discount: lot.broken_discount,
+      takes_arrivals: lot.takes_arrivals,
       status: @model.status(id),
       label,
       condition,

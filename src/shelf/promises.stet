@@ -18,7 +18,13 @@ spec fn is_same_deal(was: Hold, now: Hold) -> Bool {
 spec fn keeps_set(before: Shelf, after: Shelf, id: Int) -> Bool {
   before.sets.get(id) is some(was)
     and after.sets.get(id) is some(now)
-    and now == BookSet { ..was, on_loss: now.on_loss, spare_floor: now.spare_floor, hold: now.hold }
+    and now == BookSet {
+      ..was,
+      on_loss: now.on_loss,
+      spare_floor: now.spare_floor,
+      takes_arrivals: now.takes_arrivals,
+      hold: now.hold,
+    }
     and is_same_deal(was.hold, now.hold)
     and has_books_of(before, after, id)
     and has_books_of(after, before, id)

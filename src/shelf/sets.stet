@@ -75,6 +75,7 @@ pub data SetEdit {
   is_listed: Bool,
   spare_floor: Condition? = none,
   broken_discount: Discount? = none,
+  takes_arrivals: Bool = false,
 }
 
 pub SetEdit is Json { writes_null = true }
@@ -88,12 +89,12 @@ fn Shelf.edit_set(edit self, id: Int, change: SetEdit) {
   claim if succeeds { leaves_other_sets(old self, self, :edit_set(id, change)) }
   claim if succeeds { has_same_stock(old self, self) }
 
-  SetEdit { copy_ids, price, on_loss, is_listed, spare_floor, broken_discount } = change
+  SetEdit { copy_ids, price, on_loss, is_listed, spare_floor, broken_discount, takes_arrivals } =
+    change
   set = @set(id)
   if set.hold.buyer_id is not none {
-    // These are only about which copies the buyer would be offered after a loss, so they may still
-    // change.
-    @sets[id] = BookSet { ..set, on_loss, spare_floor }
+    // These are only about which copies may join the set later, so they may still change.
+    @sets[id] = BookSet { ..set, on_loss, spare_floor, takes_arrivals }
     has_same_books = Set.of(copy_ids) == Set.of(@items_in(id).map(item => item.id))
     has_same_price = price == set.price and broken_discount == set.broken_discount
     if has_same_books and has_same_price and is_listed == set.is_listed { return }
@@ -101,7 +102,16 @@ fn Shelf.edit_set(edit self, id: Int, change: SetEdit) {
   }
 
   if is_listed and copy_ids.is_empty() { fail Refusal.empty_set }
-  @sets[id] = BookSet { ..set, price, on_loss, is_listed, spare_floor, broken_discount }
+  @sets[id] = BookSet {
+    ..set,
+    price,
+    on_loss,
+    is_listed,
+    spare_floor,
+    broken_discount,
+    takes_arrivals,
+  }
+
   @arrange(id, copy_ids)
 }
 
