@@ -3,31 +3,52 @@ import json
 import keys { KeyChecks }
 import server/scenarios { Reply, TestClient }
 import ./scene {
-  Shop, add_edition, add_member, add_work, open_shop, stock, take_up, test_keys, with_server,
+  Shop, add_edition, add_member, add_work, admin, ids_of, open_shop, stock, summary, take_up,
+  test_keys, with_server,
 }
 
 with scenarios
 with Keys, KeyChecks = test_keys()
 
-// Offers fine copies of these volumes at 60000, as a set that takes arrivals which are at least
-// good, and has a discount of 25.
-fn offer_waiting(seller: TestClient, edition: Int, volumes: [Int]) -> Shop {
-  copies = volumes.map(volume => stock(seller, edition, volume, "fine"))
-  body = json.object()
-    .put("edition_id", edition)
-    .put("copy_ids", copies)
-    .put("price", 60_000)
-    .put("on_loss", "relabel")
-    .put("spare_floor", "good")
-    .put("broken_discount", 25)
-    .put("takes_arrivals", true)
-  Shop { seller, edition, copies, set: seller.post("/sets", body.finish()).int_at("id") }
+// Ann offers a set of fine copies for each list of volumes, at 60000, with a floor of good and a
+// discount of 25. She adds all the copies first, so that none joins a set by itself.
+fn open_waiting_shops(sets: [List<Int>], is_on: Bool = true) -> List<Shop> {
+  (seller, edition) = (add_member("ann"), add_edition(add_work("Emma"), 3))
+  stocked = sets.map(volumes => volumes.map(volume => stock(seller, edition, volume, "fine")))
+  stocked.map(copies => {
+    var body = json.object()
+      .put("edition_id", edition)
+      .put("copy_ids", copies)
+      .put("price", 60_000)
+      .put("on_loss", "relabel")
+      .put("spare_floor", "good")
+      .put("broken_discount", 25)
+    if is_on { body = body.put("takes_arrivals", true) }
+    Shop { seller, edition, copies, set: seller.post("/sets", body.finish()).int_at("id") }
+  })
 }
 
-// Ann has one such set, of an edition in three volumes.
-fn open_waiting_shop(volumes: [Int] = [1, 2]) -> Shop {
-  offer_waiting(add_member("ann"), add_edition(add_work("Emma"), 3), volumes)
+fn open_waiting_shop(volumes: List<Int> = [1, 2], is_on: Bool = true) -> Shop {
+  open_waiting_shops([volumes], is_on)[0]
 }
+
+// The copy is on sale by itself, for 9000.
+fn add_copy(seller: TestClient, edition: Int, volume: Int, condition: Str) -> Reply {
+  body = json.object().put("edition_id", edition).put("volume", volume).put("condition", condition)
+  seller.post("/copies", body.put("price", 9000).finish())
+}
+
+fn Shop.add(self, volume: Int, condition: Str = "fine") -> Reply {
+  add_copy(@seller, @edition, volume, condition)
+}
+
+fn Shop.amend(self, added: Reply, body: Str) -> Reply {
+  @seller.patch("/copies/{added.int_at("id")}", body)
+}
+
+fn Shop.listing(self) -> Reply { admin().get("/listings/sets/{@set}") }
+
+fn set_of(shown: Reply) -> Int? { shown.json_at("set_id").to_int() }
 
 fn takes_arrivals(set: Reply) -> Bool { set.json_at("takes_arrivals") == "true" }
 
@@ -58,8 +79,7 @@ test "the setting can only be true or false" {
 test "after combining, the set that remains keeps its own setting" {
   is_on = each(true, false)
   with_server(() => {
-    shop = open_waiting_shop()
-    other = offer_waiting(shop.seller, shop.edition, [1])
+    [shop, other] = open_waiting_shops([[1, 2], [1]]) else panic("two were offered")
     _ = (if is_on { other } else { shop }).change(`{"takes_arrivals":false}`)
     body = json.object().put("other_set_id", other.set).put("price", 1).finish()
     expect takes_arrivals(shop.seller.post("/sets/{shop.set}/combine", body)) == is_on
@@ -72,5 +92,94 @@ test "the setting may change while the set is reserved" {
     _ = take_up(add_member("bo"), "sets", shop.set)
     changed = shop.change(`{"takes_arrivals":false}`)
     expect changed.text_at("status") == "reserved" and not takes_arrivals(changed)
+  })
+}
+
+test "a copy that's added completes the set, and is still on sale by itself" {
+  with_server(() => {
+    shop = open_waiting_shop()
+    expect shop.market_price() == 30_000
+    added = shop.add(3, "very_good")
+    expect set_of(added) == shop.set
+    expect summary(shop.listing()) == "complete very_good" and shop.market_price() == 60_000
+    expect admin().get("/listings/copies/{added.int_at("id")}").int_at("terms.price") == 9000
+
+    expect set_of(shop.add(3, "fine")) is none
+    expect summary(shop.listing()) == "complete very_good"
+  })
+}
+
+test "a copy stays loose if it's below the floor, repeated, of another edition or another's" {
+  with_server(() => {
+    shop = open_waiting_shop()
+    reprint = add_edition(shop.shown().int_at("work_id"), 3, "Bentley, 1833")
+    worn = shop.add(3, "fair")
+    expect set_of(worn) is none and set_of(shop.add(2)) is none
+    expect set_of(add_copy(shop.seller, reprint, 3, "fine")) is none
+    expect set_of(add_copy(add_member("cy"), shop.edition, 3, "fine")) is none
+
+    // A better grade isn't an arrival.
+    expect set_of(shop.amend(worn, `{"condition":"fine"}`)) is none
+    expect shop.market_price() == 30_000
+  })
+}
+
+test "turning the setting on moves nothing, until a copy is found" {
+  with_server(() => {
+    shop = open_waiting_shop(is_on: false)
+    expect shop.shown().json_at("takes_arrivals") == "false"
+    added = shop.add(3)
+    expect set_of(added) is none
+    expect shop.change(`{"takes_arrivals":"yes"}`).status() == 400
+    expect shop.change(`{"takes_arrivals":true}`).text_at("label") == "incomplete"
+    expect not shop.listing().contains("takes_arrivals")
+
+    _ = shop.amend(added, `{"is_missing":true}`)
+    expect set_of(shop.amend(added, `{"is_missing":false}`)) == shop.set
+    expect shop.shown().text_at("label") == "complete"
+    expect not admin().get("/listings/sets").contains("takes_arrivals")
+  })
+}
+
+test "a withdrawn set takes back a copy that's found, and stays withdrawn" {
+  with_server(() => {
+    shop = open_waiting_shop([1, 2, 3])
+    _ = shop.change(`{"on_loss":"withdraw"}`)
+    shop.correct(3, `{"is_missing":true}`)
+    expect shop.shown().text_at("status") == "withdrawn"
+    shop.correct(3, `{"is_missing":false}`)
+    expect ids_of(shop.shown(), "copies") == shop.copies
+    expect shop.shown().text_at("label") == "complete"
+    expect shop.shown().text_at("status") == "withdrawn"
+
+    _ = shop.change(`{"is_listed":true}`)
+    expect shop.market_price() == 60_000
+  })
+}
+
+test "the set with the fewest gaps comes first, and then the one that was offered first" {
+  is_fussy = each(false, true)
+  with_server(() => {
+    [a, b, c] = open_waiting_shops([[1], [1, 2], [1, 2]]) else panic("three were offered")
+    if is_fussy { _ = b.change(`{"spare_floor":"fine"}`) }
+    expected: List<Int?> = if is_fussy {
+      [c.set, a.set, none, none]
+    } else {
+      [b.set, c.set, a.set, none]
+    }
+
+    expect List.filled_by(4, _ => set_of(a.add(3, "good"))) == expected
+  })
+}
+
+test "a copy that's found goes by its description after the request" {
+  with_server(() => {
+    shop = open_waiting_shop()
+    added = shop.add(2)
+    expect set_of(added) is none
+    _ = shop.amend(added, `{"is_missing":true}`)
+    found = shop.amend(added, `{"is_missing":false,"volume":3,"condition":"good"}`)
+    expect set_of(found) == shop.set
+    expect summary(shop.listing()) == "complete good" and shop.market_price() == 60_000
   })
 }

@@ -171,6 +171,22 @@ fn Model.learn(edit self, news: [(Int, Facts?)]) {
   }
 }
 
+// The copy has just been added or found.
+fn Model.arrive(edit self, id: Int) {
+  volume = @tomes[id].facts.volume
+  takers = @lots.keys().sorted().filter(lot_id => {
+    @lots[lot_id].takes_arrivals
+      and not @has_hold(:set(lot_id))
+      and @gaps(@lots[lot_id]).has(volume)
+      and @has_room(lot_id, volume)
+      and @usable_spares(lot_id, volume).has(id)
+  })
+
+  if takers.sorted_by(lot_id => @gaps(@lots[lot_id]).size).first() is some(lot_id) {
+    @lots[lot_id].members.push(id)
+  }
+}
+
 fn Model.fill(edit self, lot_id: Int, ids: [Int]) {
   @lots[lot_id].members.retain(id => ids.has(id))
   for id in ids {
@@ -200,11 +216,20 @@ pub fn Model.proposal(self, hold: Hold) -> Terms? {
 
 pub fn Model.apply(edit self, command: Command) fails Refused {
   match command {
-    :add_book(id, facts, price) => @tomes[id] = Tome { facts, price }
+    :add_book(id, facts, price) => {
+      @tomes[id] = Tome { facts, price }
+      @arrive(id)
+    }
     :edit_book(id, facts, price) => {
       need(@tomes.has(id) and (price == @tomes[id].price or not @has_hold(:book(id))))
       @tomes[id].price = price
-      if not @is_held(id) { return @learn([(id, some(facts))]) }
+      if not @is_held(id) {
+        is_found = @tomes[id].facts.is_missing and not facts.is_missing
+        @learn([(id, some(facts))])
+        if is_found { @arrive(id) }
+        return
+      }
+
       @tomes[id].pending = if facts == @tomes[id].facts { none } else { facts }
       for at in 0..@holds.size {
         if not @awaits_buyer(@holds[at]) { @holds[at].reduction = none }

@@ -1,8 +1,8 @@
 // A shelf is one seller's stock of one work, in all of its editions. No sale or correction reaches
 // beyond one shelf, so the rules are plain functions on this value, and `Shelf.apply` is the only
 // way to change it.
-part shelf/stock, shelf/sets, shelf/repairs, shelf/listings, shelf/holds, shelf/promises
-part shelf/repair_promises, shelf/repair_proof, shelf/combine_proof
+part shelf/stock, shelf/sets, shelf/repairs, shelf/arrivals, shelf/listings, shelf/holds
+part shelf/promises, shelf/repair_promises, shelf/repair_proof, shelf/combine_proof
 
 import json { AsText, Json }
 import sql { Row }
@@ -40,7 +40,7 @@ pub data BookSet is Row {
   price: Price,
   on_loss: OnLoss,
   is_listed: Bool,
-  spare_floor: Condition? = none,     // The worst spare that a repair may use.
+  spare_floor: Condition? = none,     // The worst spare or arrival that may join it.
   broken_discount: Discount? = none,  // With one, `price` is the price when it's complete.
   takes_arrivals: Bool = false,
   hold: Hold = Hold {},

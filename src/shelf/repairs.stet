@@ -104,7 +104,7 @@ pub fn Shelf.spares(self, edition_id: Int, volume: Int) -> List<Item> {
   ranked
 }
 
-// Whether a repair may put this spare in the set.
+// Whether a repair or an arrival may put this spare in the set.
 pub fn BookSet.would_take(self, spare: Item) -> Bool {
   floor = @spare_floor else return true
   spare.condition.rank >= floor.rank

@@ -21,6 +21,7 @@ fn Shelf.add_book(edit self, id: Int, facts: Facts, price: Price?) {
   if @books.has(id) { panic("a new book's id is already in use") }
   if @books.size >= max_books { fail Refusal.shelf_full }
   @books[id] = Book { facts, price }
+  @place_arrival(id)
 }
 
 fn Shelf.edit_book(edit self, id: Int, facts: Facts, price: Price?) {
@@ -48,6 +49,8 @@ fn Shelf.edit_book(edit self, id: Int, facts: Facts, price: Price?) {
     spec opened = self
     @repair_all([vacancy])
     proof mending_repairs(old self, opened, self, [vacancy])
+  } else if book.facts.is_missing and not facts.is_missing {
+    @place_arrival(id)
   }
 }
 
