@@ -1,6 +1,7 @@
 // Which set, if any, takes a copy that its seller adds or finds.
 import json
 import keys { KeyChecks }
+import tasks
 import server/scenarios { Reply, TestClient }
 import ./scene {
   Shop, add_edition, add_member, add_work, admin, ids_of, open_shop, stock, summary, take_up,
@@ -181,5 +182,85 @@ test "a copy that's found goes by its description after the request" {
     found = shop.amend(added, `{"is_missing":false,"volume":3,"condition":"good"}`)
     expect set_of(found) == shop.set
     expect summary(shop.listing()) == "complete good" and shop.market_price() == 60_000
+  })
+}
+
+test "a copy that's freed, or is missing still, isn't an arrival" {
+  with_server(() => {
+    [shop, other] = open_waiting_shops([[1, 2], [2, 3]]) else panic("two were offered")
+    other.correct(1, `{"volume":3}`)
+    expect shop.seller.delete("/sets/{other.set}").status() == 204
+    other.correct(2, `{"is_missing":false}`)
+    other.correct(2, `{"is_missing":true}`)
+    other.correct(2, `{"is_missing":true,"price":1}`)
+    expect ids_of(shop.shown(), "copies") == shop.copies
+  })
+}
+
+test "an arrival passes over a reserved set, which is sold as it was agreed" {
+  with_server(() => {
+    [held, other] = open_waiting_shops([[1, 2], [1]]) else panic("two were offered")
+    reserved = take_up(add_member("bo"), "sets", held.set)
+    expect set_of(held.add(3)) == other.set and set_of(held.add(3)) is none
+    sold = held.seller.post("/reservations/{reserved.int_at("id")}/sale", "")
+    expect sold.json_at("terms") == reserved.json_at("terms")
+  })
+}
+
+test "a reserved copy that's found stays where it was" {
+  with_server(() => {
+    (shop, bo) = (open_waiting_shop(is_on: false), add_member("bo"))
+    added = shop.add(3)
+    _ = shop.change(`{"takes_arrivals":true}`)
+    path = "/reservations/{take_up(bo, "copies", added.int_at("id")).int_at("id")}"
+    _ = shop.amend(added, `{"is_missing":true}`)
+    expect set_of(shop.amend(added, `{"is_missing":false}`)) is none
+    expect bo.post("{path}/cancel", "").status() == 200
+    expect shop.market_price() == 30_000
+  })
+}
+
+test "a set that's on hold takes an arrival, but not in place of a reported copy" {
+  with_server(() => {
+    shop = open_waiting_shop()
+    _ = take_up(add_member("bo"), "copies", shop.copies[1])
+    shop.correct(2, `{"volume":3}`)
+    expect set_of(shop.add(2)) is none and set_of(shop.add(3)) is none
+
+    shop.correct(2, `{"volume":2}`)
+    expect set_of(shop.add(3)) == shop.set and shop.shown().text_at("status") == "on_hold"
+  })
+}
+
+test "a copy that's reported missing counts as a gap" {
+  with_server(() => {
+    [first, second] = open_waiting_shops([[1, 2], [1, 2]]) else panic("two were offered")
+    _ = take_up(add_member("bo"), "copies", first.copies[1])
+    first.correct(2, `{"is_missing":true}`)
+    expect set_of(first.add(3)) == second.set and set_of(first.add(3)) == first.set
+  })
+}
+
+test "when three copies arrive at once for two sets, each set gets one" {
+  with_server(() => {
+    [a, b] = open_waiting_shops([[1, 2], [1, 2]]) else panic("two were offered")
+    homes = tasks.map_index(3, _ => set_of(a.add(3)))
+    expect homes.filter_map(home => home).sorted() == [a.set, b.set]
+    expect [a, b].all(shop => shop.shown().text_at("label") == "complete")
+  })
+}
+
+test "an arrival that races a reservation never leaves both done" {
+  first = each(0..2)
+  with_server(() => {
+    (shop, bo) = (open_waiting_shop(), add_member("bo"))
+    terms = shop.listing().json_at("terms")
+    replies = tasks.map_index(2, i => if i == first {
+      shop.add(3)
+    } else {
+      bo.post("/listings/sets/{shop.set}/reservation", terms)
+    })
+
+    expect (set_of(replies[first]), replies[1 - first].status()) is (none, 201) | (some(_), 409)
   })
 }

@@ -6,7 +6,7 @@ from concurrent.futures import ThreadPoolExecutor
 
 from service import PORTS, add_edition, add_member, call, run_sql, send, serving
 
-VOLUMES, COPIES, OPEN_RESERVATIONS = 500, 2000, 1000
+VOLUMES, COPIES, SETS, OPEN_RESERVATIONS = 500, 2000, 2000, 1000
 
 
 def timed(token, method, path, body=None):
@@ -85,6 +85,31 @@ def largest(seller, buyer):
     assert timed(seller, "POST", f"{path}/sale")["terms"] == offer["terms"]
 
 
+def most_waiting_sets(seller):
+    edition = add_edition("Clarissa", VOLUMES)
+    first = call(seller, "POST", "/copies", new_copy(edition, 1))["id"]
+    oldest = call(seller, "POST", "/sets", {**new_set(edition, [first]), "takes_arrivals": True})["id"]
+
+    # The last set is empty, which leaves room for one more copy.
+    run_sql(f"""
+        insert into book_set
+            (seller_id, work_id, edition_id, volume_count, price, is_listed, takes_arrivals)
+          select seller_id, work_id, edition_id, volume_count, price, n < {SETS}, true
+          from book_set, generate_series(2, {SETS}) n where id = {oldest} order by n;
+        insert into book (seller_id, work_id, edition_id, volume, condition, is_missing, set_id)
+          select seller_id, work_id, edition_id, 1, 'good', false, id
+          from book_set where edition_id = {edition} and id <> {oldest} and is_listed
+        """)
+    added = timed(seller, "POST", "/copies", new_copy(edition, VOLUMES))
+    path = f"/copies/{added['id']}"
+    assert added["set_id"] == oldest
+    assert timed(seller, "PATCH", path, {"is_missing": True})["set_id"] is None
+    assert timed(seller, "PATCH", path, {"is_missing": False})["set_id"] == oldest
+    timed(seller, "PATCH", f"/sets/{oldest}", {"takes_arrivals": False})
+    timed(seller, "PATCH", path, {"is_missing": True})
+    assert timed(seller, "PATCH", path, {"is_missing": False})["set_id"] == oldest + 1
+
+
 def most_reservations(seller, buyer):
     edition = add_edition("Pamela", 1)
     for n in range(OPEN_RESERVATIONS + 1):
@@ -98,4 +123,5 @@ def most_reservations(seller, buyer):
 with serving(PORTS[0]), serving(PORTS[1]):
     race(add_member("ann"))
     largest(add_member("bo"), add_member("cy"))
+    most_waiting_sets(add_member("flo"))
     most_reservations(add_member("di"), add_member("ed"))
