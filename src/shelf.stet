@@ -2,7 +2,8 @@
 // beyond one shelf, so the rules are plain functions on this value, and `Shelf.apply` is the only
 // way to change it.
 part shelf/stock, shelf/sets, shelf/repairs, shelf/arrivals, shelf/listings, shelf/holds
-part shelf/promises, shelf/repair_promises, shelf/repair_proof, shelf/combine_proof
+part shelf/promises, shelf/repair_promises, shelf/arrival_promises
+part shelf/repair_proof, shelf/combine_proof
 
 import json { AsText, Json }
 import sql { Row }
@@ -185,14 +186,29 @@ pub fn Shelf.apply(edit self, command: Command) {
   // A sale takes exactly what was sold, and nothing else ever leaves the stock unasked.
   claim if succeeds { accounts_for_stock(old self, self, command) }
 
+  // A book that's added or found goes to the set that's waiting for it, if there is one.
+  spec arrival = command.arrival(old self)
+  claim if succeeds and arrival is some(id) { houses_arrival(old self, self, id) }
+
+  // An arrival never joins a set unasked, and disturbs nothing else.
+  claim if succeeds and arrival is some(id) {
+    joins_only_if_asked(old self, self) and moves_only(old self, self, id)
+  }
+
   // Whenever a book is lost, its set is repaired as the seller chose, and no other set changes.
-  claim if succeeds and command.may_lose_a_book() { repairs_every_set(old self, self) }
+  claim if succeeds and arrival is none and command.may_lose_a_book() {
+    repairs_every_set(old self, self)
+  }
 
   // Any other command only changes the sets that it names.
-  claim if succeeds and not command.may_lose_a_book() { leaves_other_sets(old self, self, command) }
+  claim if succeeds and arrival is none and not command.may_lose_a_book() {
+    leaves_other_sets(old self, self, command)
+  }
 
   // A book below a set's floor only gets into it by its seller's own hand.
-  claim if succeeds { heeds_floors(old self, self, command) }
+  claim if succeeds { heeds_floors(old self, self, command) } by {
+    joining_heeds_floors(old self, self, command)
+  }
 
   // Combining two sets never loses a volume, or settles for a worse copy of one. The set that
   // remains keeps its settings.

@@ -66,6 +66,7 @@ pub fn Shelf.set_terms(self, id: Int) -> Terms {
 fn Shelf.missing_volumes(self, set_id: Int) -> List<Int> {
   require @sets.has(set_id)
   claim every volume: Int { result.has(volume) == @lacks(set_id, volume) }
+  claim result.size == @gap_count(set_id, @sets[set_id])
 
   set = @sets[set_id]
   var at_hand = Set<Int>()
@@ -87,6 +88,8 @@ fn Shelf.missing_volumes(self, set_id: Int) -> List<Int> {
     invariant every each: Int {
       missing.has(each) == (1 <= each < volume and not at_hand.has(each))
     }
+
+    invariant missing.size == range_list(1, volume).count(each => @lacks(set_id, each))
 
     if not at_hand.has(volume) { missing.push(volume) }
   }

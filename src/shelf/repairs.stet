@@ -180,6 +180,7 @@ fn Shelf.repair_all(edit self, vacancies: [Vacancy]) {
   claim mends(old self, self, vacancies)
 
   for at, vacancy in vacancies {
+    invariant @is_sound()
     invariant only_places_books(old self, self) and identical(@sets, old @sets)
     invariant every id, now in @books {
       if now.set_id is some(set_id) {
@@ -195,6 +196,7 @@ fn Shelf.repair_all(edit self, vacancies: [Vacancy]) {
   }
 
   for at, vacancy in vacancies {
+    invariant @is_sound()
     invariant only_places_books(old self, self) and identical(@sets, old @sets)
     invariant admits_fairly(old self, self, vacancies)
     invariant every gap in vacancies { is_put_back(old self, self, vacancies, gap) }
@@ -205,6 +207,7 @@ fn Shelf.repair_all(edit self, vacancies: [Vacancy]) {
 
   spec filled = self
   for at, vacancy in vacancies {
+    invariant @is_sound()
     invariant identical(@books, filled.books) and has_same_stock(old self, self)
     invariant withdraws_as_due(old self, self, vacancies[..at])
 

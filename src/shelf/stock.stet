@@ -11,7 +11,7 @@ fn Shelf.add_book(edit self, id: Int, facts: Facts, price: Price?) {
   }
 
   claim if succeeds {
-    leaves_other_sets(old self, self, :add_book(id, facts, price))
+    houses_arrival(old self, self, id) and moves_only(old self, self, id)
   }
 
   claim if succeeds {
@@ -36,7 +36,12 @@ fn Shelf.edit_book(edit self, id: Int, facts: Facts, price: Price?) {
     records_descriptions(old self, self, :edit_book(id, facts, price))
   }
 
-  claim if succeeds { repairs_every_set(old self, self) }
+  spec is_found = Command.edit_book(id, facts, price).arrival(old self) is not none
+  claim if succeeds and is_found {
+    houses_arrival(old self, self, id) and moves_only(old self, self, id)
+  }
+
+  claim if succeeds and not is_found { repairs_every_set(old self, self) }
   claim if succeeds { has_same_stock(old self, self) }
 
   book = @book(id)
@@ -50,7 +55,9 @@ fn Shelf.edit_book(edit self, id: Int, facts: Facts, price: Price?) {
     @repair_all([vacancy])
     proof mending_repairs(old self, opened, self, [vacancy])
   } else if book.facts.is_missing and not facts.is_missing {
+    spec found = self
     @place_arrival(id)
+    proof home_ignores_loose_book(old self, found, id, facts, @books[id].set_id)
   }
 }
 
