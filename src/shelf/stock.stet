@@ -21,7 +21,9 @@ fn Shelf.add_book(edit self, id: Int, facts: Facts, price: Price?) {
   if @books.has(id) { panic("a new book's id is already in use") }
   if @books.size >= max_books { fail Refusal.shelf_full }
   @books[id] = Book { facts, price }
+  spec added = self
   @place_arrival(id)
+  proof home_ignores_loose_book(old self, added, id, facts, @books[id].set_id)
 }
 
 fn Shelf.edit_book(edit self, id: Int, facts: Facts, price: Price?) {
