@@ -1,4 +1,4 @@
-// What the claims mean by an arrival, and where it belongs. None of this runs.
+// What the claims mean by an arrival, and where it belongs, with two lemmas. None of this runs.
 part of shelf
 
 // The book that the command adds, or corrects from missing to not missing.
