@@ -4,8 +4,8 @@ import keys { KeyChecks }
 import tasks
 import server/scenarios { Reply, TestClient }
 import ./scene {
-  Shop, add_edition, add_member, add_work, admin, ids_of, open_shop, stock, summary, take_up,
-  test_keys, with_server,
+  Shop, add_edition, add_member, add_work, admin, ids_of, offer_set, open_shop, stock, summary,
+  take_up, test_keys, with_server,
 }
 
 with scenarios
@@ -262,5 +262,59 @@ test "an arrival that races a reservation never leaves both done" {
     })
 
     expect (set_of(replies[first]), replies[1 - first].status()) is (none, 201) | (some(_), 409)
+  })
+}
+
+fn Shop.is_empty_and_withdrawn(self) -> Bool {
+  shown = @shown()
+  ids_of(shown, "copies").is_empty() and shown.text_at("status") == "withdrawn"
+}
+
+test "a sold-out set takes neither new stock nor another set's spare" {
+  with_server(() => {
+    sold_out = open_waiting_shop()
+    for volume in [1, 2] { sold_out.sell(volume) }
+    added = [1, 2, 3].map(volume => sold_out.add(volume))
+    expect added.all(reply => set_of(reply) is none) and sold_out.is_empty_and_withdrawn()
+
+    copies = added.map(reply => reply.int_at("id"))
+    offered = offer_set(sold_out.seller, sold_out.edition, copies, "fill_or_withdraw")
+    expect offered.status() == 201
+    live = Shop { ..sold_out, copies, set: offered.int_at("id") }
+    expect set_of(live.add(3, "good")) is none
+    live.sell(3)
+    expect live.shown().text_at("status") == "available"
+      and summary(live.shown()) == "complete good"
+  })
+}
+
+test "an emptied set keeps its setting, and takes arrivals again once it's given a copy" {
+  is_by_edit = each(false, true)
+  with_server(() => {
+    shop = open_waiting_shop()
+    if is_by_edit { _ = shop.change(`{"copy_ids":[],"is_listed":false}`) }
+    for id in shop.copies { expect shop.seller.delete("/copies/{id}").status() == 204 }
+    expect takes_arrivals(shop.shown())
+
+    first = shop.add(1)
+    expect set_of(first) is none
+    expect shop.change(json.object().put("copy_ids", [first.int_at("id")]).finish()).status() == 200
+    expect set_of(shop.add(2)) == shop.set
+    expect shop.shown().text_at("label") == "incomplete"
+    expect shop.shown().text_at("status") == "withdrawn"
+  })
+}
+
+test "a copy that's found goes back to its set, unless all of the set went missing" {
+  with_server(() => {
+    shop = open_waiting_shop()
+    shop.correct(1, `{"is_missing":true}`)
+    shop.correct(1, `{"is_missing":false}`)
+    expect ids_of(shop.shown(), "copies") == shop.copies
+
+    for volume in [1, 2] { shop.correct(volume, `{"is_missing":true}`) }
+    for volume in [1, 2] { shop.correct(volume, `{"is_missing":false}`) }
+    expect shop.copies.all(id => set_of(shop.seller.get("/copies/{id}")) is none)
+    expect shop.is_empty_and_withdrawn()
   })
 }
