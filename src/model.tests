@@ -176,6 +176,7 @@ fn Model.arrive(edit self, id: Int) {
   volume = @tomes[id].facts.volume
   takers = @lots.keys().sorted().filter(lot_id => {
     @lots[lot_id].takes_arrivals
+      and not @lots[lot_id].members.is_empty()
       and not @has_hold(:set(lot_id))
       and @gaps(@lots[lot_id]).has(volume)
       and @has_room(lot_id, volume)

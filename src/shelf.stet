@@ -195,6 +195,9 @@ pub fn Shelf.apply(edit self, command: Command) {
     joins_only_if_asked(old self, self) and moves_only(old self, self, id)
   }
 
+  // A set that has no books never takes an arrival.
+  claim if succeeds and arrival is not none { leaves_empty_sets(old self, self) }
+
   // Whenever a book is lost, its set is repaired as the seller chose, and no other set changes.
   claim if succeeds and arrival is none and command.may_lose_a_book() {
     repairs_every_set(old self, self)

@@ -22,9 +22,14 @@ spec fn BookSet.welcomes(self, facts: Facts) -> Bool {
   @takes_arrivals and if @spare_floor is some(floor) { facts.condition.rank >= floor.rank }
 }
 
-// The set isn't reserved, and lacks the volume. No reported book is keeping that place.
+spec fn Shelf.has_books(self, set_id: Int) -> Bool {
+  any _, book in @books { book.set_id == set_id }
+}
+
+// The set isn't empty or reserved, and lacks the volume. No reported book is keeping that place.
 spec fn Shelf.waits_for(self, set_id: Int, set: BookSet, facts: Facts) -> Bool {
   set.welcomes(facts)
+    and @has_books(set_id)
     and set.hold.buyer_id is none
     and set.edition_id == facts.edition_id
     and not facts.is_missing
@@ -76,6 +81,12 @@ spec fn joins_only_if_asked(before: Shelf, after: Shelf) -> Bool {
     if now.set_id is some(set_id) and not before.is_member(id, set_id) {
       before.sets.get(set_id) is some(set) and set.welcomes(now.facts)
     }
+  }
+}
+
+spec fn leaves_empty_sets(before: Shelf, after: Shelf) -> Bool {
+  every _, now in after.books {
+    if now.set_id is some(set_id) { before.has_books(set_id) }
   }
 }
 
