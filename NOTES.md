@@ -23,6 +23,7 @@
     `takes_arrivals`.
 12. An arrival only joins a set for which I asked that, and never one whose floor it's below.
 13. An arrival moves no other copy, and changes at most one set.
+14. A set with no copies never takes an arrival.
 
 ## Other rules
 ### The owner's decisions

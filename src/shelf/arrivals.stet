@@ -14,7 +14,7 @@ fn Shelf.gaps_if_waiting(self, set_id: Int, id: Int) -> Size? {
 
   (set, item) = (@sets[set_id], @books[id].as_item(id))
   if not set.takes_arrivals or not set.would_take(item) { return none }
-  if @objection(id, set_id) is not none { return none }
+  if @is_empty_set(set_id) or @objection(id, set_id) is not none { return none }
 
   // One of its books may have been reported to be this volume.
   gaps = @missing_volumes(set_id)
