@@ -2,6 +2,7 @@
 import json
 import keys { KeyChecks }
 import server/scenarios { Reply, TestClient }
+import server/test_db
 import ./scene { admin, is_refused, test_keys, with_server, with_token }
 
 with scenarios
@@ -34,5 +35,45 @@ test "staff manage members, but only the admin manages staff" {
 
     expect ask_for_token(admin(), sam_id).status() == 201
     expect sam.get("/works").status() == 401
+  })
+}
+
+// A caller is any token that's been issued so far, and an account is any that exists.
+type Attempt = add(caller: u8, role: Role) | ask_for_token(caller: u8, account: u8)
+
+data Holder { client: TestClient, is_from_admin: Bool }
+
+// Only staff get as far as being told that there's no such account.
+fn has_staff_powers(client: TestClient) -> Bool { ask_for_token(client, 0).status() == 404 }
+
+fn staff_rows() -> List<List<Text?>> {
+  test_db.rows("select id, token_hash::text from account where role <> 'member' order by id")
+}
+
+test "whatever anyone tries, the powers of staff only come from the admin" (attempts: [Attempt]) {
+  with_server(() => {
+    sam = holder_of(ask_for_token(admin(), add_as(admin(), :staff).int_at("id")))
+    var holders: List<Holder> = [admin(), sam].map(client => Holder { client, is_from_admin: true })
+    var last_id = 2
+    for attempt in attempts {
+      :add(caller, _) | :ask_for_token(caller, _) = attempt
+      at = Int(caller) % holders.size
+      before = staff_rows()
+      reply = match attempt {
+        :add(_, role) => add_as(holders[at].client, role)
+        :ask_for_token(_, account) => ask_for_token(holders[at].client, 1 + Int(account) % last_id)
+      }
+
+      is_by_admin = at == 0
+      expect is_by_admin or staff_rows() == before
+      if reply.status() != 201 { continue }
+      match attempt {
+        :add(_, _) => last_id = reply.int_at("id")
+        :ask_for_token(_, _) =>
+          holders.push(Holder { client: holder_of(reply), is_from_admin: is_by_admin })
+      }
+    }
+
+    expect holders.all(holder => holder.is_from_admin or not has_staff_powers(holder.client))
   })
 }
