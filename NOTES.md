@@ -6,6 +6,9 @@
    seller then has to add the copy by hand.
 2. **Should a reserved copy join a set when it's found?** It doesn't now, since it can't be added by
    hand either, and it would take the set off the market.
+3. **Should an upgrade end every staff token?** It doesn't, so one that other staff issued before
+   rule 15 still works. Nothing stored says who issued a token, and ending them all would shut out
+   honest staff too. README.md says how the admin can find and replace them.
 
 ## Rules that must always hold
 1. A copy that I've reserved can't be reserved by or sold to anyone else, through any listing.
@@ -24,6 +27,7 @@
 12. An arrival only joins a set for which I asked that, and never one whose floor it's below.
 13. An arrival moves no other copy, and changes at most one set.
 14. A set with no copies never takes an arrival.
+15. Only the admin can give anyone the powers of staff.
 
 ## Other rules
 ### The owner's decisions
@@ -43,7 +47,7 @@ These are settled.
    reservations, though not whose or which they are. The time that a reservation takes also shows
    roughly how many copies of that work its seller has.
 7. **Staff can act as a member.** They're handed the tokens that they issue, so they can sign in as
-   anyone but the admin, and the rules on who may see or change what don't bind them.
+   any member, and the rules on who may see or change what don't bind them.
 8. **Members have no quota** of works, editions or past reservations, and nobody can remove those.
 9. **Staff issue the accounts.** Nobody signs up by themselves.
 10. **Catalog entries never change.**

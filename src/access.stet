@@ -1,17 +1,19 @@
 // Who is calling, and which rows they may reach. A statement takes each table from one of these
 // functions, and the library adds the owner's condition, so a handler can't forget it.
 
+import error
 import json { Json }
 import keys
 import sql { Row }
 import server/auth
+import server/db { Tx }
 import server/http { SignedIn, Staff }
 import server/row_ids
 import server/tables
 import ./shelf { Book, BookSet }
 
 // ## Callers
-// Any member may both sell and buy. Staff also manage the accounts.
+// Any member may both sell and buy. Staff also manage the members, and the admin the staff.
 
 // In order of rank, since the library knows a role by its number.
 pub type Role = member | staff
@@ -53,8 +55,18 @@ Accounts is tables.OfMember {
   member_column = "id"
 }
 
-pub fn accounts_for_staff(staff: Staff<Text>) -> sql.Writable<Accounts, sql.Everyone> {
-  Accounts.whole().for_staff(staff)
+// Returns the accounts that have this role, if the caller manages those. A write can't give one of
+// them another role.
+pub fn accounts_to_manage(staff: Staff<Text>, role: Role) -> sql.Writable<Accounts, sql.Everyone> {
+  if role is :staff and staff.id != "{admin_id}" {
+    fail error.forbidden("Only the admin manages staff accounts.")
+  }
+
+  Accounts.whole().for_staff(staff).restrict_to("role = {role}")
+}
+
+pub fn role_of(edit tx: Tx, staff: Staff<Text>, id: Int) -> Role? {
+  tx.find<TokenOwner>(Accounts.whole().for_staff(staff), id)?.role
 }
 
 pub data Member is Json, Row { id: Int, name: Text }

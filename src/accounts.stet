@@ -24,8 +24,8 @@ data Added is Json, Row { id: Int }
 
 fn add_account(staff: Staff<Text>, edit tx: Tx, new: NewAccount) -> Created<Added> {
   Created(row.required(tx.execute_one<Added>("""
-    insert into {access.accounts_for_staff(staff)} (name, role) values ({new.name}, {new.role})
-    returning *
+    insert into {access.accounts_to_manage(staff, new.role)} (name, role)
+    values ({new.name}, {new.role}) returning *
     """)))
 }
 
@@ -33,15 +33,14 @@ fn show_account(_: SignedIn<Text>, id: Int) -> Member {
   error.found(db.find<Member>(access.members(), id))
 }
 
-// The account's last token stops working. `must_change` fails with 404 if no row matches.
+// The account's last token stops working.
 fn replace_token(staff: Staff<Text>, edit tx: Tx, id: Int) -> http.Response {
   if id == access.admin_id {
     fail error.conflict("To replace that token, change ADMIN_TOKEN.", "token_is_a_setting")
   }
 
+  accounts = access.accounts_to_manage(staff, error.found(access.role_of(edit tx, staff, id)))
   token = auth.new_token()
-  tx.must_change(
-    "update {access.accounts_for_staff(staff)} set token_hash = {token.hash} where id = {id}"
-  )
+  tx.must_change("update {accounts} set token_hash = {token.hash} where id = {id}")
   http.json_with_token(201, "token", token)
 }
