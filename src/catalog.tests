@@ -1,11 +1,28 @@
+import json
 import keys { KeyChecks }
-import server/scenarios
-import ./scene { add_member, is_refused, test_keys, with_server }
+import server/scenarios { Reply }
+import ./scene { add_member, admin, ids_of, is_refused, test_keys, with_server }
 
 with scenarios
 with Keys, KeyChecks = test_keys()
 
 const middlemarch = `{"title":"Middlemarch","author":"George Eliot"}`
+
+fn post_work(title: Str, author: Str) -> Reply {
+  admin().post("/works", json.object().put("title", title).put("author", author).finish())
+}
+
+fn ids_found_by(search: Str) -> List<Int> {
+  ids_of(admin().get("/works?search={search.percent_encode()}"))
+}
+
+// Their ids are 1 to 4.
+fn add_classics() {
+  _ = post_work("Jane Eyre", "Charlotte Brontë")
+  _ = post_work("Gulliver’s Travels", "Jonathan Swift")
+  _ = post_work("The Decline and Fall of the Roman Empire", "Edward Gibbon")
+  _ = post_work("ΟΔΥΣΣΕΥΣ", "James Joyce")
+}
 
 test "a work is cataloged once, whoever adds it" {
   with_server(() => {
@@ -29,6 +46,20 @@ test "works are found by part of a title or an author" {
     }
 
     expect ann.get("/works?search=%25").int_at("items.size") == 0
+  })
+}
+
+test "a search finds each word, whatever its case, accents and apostrophes" {
+  with_server(() => {
+    add_classics()
+    for search in ["Bronte", "eyre brontë", "eyr", " jane eyre "] {
+      expect ids_found_by(search) == [1]
+    }
+
+    expect ids_found_by("Gulliver's") == [2] and ids_found_by("gibbon decline") == [3]
+    expect ids_found_by("οδυσσευς") == [4]
+    for search in ["gibbon eyre", "eyrecharlotte", "%"] { expect ids_found_by(search).is_empty() }
+    expect ids_found_by(" ") == [1, 2, 3, 4]
   })
 }
 
