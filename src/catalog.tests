@@ -1,5 +1,6 @@
 import json
 import keys { KeyChecks }
+import random { Rng }
 import server/scenarios { Reply }
 import ./scene { add_member, admin, ids_of, is_refused, test_keys, with_server }
 
@@ -76,5 +77,69 @@ test "an edition belongs to a work, and has 1 to 500 volumes" {
 
     listed = ann.get(path)
     expect listed.int_at("items.size") == 1 and listed.int_at("items.0.volume_count") == 4
+  })
+}
+
+// ## Drawn spellings
+
+// Each row is one letter. It has a list for each accent, of the ways to type it with that accent.
+const alphabet: List<List<List<Text>>> = [
+  [["e", "E"], ["ë", "Ë", "e\u{308}"], ["é", "É", "E\u{301}"]],
+  [["l", "L"], ["ł", "Ł"]],
+  [["σ", "ς", "Σ"]],
+  [["υ", "Υ"], ["ύ", "Ύ"], ["ὐ", "Υ\u{313}"]],
+  [["ж", "Ж"]],
+  [["'", "’"]],
+  [["하"]],
+  [["한"]],
+  [["%"]],
+  [["_"]],
+  [["\\"]],
+]
+
+data Letter { row: Int, accent: Int }
+
+fn some_letter(edit rng: Rng, row: Int) -> Letter {
+  Letter { row, accent: rng.below(alphabet[row].size) }
+}
+
+fn some_word(edit rng: Rng, longest: Int) -> List<Letter> {
+  List.filled_by(1 + rng.below(longest), _ => some_letter(edit rng, rng.below(alphabet.size)))
+}
+
+fn some_spelling(edit rng: Rng, words: [List<Letter>]) -> Text {
+  words
+    .map(
+      word => word
+        .map(letter => {
+          ways = alphabet[letter.row][letter.accent]
+          copy ways[rng.below(ways.size)]
+        })
+        .join("")
+    )
+    .join(" ")
+}
+
+fn has_part(word: [Letter], part: [Letter]) -> Bool {
+  (rows, wanted) = (word.map(letter => letter.row), part.map(letter => letter.row))
+  any start in 0..rows.size { rows[start..].first_items(wanted.size) == wanted }
+}
+
+test "a search finds just the works that have all of its words, however they're typed" (seed: u64) {
+  with_server(() => {
+    var rng = random.new(seed), works = Map<Int, List<List<Letter>>>()
+    for _ in 0..12 {
+      words = List.filled_by(3, _ => some_word(edit rng, 5))
+      added = post_work(some_spelling(edit rng, words[..2]), some_spelling(edit rng, words[2..]))
+      if added.status() == 201 { works[added.int_at("id")] = words }
+    }
+
+    for _ in 0..30 {
+      parts = List.filled_by(rng.below(4), _ => some_word(edit rng, 2))
+      expected =
+        works.filter((_, words) => parts.all(part => words.any(word => has_part(word, part))))
+      search = some_spelling(edit rng, parts)
+      expect (search, ids_found_by(search)) == (search, expected.keys())
+    }
   })
 }
