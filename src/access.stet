@@ -90,8 +90,15 @@ pub Editions is row_ids.Table {
   fn column() -> row_ids.Column { Editions.whole().ids_in("id") }
 }
 
+// The database's own function that a search calls. It reads no table.
+pub const functions = tables.views_and_functions(["search_form"])
+
 // All members share the catalog. Any of them may add to it.
-pub fn works() -> sql.Writable<Works, sql.Everyone> { Works.rows() }
+pub fn works() -> sql.Writable<Works, sql.Everyone> {
+  tables.any_views_and_functions()
+  Works.rows()
+}
+
 pub fn editions() -> sql.Writable<Editions, sql.Everyone> { Editions.rows() }
 
 pub type Books {}

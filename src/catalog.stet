@@ -42,15 +42,13 @@ data WorkFilter is http.Query { search: Text? = none }
 
 fn list_works(_: SignedIn<Text>, filter: WorkFilter, paging: Paging) -> Page<Work> {
   var rows = access.works().read_only()
-  if filter.search is some(words) {
-    // Each subquery runs once. `ilike` would convert the words to lowercase again for every row.
-    rows = rows.where("""
-      (strpos(lower(title), (select lower({words}))) > 0
-        or strpos(lower(author), (select lower({words}))) > 0)
-      """)
-  }
-
+  if filter.search is some(search) { rows = rows.where(has_each_word_of(search)) }
   db.page<Work>(rows, "id", paging.page())
+}
+
+fn has_each_word_of(search: Str) -> sql.Where<Works> {
+  patterns = unicode.words(search).map(word => "%{db.escape_like(word)}%")
+  "search_text like all (array(select search_form(typed) from unnest({patterns}::text[]) typed))"
 }
 
 // The imprint tells a work's editions apart, as in "Blackwood, 1871".

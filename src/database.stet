@@ -3,12 +3,14 @@ import server/db
 import server/db_group
 import server/db_rules
 import server/idempotency_sql
+import ./access
 
 pub type Migrations {}
 
 // At startup the server runs any of these that it hasn't run before. To change a table, add a step
 // at the end, and never edit one that has run.
 pub Migrations is db.Schema {
+  plain = access.functions
   steps = [
     // Another app has another id, so neither starts on the other's database.
     db.app_id("bf9da93c7f48b20c"),
@@ -290,5 +292,46 @@ pub Migrations is db.Schema {
       "add_takes_arrivals",
       "alter table book_set add takes_arrivals boolean not null default false",
     ),
+
+    // The collation is named so that case doesn't depend on the database's locale. Capitals make
+    // σ and ς alike, and lowering first does that for the few capitals that have two forms.
+    db.step(
+      "create_text_forms",
+      """
+        create function caseless(line text) returns text immutable parallel safe
+          return replace(
+            upper(lower(normalize(line, nfd) collate "und-x-icu")) collate "C", '’', chr(39));
+        create function search_form(line text) returns text immutable parallel safe
+          return normalize(
+            translate(
+              caseless(regexp_replace(
+                normalize(line, nfd), '[\\u0300-\\u036f\\u1ab0-\\u1aff\\u1dc0-\\u1dff\\ufe20-\\ufe2f]',
+                '', 'g')),
+              'ĐĦŁØŦ', 'DHLOT'),
+            nfc)
+        """,
+    ),
+
+    // No word of a search has a space, so none can match across the title and the author.
+    db.step(
+      "add_search_text",
+      """
+        alter table work add search_text text;
+        create function set_search_text() returns trigger language plpgsql as $$
+          begin
+            new.search_text = search_form(new.title || ' ' || new.author);
+            return new;
+          end $$;
+        create trigger set_search_text before insert or update on work
+          for each row execute function set_search_text()
+        """,
+    ),
+    db.step(
+      "fill_search_text",
+      """
+        update work set title = title
+        where id in (select id from work where search_text is null limit 5000)
+        """,
+    ).repeat_until_done(),
   ]
 }

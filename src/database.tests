@@ -5,7 +5,8 @@ import server/scenarios
 import server/test_db
 import ./main
 import ./scene {
-  add_edition, add_member, admin, open_shop, stock, take_up, test_keys, with_server, with_token,
+  add_edition, add_member, admin, ids_of, open_shop, stock, take_up, test_keys, with_server,
+  with_token,
 }
 
 with scenarios
@@ -128,5 +129,21 @@ test "what an earlier build reserved is sold at the price that was agreed" {
     expect set.json_at("takes_arrivals") == "false"
     expect ann.post("/reservations/1/sale", "").int_at("terms.price") == 60_000
     expect ann.post("/reservations/2/sale", "").int_at("terms.price") == 4000
+  })
+}
+
+test "the works that an earlier build cataloged are found by any spelling" {
+  inserts: [Sql] = [
+    """
+      insert into work (title, author)
+        values ('Jane Eyre', 'Charlotte Brontë'), ('Emma', 'Austen'), ('jane eyre', 'Charlotte Brontë')
+      """,
+  ]
+
+  // These are the steps before create_text_forms.
+  test_db.run(main.main, Migrations.steps[..36], inserts: inserts, () => {
+    found = admin().get("/works?search=bronte")
+    expect ids_of(found) == [1, 3]
+    expect [0, 1].map(i => found.text_at("items.{i}.title")) == ["Jane Eyre", "jane eyre"]
   })
 }
