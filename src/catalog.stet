@@ -46,9 +46,26 @@ fn list_works(_: SignedIn<Text>, filter: WorkFilter, paging: Paging) -> Page<Wor
   db.page<Work>(rows, "id", paging.page())
 }
 
+// A work is passed over at the first word that it lacks. So that a long search stays prompt, the
+// words that rule out a sample of the catalog go first. Without `coalesce`, Postgres expects few
+// matches, and reads on after the page is full.
 fn has_each_word_of(search: Str) -> sql.Where<Works> {
   patterns = unicode.words(search).map(word => "%{db.escape_like(word)}%")
-  "search_text like all (array(select search_form(typed) from unnest({patterns}::text[]) typed))"
+  works = access.works().read_only()
+  """
+    coalesce(search_text like all (array(
+      with wanted as (
+        select distinct search_form(typed) as pattern from unnest({patterns}::text[]) typed
+      ), sampled as (
+        select search_text from {works} where id = any (array(
+          select generate_series(1, max(id), max(id) / 64 + 1) from {works}))
+      ), lacked as (
+        select (select pattern from wanted where sampled.search_text not like pattern limit 1)
+        from sampled
+      )
+      select pattern from wanted
+      order by pattern in (select * from lacked) desc nulls last, length(pattern) desc)), false)
+    """
 }
 
 // The imprint tells a work's editions apart, as in "Blackwood, 1871".

@@ -330,7 +330,7 @@ pub Migrations is db.Schema {
       "fill_search_text",
       """
         update work set title = title
-        where id in (select id from work where search_text is null limit 5000)
+        where id = any (array(select id from work where search_text is null limit 5000))
         """,
     ).repeat_until_done(),
   ]

@@ -1,6 +1,7 @@
 #!/usr/bin/env python3
 """Reads from a crowded catalog and market. A slow read holds one of the few connections that all
 members share, so none may take much longer than it takes to sort every copy once."""
+import hashlib
 import itertools
 import time
 
@@ -8,6 +9,10 @@ from service import DATABASE_URL, PORTS, add_member, run_sql, send, serving
 
 SORTS_ALLOWED = 10
 QUICK = 0.2  # A read that takes no more seconds than this needs no comparison.
+
+
+# The words of a long title that many works share.
+SERIES = [hashlib.md5(b"%d" % n).hexdigest()[:5] for n in range(160)]
 
 
 def time_a_sort():
@@ -45,6 +50,13 @@ def crowd_the_market():
         """)
 
 
+def add_a_long_series():
+    run_sql(f"""
+        insert into work (title, author)
+          select '{" ".join(SERIES)}', 'Editor ' || n from generate_series(1, 20000) n
+        """)
+
+
 # Ann reserves half of them, which is as many as she may, and a dealer reserves the rest.
 def reserve_the_short_sets():
     run_sql("""
@@ -75,11 +87,24 @@ def with_every_filter(path, *filters):
     return [path + "?" + "&".join(filter(None, choice)) for choice in choices]
 
 
+def parts_of(words):
+    spans = list(itertools.combinations(range(8), 2))
+    return sorted({word[start:end] for word in words for start, end in spans})
+
+
+# Many works have all of each list but the last. None has a "z".
+def long_searches():
+    lists = [["e"] * 15_000, parts_of(["the", "history", "of", "author"]), parts_of(SERIES)]
+    lists.append([str(n) for n in range(6000)])
+    return [f"search={'+'.join(words + last)}" for words in lists for last in ([], ["z"])]
+
+
 def every_read():
     work, edition = ["work_id=1", "work_id=2"], ["edition_id=1", "edition_id=2"]
     seller = ["seller_id=3"]
     return [
         *with_every_filter("/works", [f"search={'z' * size}" for size in (1, 1000, 30_000)]),
+        *with_every_filter("/works", long_searches()),
         "/works/1/editions",
         *with_every_filter("/copies", work),
         *with_every_filter("/sets", work),
@@ -110,6 +135,7 @@ with serving(PORTS[0]), serving(PORTS[1], DATABASE_URL=DATABASE_URL + generic_pl
     for table in ["book", "book_set"]:
         run_sql(f"alter table {table} set (autovacuum_enabled = false)")
     crowd_the_market()
+    add_a_long_series()
     expect_prompt_reads(ann)
     run_sql("analyze work, edition, book, book_set, reservation")
     expect_prompt_reads(ann)
