@@ -13,6 +13,11 @@ fn post_work(title: Str, author: Str) -> Reply {
   admin().post("/works", json.object().put("title", title).put("author", author).finish())
 }
 
+fn post_edition(work_id: Int, imprint: Str, volume_count: Int) -> Reply {
+  body = json.object().put("imprint", imprint).put("volume_count", volume_count).finish()
+  admin().post("/works/{work_id}/editions", body)
+}
+
 fn ids_found_by(search: Str) -> List<Int> {
   ids_of(admin().get("/works?search={search.percent_encode()}"))
 }
@@ -77,6 +82,20 @@ test "an edition belongs to a work, and has 1 to 500 volumes" {
 
     listed = ann.get(path)
     expect listed.int_at("items.size") == 1 and listed.int_at("items.0.volume_count") == 4
+  })
+}
+
+test "case and apostrophes don't make a new entry, but accents do" {
+  with_server(() => {
+    add_classics()
+    expect is_refused(post_work("jane eyre", "CHARLOTTE BRONTË"), "already_cataloged")
+    expect is_refused(post_work("Gulliver's Travels", "Jonathan Swift"), "already_cataloged")
+    expect post_work("Jane Eyre", "Charlotte Bronte").status() == 201
+
+    expect post_edition(1, "Murray, 1820", 3).status() == 201
+    expect is_refused(post_edition(1, "murray, 1820", 3), "already_cataloged")
+    expect post_edition(1, "murray, 1820", 4).status() == 201
+    expect post_edition(2, "murray, 1820", 3).status() == 201
   })
 }
 

@@ -1,12 +1,13 @@
 // The database's own rules, tried with statements that no route would send.
+import json
 import keys { KeyChecks }
 import sql
 import server/scenarios
 import server/test_db
 import ./main
 import ./scene {
-  add_edition, add_member, admin, ids_of, open_shop, stock, take_up, test_keys, with_server,
-  with_token,
+  add_edition, add_member, admin, ids_of, is_refused, open_shop, stock, take_up, test_keys,
+  with_server, with_token,
 }
 
 with scenarios
@@ -132,18 +133,39 @@ test "what an earlier build reserved is sold at the price that was agreed" {
   })
 }
 
-test "the works that an earlier build cataloged are found by any spelling" {
+test "what an earlier build cataloged is found and sold, even its duplicates, but isn't repeated" {
   inserts: [Sql] = [
     """
-      insert into work (title, author)
-        values ('Jane Eyre', 'Charlotte Brontë'), ('Emma', 'Austen'), ('jane eyre', 'Charlotte Brontë')
+      insert into account (name, role) values ('ann', 'member');
+      insert into work (title, author) values
+        ('Jane Eyre', 'Charlotte Brontë'), ('Emma', 'Austen'), ('jane eyre', 'Charlotte Brontë');
+      insert into edition (work_id, imprint, volume_count)
+        values (1, 'Murray, 1820', 3), (1, 'murray, 1820', 3), (3, 'Murray, 1820', 3);
+      insert into book (seller_id, work_id, edition_id, volume, condition, is_missing, price)
+        select 2, work_id, id, 1, 'fine', false, 1000 from edition order by id
       """,
   ]
 
   // These are the steps before create_text_forms.
   test_db.run(main.main, Migrations.steps[..36], inserts: inserts, () => {
-    found = admin().get("/works?search=bronte")
+    bo = add_member("bo")
+    found = bo.get("/works?search=bronte")
     expect ids_of(found) == [1, 3]
     expect [0, 1].map(i => found.text_at("items.{i}.title")) == ["Jane Eyre", "jane eyre"]
+    expect ids_of(bo.get("/works/1/editions")) == [1, 2]
+    expect [1, 2, 3].all(id => take_up(bo, "copies", id).status() == 201)
+
+    for title in ["JANE EYRE", "Jane Eyre", "jane eyre"] {
+      work = json.object().put("title", title).put("author", "Charlotte Brontë").finish()
+      expect is_refused(bo.post("/works", work), "already_cataloged")
+    }
+
+    for path in ["/works/1/editions", "/works/3/editions"] {
+      expect is_refused(
+        bo.post(path, `{"imprint":"MURRAY, 1820","volume_count":3}`),
+        "already_cataloged",
+      )
+      expect bo.post(path, `{"imprint":"Smith, 1847","volume_count":3}`).status() == 201
+    }
   })
 }
