@@ -1,6 +1,7 @@
 import json
 import keys { KeyChecks }
 import random { Rng }
+import tasks
 import server/scenarios { Reply }
 import ./scene { add_member, admin, ids_of, is_refused, test_keys, with_server }
 
@@ -160,5 +161,29 @@ test "a search finds just the works that have all of its words, however they're 
       search = some_spelling(edit rng, parts)
       expect (search, ids_found_by(search)) == (search, expected.keys())
     }
+  })
+}
+
+// The entries are short, so that some have the same letters. Each is sent three times at once.
+fn expect_one_of_each(seed: u64, field: Str, post: concurrent fn(Str) -> Reply) {
+  var rng = random.new(seed), cataloged = Set<List<Letter>>()
+  for _ in 0..20 {
+    word = some_word(edit rng, 2)
+    spellings = List.filled_by(3, _ => some_spelling(edit rng, [word]))
+    replies = tasks.map_index(3, i => post(spellings[i]))
+    added = replies.count(reply => reply.status() == 201)
+    expect (spellings, added) == (spellings, if cataloged.add(word) { 1 } else { 0 })
+    for i, reply in replies {
+      expect is_refused(reply, "already_cataloged") or reply.text_at(field) == spellings[i]
+    }
+  }
+}
+
+test "each entry is cataloged once, however it's typed and even if it's sent at once" (seed: u64) {
+  with_server(() => {
+    _ = post_work("Emma", "Austen")
+    expect_one_of_each(seed, "title", title => post_work(title, "Anon"))
+    expect_one_of_each(seed, "author", author => post_work("Poems", author))
+    expect_one_of_each(seed, "imprint", imprint => post_edition(1, imprint, 3))
   })
 }
