@@ -28,6 +28,8 @@
 13. An arrival moves no other copy, and changes at most one set.
 14. A set with no copies never takes an arrival.
 15. Only the admin can give anyone the powers of staff.
+16. No new catalog entry repeats another apart from case and apostrophes, even when two are sent at
+    once.
 
 ## Other rules
 ### The owner's decisions

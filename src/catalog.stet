@@ -1,5 +1,6 @@
 // The catalog of works and their editions, which all members share. An entry never changes once
-// it's added, since other sellers' stock may refer to it.
+// it's added, since other sellers' stock may refer to it. The database's unique indexes keep out
+// one that only differs from another in case or apostrophes.
 import error
 import json { Json }
 import sql { Row }
@@ -33,7 +34,7 @@ data Work is Json, Row { id: Id<Works>, title: Text, author: Text }
 fn add_work(_: SignedIn<Text>, edit tx: Tx, new: NewWork) -> Created<Work> {
   added = tx.execute_one<Work>("""
     insert into {access.works()} (title, author) values ({new.title}, {new.author})
-    on conflict (title, author) do nothing returning *
+    on conflict do nothing returning *
     """)
   Created(added else fail error.conflict("The catalog has that work.", code: "already_cataloged"))
 }
@@ -83,7 +84,7 @@ fn add_edition(_: SignedIn<Text>, edit tx: Tx, id: Int, new: NewEdition) -> Crea
   added = tx.execute_one<Edition>("""
     insert into {access.editions()} (work_id, imprint, volume_count)
     values ({work.id}, {new.imprint}, {new.volume_count})
-    on conflict (work_id, imprint, volume_count) do nothing returning *
+    on conflict do nothing returning *
     """)
   Created(
     added else fail error.conflict("The catalog has that edition.", code: "already_cataloged")

@@ -100,6 +100,22 @@ test "case and apostrophes don't make a new entry, but accents do" {
   })
 }
 
+// Each of these letters takes two bytes, and more once its accents are apart.
+fn some_long_line(edit rng: Rng) -> Text {
+  letters: [Str] = ["ΐ", "ΰ", "ǖ", "ǻ", "ȫ", "ǭ", "ӂ", "ά"]
+  List.filled_by(500, _ => letters[rng.below(letters.size)]).join("")
+}
+
+test "the longest entries are cataloged once, even if their capitals are longer still" {
+  with_server(() => {
+    var rng = random.new(1)
+    (title, author) = (some_long_line(edit rng), some_long_line(edit rng))
+    expect post_work(title, author).status() == 201 and post_edition(1, title, 500).status() == 201
+    expect is_refused(post_work(title, author), "already_cataloged")
+    expect ids_found_by("{title} {author}") == [1]
+  })
+}
+
 // ## Drawn spellings
 
 // Each row is one letter. It has a list for each accent, of the ways to type it with that accent.

@@ -333,5 +333,38 @@ pub Migrations is db.Schema {
         where id = any (array(select id from work where search_text is null limit 5000))
         """,
     ).repeat_until_done(),
+
+    // It's a hash since a line can be too long for an index once it's caseless.
+    db.step(
+      "create_entry_key",
+      """
+        create function entry_key(line text) returns bytea immutable parallel safe
+          return sha256(convert_to(caseless(line), 'UTF8'))
+        """,
+    ),
+
+    // Entries that already repeat an earlier one stay, outside the index.
+    db.step(
+      "catalog_works_once",
+      """
+        alter table work add is_repeat boolean not null default false;
+        update work set is_repeat = true where id in (
+          select unnest((array_agg(id order by id))[2:]) from work
+          group by caseless(title), caseless(author));
+        create unique index work_cataloged_once on work (entry_key(title), entry_key(author))
+          where not is_repeat
+        """,
+    ),
+    db.step(
+      "catalog_editions_once",
+      """
+        alter table edition add is_repeat boolean not null default false;
+        update edition set is_repeat = true where id in (
+          select unnest((array_agg(id order by id))[2:]) from edition
+          group by work_id, caseless(imprint), volume_count);
+        create unique index edition_cataloged_once
+          on edition (work_id, entry_key(imprint), volume_count) where not is_repeat
+        """,
+    ),
   ]
 }
