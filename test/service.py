@@ -14,7 +14,7 @@ PORTS = [int(os.environ["PORT"]), int(os.environ["PORT"]) + 1]
 def send(token, method, path, body=None, port=PORTS[0]):
     connection = http.client.HTTPConnection("127.0.0.1", port, timeout=60)
     headers = {"authorization": f"Bearer {token}", "content-type": "application/json"}
-    connection.request(method, path, None if body is None else json.dumps(body), headers)
+    connection.request(method, path, None if body is None else json.dumps(body, indent=4), headers)
     response = connection.getresponse()
     text = response.read()
     connection.close()
