@@ -1,12 +1,7 @@
 # Notes
 
 ## Open questions about the spec
-1. **Should a set take an arrival once its reservation ends?** The ticket makes no exception for a
-   reserved set, but rule 4 does, so the arrival passes it over. Canceling isn't an arrival, so the
-   seller then has to add the copy by hand.
-2. **Should a reserved copy join a set when it's found?** It doesn't now, since it can't be added by
-   hand either, and it would take the set off the market.
-3. **Should an upgrade end every staff token?** It doesn't, so one that other staff issued before
+1. **Should an upgrade end every staff token?** It doesn't, so one that other staff issued before
    rule 15 still works. Nothing stored says who issued a token, and ending them all would shut out
    honest staff too. README.md says how the admin can find and replace them.
 
@@ -53,6 +48,10 @@ These are settled.
 8. **Members have no quota** of works, editions or past reservations, and nobody can remove those.
 9. **Staff issue the accounts.** Nobody signs up by themselves.
 10. **Catalog entries never change.**
+11. **A set doesn't take an arrival once its reservation ends.** The arrival passed it over, by rule 4,
+    and canceling isn't an arrival, so the seller adds the copy by hand.
+12. **A reserved copy doesn't join a set when it's found.** It can't be added by hand either, and it
+    would take the set off the market.
 
 ### Details
 - A gap is filled by the spare in the best condition, and of those the one that was added first. That
@@ -82,6 +81,8 @@ These are settled.
   it back on sale sooner, the seller can swap the copy out.
 - While a set is reserved, its seller may still change its `on_loss`, its floor, `takes_arrivals` and
   its copies' single prices, but not its price or its discount.
+- A set whose only copy is reserved by itself and reported missing still has that copy, so it can
+  take an arrival of another volume until the reservation is settled.
 - Members can't reserve their own stock.
 - Reserving anything that isn't on sale gets 409 `unavailable`, whether it's reserved, withdrawn,
   sold or never existed.

@@ -1,4 +1,5 @@
 # Reviews
+The owner has settled every point below. README.md and NOTES.md say what holds today.
 
 ## 2027-01-09, at aa60fc6
 **No bug found.**

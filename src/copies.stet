@@ -103,7 +103,7 @@ fn edit_copy(
   show_copy(seller, edit tx, id)
 }
 
-// Records a sale that was made without a reservation, as over the counter.
+// For a sale that was made without a reservation, as over the counter. It leaves no record.
 fn sell_copy(seller: SignedIn<Text>, edit tx: Tx, id: Int) {
   row = own_copy(edit tx, seller, id)
   _ = store.change(edit tx, seller.owner(), row.work_id, :sell_book(id))

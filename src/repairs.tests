@@ -1,7 +1,10 @@
 // What happens to a set when one of its copies is sold, goes missing or is corrected.
+import json
 import keys { KeyChecks }
 import server/scenarios
-import ./scene { add_edition, add_member, add_work, offer_set, stock, test_keys, with_server }
+import ./scene {
+  add_edition, add_member, add_work, offer_set, open_shop, stock, test_keys, with_server,
+}
 
 with scenarios
 with Keys, KeyChecks = test_keys()
@@ -92,5 +95,17 @@ test "a set that loses its last copy is withdrawn, whatever the seller chose" {
     _ = ann.post("/copies/{only}/sale", "")
     shown = ann.get("/sets/{set}")
     expect shown.text_at("status") == "withdrawn" and shown.json_at("condition") == "null"
+  })
+}
+
+test "two swapped volume numbers can be corrected as README.md says" {
+  on_loss = each("fill_or_relabel", "fill_or_withdraw", "relabel", "withdraw")
+  with_server(() => {
+    shop = open_shop(on_loss)
+    _ = shop.change(`{"is_listed":false}`)
+    shop.correct(1, `{"volume":2}`)
+    shop.correct(2, `{"volume":1}`)
+    listed = shop.change(json.object().put("copy_ids", shop.copies).put("is_listed", true).finish())
+    expect listed.text_at("status") == "available" and listed.text_at("label") == "complete"
   })
 }

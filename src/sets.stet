@@ -146,7 +146,7 @@ fn combine_sets(seller: SignedIn<Text>, edit tx: Tx, id: Int, wanted: Combinatio
   view(store.change(edit tx, seller.owner(), row.work_id, command), row.work_id, id)
 }
 
-// Records a sale that was made without a reservation, as over the counter.
+// For a sale that was made without a reservation, as over the counter. It leaves no record.
 fn sell_set(seller: SignedIn<Text>, edit tx: Tx, id: Int) {
   row = own_set(edit tx, seller, id)
   _ = store.change(edit tx, seller.owner(), row.work_id, :sell_set(id))
