@@ -196,6 +196,7 @@ fn expect_one_of_each(seed: u64, field: Str, post: concurrent fn(Str) -> Reply) 
 }
 
 test "each entry is cataloged once, however it's typed and even if it's sent at once" (seed: u64) {
+  set_time_limit(2m)
   with_server(() => {
     _ = post_work("Emma", "Austen")
     expect_one_of_each(seed, "title", title => post_work(title, "Anon"))
