@@ -1,6 +1,6 @@
 // What happens when a reserved copy goes missing or is corrected.
 import keys { KeyChecks }
-import server/scenarios { TestClient }
+import server/scenarios { Reply, TestClient }
 import ./scene {
   Shop, add_member, ids_of, is_refused, open_shop, stock, take_up, test_keys, with_server,
 }
@@ -14,10 +14,7 @@ fn reserve_set(shop: Shop) -> (TestClient, Text) {
   (copy bo, "/reservations/{take_up(bo, "sets", shop.set).int_at("id")}")
 }
 
-fn report(shop: Shop, volume: Int, change: Str) {
-  expect shop.seller.patch("/copies/{shop.copies[volume - 1]}", change).json_at("awaits_buyer")
-    == "true"
-}
+fn awaits_buyer(shown: Reply) -> Bool { shown.json_at("awaits_buyer") == "true" }
 
 test "a reserved set that loses a volume is only repaired once its buyer accepts" {
   with_server(() => {
@@ -28,7 +25,7 @@ test "a reserved set that loses a volume is only repaired once its buyer accepts
     expect bo.get("{path}/proposal").status() == 404
     expect is_refused(bo.post("{path}/accept", agreed), "nothing_to_accept")
     expect ids_of(bo.get("/reservations?awaits_buyer=true")).is_empty()
-    report(shop, 2, `{"is_missing":true}`)
+    expect awaits_buyer(shop.correct(2, `{"is_missing":true}`))
 
     waiting = shop.shown()
     expect ids_of(waiting, "copies") == shop.copies and bo.get(path).json_at("terms") == agreed
@@ -53,8 +50,8 @@ test "a buyer who cancels instead leaves the set to be repaired as usual" {
   with_server(() => {
     shop = open_shop("relabel")
     (bo, path) = reserve_set(shop)
-    report(shop, 1, `{"is_missing":true}`)
-    report(shop, 3, `{"condition":"poor"}`)
+    expect awaits_buyer(shop.correct(1, `{"is_missing":true}`))
+    expect awaits_buyer(shop.correct(3, `{"condition":"poor"}`))
     expect bo.post("{path}/cancel", "").json_at("awaits_buyer") == "false"
     listing = bo.get("/listings/sets/{shop.set}")
     expect listing.json_at("missing_volumes") == "[1]" and listing.text_at("condition") == "poor"
@@ -66,7 +63,7 @@ test "a buyer can't accept a proposal that has changed since they saw it" {
     shop = open_shop()
     spare = stock(shop.seller, shop.edition, 2)
     (bo, path) = reserve_set(shop)
-    report(shop, 2, `{"is_missing":true}`)
+    expect awaits_buyer(shop.correct(2, `{"is_missing":true}`))
     seen = bo.get("{path}/proposal").json_at("offer.terms")
     _ = shop.seller.post("/copies/{spare}/sale", "")
     expect is_refused(bo.post("{path}/accept", seen), "terms_changed")
@@ -79,13 +76,13 @@ test "nothing is offered for a set that its seller would withdraw, until the cop
   with_server(() => {
     shop = open_shop("withdraw")
     (bo, path) = reserve_set(shop)
-    report(shop, 2, `{"is_missing":true}`)
+    expect awaits_buyer(shop.correct(2, `{"is_missing":true}`))
     expect bo.get("{path}/proposal").json_at("offer") == "null"
     expect is_refused(bo.post("{path}/accept", bo.get(path).json_at("terms")), "unavailable")
 
     // An edit that's about something else leaves the report as it is.
-    report(shop, 2, `{"price":1500}`)
-    _ = shop.seller.patch("/copies/{shop.copies[1]}", `{"is_missing":false}`)
+    expect awaits_buyer(shop.correct(2, `{"price":1500}`))
+    shop.correct(2, `{"is_missing":false}`)
     expect shop.shown().text_at("label") == "complete"
     expect shop.seller.post("{path}/sale", "").status() == 200
   })
@@ -95,8 +92,8 @@ test "two volumes whose numbers were swapped still make a complete set" {
   with_server(() => {
     shop = open_shop("withdraw")
     (bo, path) = reserve_set(shop)
-    report(shop, 1, `{"volume":2}`)
-    report(shop, 2, `{"volume":1}`)
+    expect awaits_buyer(shop.correct(1, `{"volume":2}`))
+    expect awaits_buyer(shop.correct(2, `{"volume":1}`))
     accepted = bo.post("{path}/accept", bo.get("{path}/proposal").json_at("offer.terms"))
     expect ids_of(accepted, "terms.copies") == [1, 0, 2].map(i => shop.copies[i])
   })
@@ -106,7 +103,7 @@ test "a copy that's reserved by itself is corrected in the same way" {
   with_server(() => {
     (shop, bo) = (open_shop(), add_member("bo"))
     path = "/reservations/{take_up(bo, "copies", shop.copies[0]).int_at("id")}"
-    report(shop, 1, `{"condition":"poor"}`)
+    expect awaits_buyer(shop.correct(1, `{"condition":"poor"}`))
     expect shop.shown().text_at("label") == "in_question"
     expect is_refused(shop.seller.post("{path}/sale", ""), "awaits_buyer")
 
@@ -122,7 +119,10 @@ test "a reserved set that loses every volume at once is filled from any spare th
     (shop, spare_volume) = (open_shop("fill_or_relabel"), each(1, 2, 3))
     spare = stock(shop.seller, shop.edition, spare_volume)
     (bo, path) = reserve_set(shop)
-    for volume in [1, 2, 3] { report(shop, volume, `{"is_missing":true}`) }
+    for volume in [1, 2, 3] {
+      expect awaits_buyer(shop.correct(volume, `{"is_missing":true}`))
+    }
+
     _ = bo.post("{path}/cancel", "")
     expect ids_of(shop.shown(), "copies") == [spare]
     expect shop.shown().text_at("status") == "available"

@@ -4,8 +4,8 @@ import keys { KeyChecks }
 import tasks
 import server/scenarios { Reply, TestClient }
 import ./scene {
-  Shop, add_edition, add_member, add_work, admin, ids_of, offer_set, open_shop, stock, summary,
-  take_up, test_keys, with_server,
+  Shop, add_edition, add_member, add_work, admin, correct, ids_of, offer_set, open_shop, post_copy,
+  stock, summary, take_up, test_keys, with_server,
 }
 
 with scenarios
@@ -33,18 +33,8 @@ fn open_waiting_shop(volumes: List<Int> = [1, 2], is_on: Bool = true) -> Shop {
   open_waiting_shops([volumes], is_on)[0]
 }
 
-// The copy is on sale by itself, for 9000.
-fn add_copy(seller: TestClient, edition: Int, volume: Int, condition: Str) -> Reply {
-  body = json.object().put("edition_id", edition).put("volume", volume).put("condition", condition)
-  seller.post("/copies", body.put("price", 9000).finish())
-}
-
-fn Shop.add(self, volume: Int, condition: Str = "fine") -> Reply {
-  add_copy(@seller, @edition, volume, condition)
-}
-
-fn Shop.amend(self, added: Reply, body: Str) -> Reply {
-  @seller.patch("/copies/{added.int_at("id")}", body)
+fn Shop.receive(self, volume: Int, condition: Str = "fine") -> Reply {
+  post_copy(@seller, @edition, volume, condition, price: 9000)
 }
 
 fn Shop.listing(self) -> Reply { admin().get("/listings/sets/{@set}") }
@@ -100,12 +90,12 @@ test "a copy that's added completes the set, and is still on sale by itself" {
   with_server(() => {
     shop = open_waiting_shop()
     expect shop.market_price() == 30_000
-    added = shop.add(3, "very_good")
+    added = shop.receive(3, "very_good")
     expect set_of(added) == shop.set
     expect summary(shop.listing()) == "complete very_good" and shop.market_price() == 60_000
     expect admin().get("/listings/copies/{added.int_at("id")}").int_at("terms.price") == 9000
 
-    expect set_of(shop.add(3, "fine")) is none
+    expect set_of(shop.receive(3, "fine")) is none
     expect summary(shop.listing()) == "complete very_good"
   })
 }
@@ -114,13 +104,13 @@ test "a copy stays loose if it's below the floor, repeated, of another edition o
   with_server(() => {
     shop = open_waiting_shop()
     reprint = add_edition(shop.shown().int_at("work_id"), 3, "Bentley, 1833")
-    worn = shop.add(3, "fair")
-    expect set_of(worn) is none and set_of(shop.add(2)) is none
-    expect set_of(add_copy(shop.seller, reprint, 3, "fine")) is none
-    expect set_of(add_copy(add_member("cy"), shop.edition, 3, "fine")) is none
+    worn = shop.receive(3, "fair")
+    expect set_of(worn) is none and set_of(shop.receive(2)) is none
+    expect set_of(post_copy(shop.seller, reprint, 3, "fine")) is none
+    expect set_of(post_copy(add_member("cy"), shop.edition, 3, "fine")) is none
 
     // A better grade isn't an arrival.
-    expect set_of(shop.amend(worn, `{"condition":"fine"}`)) is none
+    expect set_of(correct(shop.seller, worn.int_at("id"), `{"condition":"fine"}`)) is none
     expect shop.market_price() == 30_000
   })
 }
@@ -129,14 +119,14 @@ test "turning the setting on moves nothing, until a copy is found" {
   with_server(() => {
     shop = open_waiting_shop(is_on: false)
     expect shop.shown().json_at("takes_arrivals") == "false"
-    added = shop.add(3)
+    added = shop.receive(3)
     expect set_of(added) is none
     expect shop.change(`{"takes_arrivals":"yes"}`).status() == 400
     expect shop.change(`{"takes_arrivals":true}`).text_at("label") == "incomplete"
     expect not shop.listing().contains("takes_arrivals")
 
-    _ = shop.amend(added, `{"is_missing":true}`)
-    expect set_of(shop.amend(added, `{"is_missing":false}`)) == shop.set
+    correct(shop.seller, added.int_at("id"), `{"is_missing":true}`)
+    expect set_of(correct(shop.seller, added.int_at("id"), `{"is_missing":false}`)) == shop.set
     expect shop.shown().text_at("label") == "complete"
     expect not admin().get("/listings/sets").contains("takes_arrivals")
   })
@@ -169,17 +159,18 @@ test "the set with the fewest gaps comes first, and then the one that was offere
       [b.set, c.set, a.set, none]
     }
 
-    expect List.filled_by(4, _ => set_of(a.add(3, "good"))) == expected
+    expect List.filled_by(4, _ => set_of(a.receive(3, "good"))) == expected
   })
 }
 
 test "a copy that's found goes by its description after the request" {
   with_server(() => {
     shop = open_waiting_shop()
-    added = shop.add(2)
+    added = shop.receive(2)
     expect set_of(added) is none
-    _ = shop.amend(added, `{"is_missing":true}`)
-    found = shop.amend(added, `{"is_missing":false,"volume":3,"condition":"good"}`)
+    correct(shop.seller, added.int_at("id"), `{"is_missing":true}`)
+    found =
+      correct(shop.seller, added.int_at("id"), `{"is_missing":false,"volume":3,"condition":"good"}`)
     expect set_of(found) == shop.set
     expect summary(shop.listing()) == "complete good" and shop.market_price() == 60_000
   })
@@ -201,7 +192,7 @@ test "an arrival passes over a reserved set, which is sold as it was agreed" {
   with_server(() => {
     [held, other] = open_waiting_shops([[1, 2], [1]]) else panic("two were offered")
     reserved = take_up(add_member("bo"), "sets", held.set)
-    expect set_of(held.add(3)) == other.set and set_of(held.add(3)) is none
+    expect set_of(held.receive(3)) == other.set and set_of(held.receive(3)) is none
     sold = held.seller.post("/reservations/{reserved.int_at("id")}/sale", "")
     expect sold.json_at("terms") == reserved.json_at("terms")
   })
@@ -210,11 +201,11 @@ test "an arrival passes over a reserved set, which is sold as it was agreed" {
 test "a reserved copy that's found stays where it was" {
   with_server(() => {
     (shop, bo) = (open_waiting_shop(is_on: false), add_member("bo"))
-    added = shop.add(3)
+    added = shop.receive(3)
     _ = shop.change(`{"takes_arrivals":true}`)
     path = "/reservations/{take_up(bo, "copies", added.int_at("id")).int_at("id")}"
-    _ = shop.amend(added, `{"is_missing":true}`)
-    expect set_of(shop.amend(added, `{"is_missing":false}`)) is none
+    correct(shop.seller, added.int_at("id"), `{"is_missing":true}`)
+    expect set_of(correct(shop.seller, added.int_at("id"), `{"is_missing":false}`)) is none
     expect bo.post("{path}/cancel", "").status() == 200
     expect shop.market_price() == 30_000
   })
@@ -225,10 +216,10 @@ test "a set that's on hold takes an arrival, but not in place of a reported copy
     shop = open_waiting_shop()
     _ = take_up(add_member("bo"), "copies", shop.copies[1])
     shop.correct(2, `{"volume":3}`)
-    expect set_of(shop.add(2)) is none and set_of(shop.add(3)) is none
+    expect set_of(shop.receive(2)) is none and set_of(shop.receive(3)) is none
 
     shop.correct(2, `{"volume":2}`)
-    expect set_of(shop.add(3)) == shop.set and shop.shown().text_at("status") == "on_hold"
+    expect set_of(shop.receive(3)) == shop.set and shop.shown().text_at("status") == "on_hold"
   })
 }
 
@@ -237,14 +228,14 @@ test "a copy that's reported missing counts as a gap" {
     [first, second] = open_waiting_shops([[1, 2], [1, 2]]) else panic("two were offered")
     _ = take_up(add_member("bo"), "copies", first.copies[1])
     first.correct(2, `{"is_missing":true}`)
-    expect set_of(first.add(3)) == second.set and set_of(first.add(3)) == first.set
+    expect set_of(first.receive(3)) == second.set and set_of(first.receive(3)) == first.set
   })
 }
 
 test "when three copies arrive at once for two sets, each set gets one" {
   with_server(() => {
     [a, b] = open_waiting_shops([[1, 2], [1, 2]]) else panic("two were offered")
-    homes = tasks.map_index(3, _ => set_of(a.add(3)))
+    homes = tasks.map_index(3, _ => set_of(a.receive(3)))
     expect homes.filter_map(home => home).sorted() == [a.set, b.set]
     expect [a, b].all(shop => shop.shown().text_at("label") == "complete")
   })
@@ -256,7 +247,7 @@ test "an arrival that races a reservation never leaves both done" {
     (shop, bo) = (open_waiting_shop(), add_member("bo"))
     terms = shop.listing().json_at("terms")
     replies = tasks.map_index(2, i => if i == first {
-      shop.add(3)
+      shop.receive(3)
     } else {
       bo.post("/listings/sets/{shop.set}/reservation", terms)
     })
@@ -274,14 +265,14 @@ test "a sold-out set takes neither new stock nor another set's spare" {
   with_server(() => {
     sold_out = open_waiting_shop()
     for volume in [1, 2] { sold_out.sell(volume) }
-    added = [1, 2, 3].map(volume => sold_out.add(volume))
+    added = [1, 2, 3].map(volume => sold_out.receive(volume))
     expect added.all(reply => set_of(reply) is none) and sold_out.is_empty_and_withdrawn()
 
     copies = added.map(reply => reply.int_at("id"))
     offered = offer_set(sold_out.seller, sold_out.edition, copies, "fill_or_withdraw")
     expect offered.status() == 201
     live = Shop { ..sold_out, copies, set: offered.int_at("id") }
-    expect set_of(live.add(3, "good")) is none
+    expect set_of(live.receive(3, "good")) is none
     live.sell(3)
     expect live.shown().text_at("status") == "available"
       and summary(live.shown()) == "complete good"
@@ -296,10 +287,10 @@ test "an emptied set keeps its setting, and takes arrivals again once it's given
     for id in shop.copies { expect shop.seller.delete("/copies/{id}").status() == 204 }
     expect takes_arrivals(shop.shown())
 
-    first = shop.add(1)
+    first = shop.receive(1)
     expect set_of(first) is none
     expect shop.change(json.object().put("copy_ids", [first.int_at("id")]).finish()).status() == 200
-    expect set_of(shop.add(2)) == shop.set
+    expect set_of(shop.receive(2)) == shop.set
     expect shop.shown().text_at("label") == "incomplete"
     expect shop.shown().text_at("status") == "withdrawn"
   })

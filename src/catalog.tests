@@ -1,23 +1,15 @@
-import json
 import keys { KeyChecks }
 import random { Rng }
 import tasks
 import server/scenarios { Reply }
-import ./scene { add_member, admin, ids_of, is_refused, test_keys, with_server }
+import ./scene {
+  add_member, admin, ids_of, is_refused, post_edition, post_work, test_keys, with_server,
+}
 
 with scenarios
 with Keys, KeyChecks = test_keys()
 
 const middlemarch = `{"title":"Middlemarch","author":"George Eliot"}`
-
-fn post_work(title: Str, author: Str) -> Reply {
-  admin().post("/works", json.object().put("title", title).put("author", author).finish())
-}
-
-fn post_edition(work_id: Int, imprint: Str, volume_count: Int) -> Reply {
-  body = json.object().put("imprint", imprint).put("volume_count", volume_count).finish()
-  admin().post("/works/{work_id}/editions", body)
-}
 
 fn ids_found_by(search: Str) -> List<Int> {
   ids_of(admin().get("/works?search={search.percent_encode()}"))
@@ -93,10 +85,10 @@ test "case and apostrophes don't make a new entry, but accents do" {
     expect is_refused(post_work("Gulliver's Travels", "Jonathan Swift"), "already_cataloged")
     expect post_work("Jane Eyre", "Charlotte Bronte").status() == 201
 
-    expect post_edition(1, "Murray, 1820", 3).status() == 201
-    expect is_refused(post_edition(1, "murray, 1820", 3), "already_cataloged")
-    expect post_edition(1, "murray, 1820", 4).status() == 201
-    expect post_edition(2, "murray, 1820", 3).status() == 201
+    expect post_edition(1, 3, "Murray, 1820").status() == 201
+    expect is_refused(post_edition(1, 3, "murray, 1820"), "already_cataloged")
+    expect post_edition(1, 4, "murray, 1820").status() == 201
+    expect post_edition(2, 3, "murray, 1820").status() == 201
   })
 }
 
@@ -110,7 +102,7 @@ test "the longest entries are cataloged once, even if their capitals are longer 
   with_server(() => {
     var rng = random.new(1)
     (title, author) = (some_long_line(edit rng), some_long_line(edit rng))
-    expect post_work(title, author).status() == 201 and post_edition(1, title, 500).status() == 201
+    expect post_work(title, author).status() == 201 and post_edition(1, 500, title).status() == 201
     expect is_refused(post_work(title, author), "already_cataloged")
     expect ids_found_by("{title} {author}") == [1]
   })
@@ -199,8 +191,8 @@ test "each entry is cataloged once, however it's typed and even if it's sent at 
   set_time_limit(2m)
   with_server(() => {
     _ = post_work("Emma", "Austen")
-    expect_one_of_each(seed, "title", title => post_work(title, "Anon"))
+    expect_one_of_each(seed, "title", title => post_work(title))
     expect_one_of_each(seed, "author", author => post_work("Poems", author))
-    expect_one_of_each(seed, "imprint", imprint => post_edition(1, imprint, 3))
+    expect_one_of_each(seed, "imprint", imprint => post_edition(1, 3, imprint))
   })
 }

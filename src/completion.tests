@@ -1,8 +1,8 @@
 import keys { KeyChecks }
 import server/scenarios
 import ./scene {
-  add_edition, add_member, add_work, ids_of, offer_set, open_shop, stock, take_up, test_keys,
-  with_server,
+  add_edition, add_member, add_work, correct, ids_of, offer_set, open_shop, stock, take_up,
+  test_keys, with_server,
 }
 
 with scenarios
@@ -33,11 +33,11 @@ test "each gap lists other sellers' five best loose copies that are on sale" {
     (ann, bo, edition) = (add_member("ann"), add_member("bo"), add_edition(add_work("Emma"), 2))
     path = "/sets/{offer_set(ann, edition, [stock(ann, edition, 1)]).int_at("id")}/completion"
     _ = offer_set(bo, edition, [stock(bo, edition, 2, "fine")])
-    _ = bo.patch("/copies/{stock(bo, edition, 2, "fine")}", `{"price":null}`)
+    correct(bo, stock(bo, edition, 2, "fine"), `{"price":null}`)
     ids = ["poor", "good", "good", "near_fine", "fair", "very_good"].map(
       c => stock(bo, edition, 2, c)
     )
-    _ = bo.patch("/copies/{ids[2]}", `{"price":999}`)
+    correct(bo, ids[2], `{"price":999}`)
 
     expect ids_of(ann.get(path), "gaps.0.from_other_sellers") == [3, 5, 2, 1, 4].map(i => ids[i])
     expect bo.get(path).status() == 404
@@ -52,7 +52,7 @@ test "a gap lists no copy of another seller's that's reserved, missing or from a
     (free, held) = (stock(bo, edition, 2, "poor"), stock(bo, edition, 2))
     reservation = take_up(cy, "copies", held).int_at("id")
     _ = take_up(cy, "sets", offer_set(bo, edition, [stock(bo, edition, 2)]).int_at("id"))
-    _ = bo.patch("/copies/{stock(bo, edition, 2)}", `{"is_missing":true}`)
+    correct(bo, stock(bo, edition, 2), `{"is_missing":true}`)
     _ = (stock(bo, reprint, 2), stock(bo, edition, 1))
     expect ids_of(ann.get(path), "gaps.0.from_other_sellers") == [free]
 
@@ -81,7 +81,7 @@ test "a volume that's reported missing is a gap, even while the set waits for it
   with_server(() => {
     (shop, bo, kind) = (open_shop(), add_member("bo"), each("sets", "copies"))
     _ = take_up(bo, kind, if kind == "sets" { shop.set } else { shop.copies[1] })
-    _ = shop.seller.patch("/copies/{shop.copies[1]}", `{"is_missing":true}`)
+    shop.correct(2, `{"is_missing":true}`)
     elsewhere = stock(bo, shop.edition, 2)
 
     path = "/sets/{shop.set}/completion"

@@ -1,6 +1,6 @@
 import keys { KeyChecks }
 import server/scenarios { kill, start }
-import ./scene { stock, add_edition, add_member, add_work, is_refused, test_keys, with_server }
+import ./scene { add_edition, add_member, add_work, is_refused, stock, test_keys, with_server }
 
 with scenarios
 with Keys, KeyChecks = test_keys()

@@ -1,13 +1,12 @@
 // The database's own rules, tried with statements that no route would send.
-import json
 import keys { KeyChecks }
 import sql
 import server/scenarios
 import server/test_db
 import ./main
 import ./scene {
-  add_edition, add_member, admin, ids_of, is_refused, open_shop, stock, take_up, test_keys,
-  with_server, with_token,
+  add_edition, add_member, admin, ids_of, is_refused, open_shop, post_edition, post_work, stock,
+  take_up, test_keys, with_server, with_token,
 }
 
 with scenarios
@@ -156,16 +155,12 @@ test "what an earlier build cataloged is found and sold, even its duplicates, bu
     expect [1, 2, 3].all(id => take_up(bo, "copies", id).status() == 201)
 
     for title in ["JANE EYRE", "Jane Eyre", "jane eyre"] {
-      work = json.object().put("title", title).put("author", "Charlotte Brontë").finish()
-      expect is_refused(bo.post("/works", work), "already_cataloged")
+      expect is_refused(post_work(title, "Charlotte Brontë"), "already_cataloged")
     }
 
-    for path in ["/works/1/editions", "/works/3/editions"] {
-      expect is_refused(
-        bo.post(path, `{"imprint":"MURRAY, 1820","volume_count":3}`),
-        "already_cataloged",
-      )
-      expect bo.post(path, `{"imprint":"Smith, 1847","volume_count":3}`).status() == 201
+    for work_id in [1, 3] {
+      expect is_refused(post_edition(work_id, 3, "MURRAY, 1820"), "already_cataloged")
+      expect post_edition(work_id, 3, "Smith, 1847").status() == 201
     }
   })
 }

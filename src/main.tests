@@ -7,8 +7,8 @@ import server/request_search
 import server/scenarios { Reply, TestClient, anonymous, becomes_true }
 import server/test_db
 import ./scene {
-  add_edition, add_member, add_work, admin, is_refused, offer_set, open_shop, stock, take_up,
-  test_keys, with_distinct_ids, with_server, with_token,
+  add_edition, add_member, add_work, admin, correct, is_refused, offer_set, open_shop, stock,
+  take_up, test_keys, with_distinct_ids, with_server, with_token,
 }
 
 with scenarios
@@ -152,9 +152,9 @@ fn set_up_traders(name: Str) -> Customer {
   _ = (seller.post("/copies/{ids[8]}/sale", ""), seller.delete("/copies/{ids[9]}"))
 
   path = "/reservations/{take_up(buyer, "sets", whole).int_at("id")}"
-  _ = seller.patch("/copies/{ids[0]}", `{"condition":"poor"}`)
+  correct(seller, ids[0], `{"condition":"poor"}`)
   _ = buyer.post("{path}/accept", buyer.get("{path}/proposal").json_at("offer.terms"))
-  _ = seller.patch("/copies/{ids[1]}", `{"is_missing":true}`)
+  correct(seller, ids[1], `{"is_missing":true}`)
   _ = seller.post("{path}/reduction", `{"price":4000}`)
   _ = seller.get("/sets/{parts[0]}/completion")
 

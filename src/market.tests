@@ -1,7 +1,7 @@
 import keys { KeyChecks }
 import server/scenarios
 import ./scene {
-  add_edition, add_member, add_work, ids_of, offer_set, stock, test_keys, with_server,
+  add_edition, add_member, add_work, correct, ids_of, offer_set, stock, test_keys, with_server,
 }
 
 with scenarios
@@ -18,8 +18,8 @@ test "a copy is listed by itself while it has a price and isn't missing, even if
       expect ids_of(bo.get("/listings/copies?{filter}")).is_empty()
     }
 
-    _ = ann.patch("/copies/{ids[0]}", `{"price":null}`)
-    _ = ann.patch("/copies/{ids[1]}", `{"is_missing":true}`)
+    correct(ann, ids[0], `{"price":null}`)
+    correct(ann, ids[1], `{"is_missing":true}`)
     expect ids_of(bo.get("/listings/copies")) == [ids[2]]
     expect bo.get("/listings/copies/{ids[0]}").status() == 404
     expect bo.get("/listings/copies/{ids[2]}").json_at("terms")
@@ -32,7 +32,7 @@ test "a set's listing follows its repairs" {
     (ann, bo, edition) = (add_member("ann"), add_member("bo"), add_edition(add_work("Emma"), 2))
     ids = [stock(ann, edition, 1), stock(ann, edition, 2)]
     set = offer_set(ann, edition, ids).int_at("id")
-    _ = ann.patch("/copies/{ids[0]}", `{"price":null}`)
+    correct(ann, ids[0], `{"price":null}`)
     expect bo.get("/listings/sets?complete=true").text_at("items.0.label") == "complete"
     expect ids_of(bo.get("/listings/sets?complete=false")).is_empty()
     for filter in ["work_id=9", "edition_id=9", "seller_id=3"] {

@@ -42,17 +42,12 @@ fn Rival.pry(self, edit worlds: Worlds, shop: Shop, copy_id: Int) {
   ])
 }
 
-// The copy isn't on sale by itself.
-fn add_spare(shop: Shop, volume: Int, condition: Str) -> Int {
-  body = json.object().put("edition_id", shop.edition).put("volume", volume)
-  shop.seller.post("/copies", body.put("condition", condition).finish()).int_at("id")
-}
-
 test "nobody can tell whether a seller has an unpriced spare" {
   set_time_limit(10m)
   two_worlds.run(with_server, worlds => {
     shop = open_shop()
-    (rival, spare) = (add_rival(shop), add_spare(shop, 2, "fine"))
+    rival = add_rival(shop)
+    spare = stock(shop.seller, shop.edition, 2, "fine", price: none)
     _ = worlds.secretly(
       owner: shop.seller,
       outsiders: [rival.client],
@@ -68,7 +63,7 @@ test "nobody can tell whether a set was withdrawn or broken up" {
   two_worlds.run(with_server, worlds => {
     shop = open_shop()
     rival = add_rival(shop)
-    _ = shop.seller.patch("/copies/{shop.copies[2]}", `{"price":null}`)
+    shop.correct(3, `{"price":null}`)
     _ = worlds.secretly_either(
       owner: shop.seller,
       outsiders: [rival.client],
@@ -105,9 +100,10 @@ test "a buyer learns of no spare but the one that's proposed" {
   two_worlds.run(with_server, worlds => {
     shop = open_shop()
     rival = add_rival(shop)
-    (_, runner_up) = (add_spare(shop, 2, "fine"), add_spare(shop, 2, "fair"))
+    _ = stock(shop.seller, shop.edition, 2, "fine", price: none)
+    runner_up = stock(shop.seller, shop.edition, 2, "fair", price: none)
     path = "/reservations/{take_up(rival.client, "sets", shop.set).int_at("id")}"
-    _ = shop.seller.patch("/copies/{shop.copies[1]}", `{"is_missing":true}`)
+    shop.correct(2, `{"is_missing":true}`)
     _ = worlds.secretly(
       owner: shop.seller,
       outsiders: [rival.client],

@@ -4,7 +4,7 @@ import keys { KeyChecks }
 import tasks
 import server/scenarios { Reply, TestClient }
 import ./scene {
-  Shop, add_member, is_refused, open_fine_shop, summary, take_up, test_keys, with_server,
+  Shop, add_member, correct, is_refused, open_fine_shop, summary, take_up, test_keys, with_server,
 }
 
 with scenarios
@@ -77,26 +77,26 @@ test "a proposal is at the lowest of the agreed price, the asking price and the 
 test "a single copy can be reduced too, by its seller and while a report waits" {
   with_server(() => {
     (shop, cy) = (open_fine_shop("fine"), add_member("cy"))
-    (ann, single) = (shop.seller, "/copies/{shop.copies[3]}")
-    _ = ann.patch(single, `{"price":4000}`)
-    deal = reserve(shop, "copies", shop.copies[3])
+    (ann, single) = (shop.seller, shop.copies[3])
+    correct(ann, single, `{"price":4000}`)
+    deal = reserve(shop, "copies", single)
     expect is_refused(deal.reduce(2500), "nothing_to_accept")
 
-    _ = ann.patch(single, `{"condition":"good"}`)
+    correct(ann, single, `{"condition":"good"}`)
     expect deal.reduce(2500).int_at("offer.terms.price") == 2500
     refusal = deal.buyer.post("{deal.path}/reduction", `{"price":1}`)
     expect refusal.status() == 403 and refusal.text_at("code") == "not_the_seller"
     expect cy.post("{deal.path}/reduction", `{"price":1}`).status() == 404
     expect deal.reduce(-1).status() == 400 and deal.proposed_price() == 2500
 
-    _ = ann.patch(single, `{"condition":"fine"}`)
-    _ = ann.patch(single, `{"condition":"fair"}`)
+    correct(ann, single, `{"condition":"fine"}`)
+    correct(ann, single, `{"condition":"fair"}`)
     expect deal.proposed_price() == 4000
     _ = deal.reduce(2000)
     expect deal.accept_at(2000).status() == 200
 
     _ = deal.buyer.post("{deal.path}/cancel", "")
-    listing = cy.get("/listings{single}")
+    listing = cy.get("/listings/copies/{single}")
     expect listing.text_at("terms.copies.0.condition") == "fair"
     expect listing.int_at("terms.price") == 4000
     expect is_refused(deal.reduce(1000), "already_ended")
@@ -156,7 +156,7 @@ test "a reduction that races the taking back of its report never outlasts it" {
     _ = tasks.map_index(2, i => if i == first {
       expect deal.reduce(40_000).status() is 200 | 409
     } else {
-      shop.correct(1, `{"condition":"fine"}`)
+      _ = shop.correct(1, `{"condition":"fine"}`)
     })
 
     shop.correct(1, `{"condition":"good"}`)

@@ -3,7 +3,7 @@ import json
 import keys { KeyChecks }
 import server/scenarios
 import ./scene {
-  add_edition, add_member, add_work, offer_set, open_shop, stock, test_keys, with_server,
+  add_edition, add_member, add_work, correct, offer_set, open_shop, stock, test_keys, with_server,
 }
 
 with scenarios
@@ -58,7 +58,7 @@ test "a gap is filled by the seller's best loose copy of that volume and edition
       stock(ann, edition, 1, "fine"),
     )
     _ = offer_set(ann, edition, [stock(ann, edition, 2, "fine")])
-    _ = ann.patch("/copies/{stock(ann, edition, 2, "fine")}", `{"is_missing":true}`)
+    correct(ann, stock(ann, edition, 2, "fine"), `{"is_missing":true}`)
     spares = ["poor", "very_good", "very_good"].map(condition => stock(ann, edition, 2, condition))
 
     _ = ann.post("/copies/{second}/sale", "")

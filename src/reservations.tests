@@ -2,7 +2,7 @@ import json
 import keys { KeyChecks }
 import server/scenarios { day, kill, start, wait }
 import ./scene {
-  add_member, take_up, ids_of, is_refused, offer_set, open_shop, stock, test_keys, with_server,
+  add_member, ids_of, is_refused, offer_set, open_shop, stock, take_up, test_keys, with_server,
 }
 
 with scenarios

@@ -1,5 +1,6 @@
 // Helpers for scenes, which run the real server beside an empty database, on a simulated network
-// and clock.
+// and clock. Each `post_` helper returns its reply, and the one below it returns just what was
+// added.
 import json
 import keys { FakeKeys }
 import server/db { Schema }
@@ -52,22 +53,50 @@ pub fn is_refused(reply: Reply, code: Str) -> Bool {
   reply.status() == 409 and reply.text_at("code") == code
 }
 
-pub fn add_work(title: Str) -> Int {
-  admin()
-    .post("/works", json.object().put("title", title).put("author", "Anon").finish())
-    .int_at("id")
+pub fn post_work(title: Str, author: Str = "Anon") -> Reply {
+  admin().post("/works", json.object().put("title", title).put("author", author).finish())
+}
+
+pub fn add_work(title: Str) -> Int { post_work(title).int_at("id") }
+
+pub fn post_edition(work_id: Int, volume_count: Int, imprint: Str) -> Reply {
+  body = json.object().put("imprint", imprint).put("volume_count", volume_count).finish()
+  admin().post("/works/{work_id}/editions", body)
 }
 
 pub fn add_edition(work_id: Int, volume_count: Int, imprint: Str = "Murray, 1816") -> Int {
-  body = json.object().put("imprint", imprint).put("volume_count", volume_count).finish()
-  admin().post("/works/{work_id}/editions", body).int_at("id")
+  post_edition(work_id, volume_count, imprint).int_at("id")
 }
 
-// The copy is on sale by itself, for 1000.
-pub fn stock(seller: TestClient, edition_id: Int, volume: Int, condition: Str = "good") -> Int {
-  body =
+// With a price, the copy is on sale by itself.
+pub fn post_copy(
+  seller: TestClient,
+  edition_id: Int,
+  volume: Int,
+  condition: Str,
+  price: Int? = 1000,
+) -> Reply {
+  var body =
     json.object().put("edition_id", edition_id).put("volume", volume).put("condition", condition)
-  seller.post("/copies", body.put("price", 1000).finish()).int_at("id")
+  if price is some(asked) { body = body.put("price", asked) }
+  seller.post("/copies", body.finish())
+}
+
+pub fn stock(
+  seller: TestClient,
+  edition_id: Int,
+  volume: Int,
+  condition: Str = "good",
+  price: Int? = 1000,
+) -> Int {
+  post_copy(seller, edition_id, volume, condition, price).int_at("id")
+}
+
+// Sends a correction that has to be taken, and returns the copy as it's now shown.
+pub fn correct(seller: TestClient, copy_id: Int, body: Str) -> ignorable Reply {
+  reply = seller.patch("/copies/{copy_id}", body)
+  expect reply.status() == 200
+  reply
 }
 
 // The set is on sale for 5000.
@@ -119,8 +148,8 @@ pub fn Shop.sell(self, volume: Int) {
   expect @seller.post("/copies/{@copies[volume - 1]}/sale", "").status() == 204
 }
 
-pub fn Shop.correct(self, volume: Int, body: Str) {
-  expect @seller.patch("/copies/{@copies[volume - 1]}", body).status() == 200
+pub fn Shop.correct(self, volume: Int, body: Str) -> ignorable Reply {
+  correct(@seller, @copies[volume - 1], body)
 }
 
 // Returns the label and the condition of a set or an offer, as in "complete fine".

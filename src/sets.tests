@@ -2,8 +2,8 @@ import json
 import keys { KeyChecks }
 import server/scenarios { Reply, TestClient }
 import ./scene {
-  add_edition, add_member, add_work, ids_of, is_refused, offer_set, stock, take_up, test_keys,
-  with_server,
+  add_edition, add_member, add_work, correct, ids_of, is_refused, offer_set, stock, take_up,
+  test_keys, with_server,
 }
 
 with scenarios
@@ -34,7 +34,7 @@ test "a set takes only its seller's loose copies of its edition, one of each vol
     (ann, bo, emma) = (add_member("ann"), add_member("bo"), add_work("Emma"))
     (edition, reprint) = (add_edition(emma, 3), add_edition(emma, 3, "Bentley, 1833"))
     (first, lost) = (stock(ann, edition, 1), stock(ann, edition, 2))
-    _ = ann.patch("/copies/{lost}", `{"is_missing":true}`)
+    correct(ann, lost, `{"is_missing":true}`)
     expect is_refused(offer_set(ann, edition, [first, stock(ann, edition, 1)]), "repeated_volume")
     expect is_refused(offer_set(ann, edition, [first, stock(ann, reprint, 2)]), "wrong_edition")
     expect is_refused(offer_set(ann, edition, [first, lost]), "missing")
@@ -102,7 +102,7 @@ test "a set isn't combined while one of its copies is in question" {
     those = [stock(ann, edition, 1), stock(ann, edition, 2)]
     other_id = offer_set(ann, edition, those).int_at("id")
     reservation = take_up(bo, "copies", lost).int_at("id")
-    _ = ann.patch("/copies/{lost}", `{"is_missing":true}`)
+    correct(ann, lost, `{"is_missing":true}`)
 
     expect is_refused(combine(ann, id, other_id), "awaits_buyer")
     expect is_refused(combine(ann, other_id, id), "awaits_buyer")
