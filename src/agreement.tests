@@ -2,7 +2,7 @@
 import keys { KeyChecks }
 import server/scenarios { Reply, TestClient }
 import ./scene {
-  Shop, add_member, ids_of, is_refused, open_shop, stock, take_up, test_keys, with_server,
+  Plan, Shop, add_member, ids_of, is_refused, open_shop, stock, take_up, test_keys, with_server,
 }
 
 with scenarios
@@ -48,7 +48,7 @@ test "a reserved set that loses a volume is only repaired once its buyer accepts
 
 test "a buyer who cancels instead leaves the set to be repaired as usual" {
   with_server(() => {
-    shop = open_shop("relabel")
+    shop = open_shop(Plan { on_loss: "relabel" })
     (bo, path) = reserve_set(shop)
     expect awaits_buyer(shop.correct(1, `{"is_missing":true}`))
     expect awaits_buyer(shop.correct(3, `{"condition":"poor"}`))
@@ -74,7 +74,7 @@ test "a buyer can't accept a proposal that has changed since they saw it" {
 
 test "nothing is offered for a set that its seller would withdraw, until the copy is found" {
   with_server(() => {
-    shop = open_shop("withdraw")
+    shop = open_shop(Plan { on_loss: "withdraw" })
     (bo, path) = reserve_set(shop)
     expect awaits_buyer(shop.correct(2, `{"is_missing":true}`))
     expect bo.get("{path}/proposal").json_at("offer") == "null"
@@ -90,7 +90,7 @@ test "nothing is offered for a set that its seller would withdraw, until the cop
 
 test "two volumes whose numbers were swapped still make a complete set" {
   with_server(() => {
-    shop = open_shop("withdraw")
+    shop = open_shop(Plan { on_loss: "withdraw" })
     (bo, path) = reserve_set(shop)
     expect awaits_buyer(shop.correct(1, `{"volume":2}`))
     expect awaits_buyer(shop.correct(2, `{"volume":1}`))
@@ -116,7 +116,7 @@ test "a copy that's reserved by itself is corrected in the same way" {
 
 test "a reserved set that loses every volume at once is filled from any spare that there is" {
   with_server(() => {
-    (shop, spare_volume) = (open_shop("fill_or_relabel"), each(1, 2, 3))
+    (shop, spare_volume) = (open_shop(Plan { on_loss: "fill_or_relabel" }), each(1, 2, 3))
     spare = stock(shop.seller, shop.edition, spare_volume)
     (bo, path) = reserve_set(shop)
     for volume in [1, 2, 3] {

@@ -4,33 +4,22 @@ import keys { KeyChecks }
 import tasks
 import server/scenarios { Reply, TestClient }
 import ./scene {
-  Shop, add_edition, add_member, add_work, admin, correct, ids_of, offer_set, open_shop, post_copy,
-  stock, summary, take_up, test_keys, with_server,
+  Plan, Shop, add_edition, add_member, admin, combine, correct, ids_of, offer_set, open_shop,
+  open_shops, post_copy, stock, summary, take_up, test_keys, with_server,
 }
 
 with scenarios
 with Keys, KeyChecks = test_keys()
 
-// Ann offers a set of fine copies for each list of volumes, at 60000, with a floor of good and a
-// discount of 25. She adds all the copies first, so that none joins a set by itself.
-fn open_waiting_shops(sets: [List<Int>], is_on: Bool = true) -> List<Shop> {
-  (seller, edition) = (add_member("ann"), add_edition(add_work("Emma"), 3))
-  stocked = sets.map(volumes => volumes.map(volume => stock(seller, edition, volume, "fine")))
-  stocked.map(copies => {
-    var body = json.object()
-      .put("edition_id", edition)
-      .put("copy_ids", copies)
-      .put("price", 60_000)
-      .put("on_loss", "relabel")
-      .put("spare_floor", "good")
-      .put("broken_discount", 25)
-    if is_on { body = body.put("takes_arrivals", true) }
-    Shop { seller, edition, copies, set: seller.post("/sets", body.finish()).int_at("id") }
-  })
-}
-
-fn open_waiting_shop(volumes: List<Int> = [1, 2], is_on: Bool = true) -> Shop {
-  open_waiting_shops([volumes], is_on)[0]
+// The set lacks volume 3.
+const waiting = Plan {
+  volumes: [1, 2],
+  condition: "fine",
+  price: 60_000,
+  on_loss: "relabel",
+  spare_floor: "good",
+  broken_discount: 25,
+  takes_arrivals: true,
 }
 
 fn Shop.receive(self, volume: Int, condition: Str = "fine") -> Reply {
@@ -56,7 +45,7 @@ test "the setting is false until it's given, and outlasts other edits" {
 test "the setting can only be true or false" {
   value = each(`"yes"`, `"true"`, "1", "null")
   with_server(() => {
-    shop = open_waiting_shop()
+    shop = open_shop(waiting)
     setting = "\"takes_arrivals\":{value}"
     expect shop.change("\{{setting}}").status() == 400 and takes_arrivals(shop.shown())
 
@@ -70,16 +59,15 @@ test "the setting can only be true or false" {
 test "after combining, the set that remains keeps its own setting" {
   is_on = each(true, false)
   with_server(() => {
-    [shop, other] = open_waiting_shops([[1, 2], [1]]) else panic("two were offered")
+    [shop, other] = open_shops(waiting, [[1, 2], [1]]) else panic("two were offered")
     _ = (if is_on { other } else { shop }).change(`{"takes_arrivals":false}`)
-    body = json.object().put("other_set_id", other.set).put("price", 1).finish()
-    expect takes_arrivals(shop.seller.post("/sets/{shop.set}/combine", body)) == is_on
+    expect takes_arrivals(combine(shop.seller, shop.set, other.set)) == is_on
   })
 }
 
 test "the setting may change while the set is reserved" {
   with_server(() => {
-    shop = open_waiting_shop()
+    shop = open_shop(waiting)
     _ = take_up(add_member("bo"), "sets", shop.set)
     changed = shop.change(`{"takes_arrivals":false}`)
     expect changed.text_at("status") == "reserved" and not takes_arrivals(changed)
@@ -88,7 +76,7 @@ test "the setting may change while the set is reserved" {
 
 test "a copy that's added completes the set, and is still on sale by itself" {
   with_server(() => {
-    shop = open_waiting_shop()
+    shop = open_shop(waiting)
     expect shop.market_price() == 30_000
     added = shop.receive(3, "very_good")
     expect set_of(added) == shop.set
@@ -102,7 +90,7 @@ test "a copy that's added completes the set, and is still on sale by itself" {
 
 test "a copy stays loose if it's below the floor, repeated, of another edition or another's" {
   with_server(() => {
-    shop = open_waiting_shop()
+    shop = open_shop(waiting)
     reprint = add_edition(shop.shown().int_at("work_id"), 3, "Bentley, 1833")
     worn = shop.receive(3, "fair")
     expect set_of(worn) is none and set_of(shop.receive(2)) is none
@@ -117,7 +105,7 @@ test "a copy stays loose if it's below the floor, repeated, of another edition o
 
 test "turning the setting on moves nothing, until a copy is found" {
   with_server(() => {
-    shop = open_waiting_shop(is_on: false)
+    shop = open_shop(Plan { ..waiting, takes_arrivals: none })
     expect shop.shown().json_at("takes_arrivals") == "false"
     added = shop.receive(3)
     expect set_of(added) is none
@@ -134,7 +122,7 @@ test "turning the setting on moves nothing, until a copy is found" {
 
 test "a withdrawn set takes back a copy that's found, and stays withdrawn" {
   with_server(() => {
-    shop = open_waiting_shop([1, 2, 3])
+    shop = open_shop(Plan { ..waiting, volumes: [1, 2, 3] })
     _ = shop.change(`{"on_loss":"withdraw"}`)
     shop.correct(3, `{"is_missing":true}`)
     expect shop.shown().text_at("status") == "withdrawn"
@@ -151,7 +139,7 @@ test "a withdrawn set takes back a copy that's found, and stays withdrawn" {
 test "the set with the fewest gaps comes first, and then the one that was offered first" {
   is_fussy = each(false, true)
   with_server(() => {
-    [a, b, c] = open_waiting_shops([[1], [1, 2], [1, 2]]) else panic("three were offered")
+    [a, b, c] = open_shops(waiting, [[1], [1, 2], [1, 2]]) else panic("three were offered")
     if is_fussy { _ = b.change(`{"spare_floor":"fine"}`) }
     expected: List<Int?> = if is_fussy {
       [c.set, a.set, none, none]
@@ -165,7 +153,7 @@ test "the set with the fewest gaps comes first, and then the one that was offere
 
 test "a copy that's found goes by its description after the request" {
   with_server(() => {
-    shop = open_waiting_shop()
+    shop = open_shop(waiting)
     added = shop.receive(2)
     expect set_of(added) is none
     correct(shop.seller, added.int_at("id"), `{"is_missing":true}`)
@@ -178,19 +166,19 @@ test "a copy that's found goes by its description after the request" {
 
 test "a copy that's freed, or is missing still, isn't an arrival" {
   with_server(() => {
-    [shop, other] = open_waiting_shops([[1, 2], [2, 3]]) else panic("two were offered")
-    other.correct(1, `{"volume":3}`)
+    [shop, other] = open_shops(waiting, [[1, 2], [2, 3]]) else panic("two were offered")
+    other.correct(2, `{"volume":3}`)
     expect shop.seller.delete("/sets/{other.set}").status() == 204
-    other.correct(2, `{"is_missing":false}`)
-    other.correct(2, `{"is_missing":true}`)
-    other.correct(2, `{"is_missing":true,"price":1}`)
+    other.correct(3, `{"is_missing":false}`)
+    other.correct(3, `{"is_missing":true}`)
+    other.correct(3, `{"is_missing":true,"price":1}`)
     expect ids_of(shop.shown(), "copies") == shop.copies
   })
 }
 
 test "an arrival passes over a reserved set, which is sold as it was agreed" {
   with_server(() => {
-    [held, other] = open_waiting_shops([[1, 2], [1]]) else panic("two were offered")
+    [held, other] = open_shops(waiting, [[1, 2], [1]]) else panic("two were offered")
     reserved = take_up(add_member("bo"), "sets", held.set)
     expect set_of(held.receive(3)) == other.set and set_of(held.receive(3)) is none
     sold = held.seller.post("/reservations/{reserved.int_at("id")}/sale", "")
@@ -200,7 +188,7 @@ test "an arrival passes over a reserved set, which is sold as it was agreed" {
 
 test "a reserved copy that's found stays where it was" {
   with_server(() => {
-    (shop, bo) = (open_waiting_shop(is_on: false), add_member("bo"))
+    (shop, bo) = (open_shop(Plan { ..waiting, takes_arrivals: none }), add_member("bo"))
     added = shop.receive(3)
     _ = shop.change(`{"takes_arrivals":true}`)
     path = "/reservations/{take_up(bo, "copies", added.int_at("id")).int_at("id")}"
@@ -213,7 +201,7 @@ test "a reserved copy that's found stays where it was" {
 
 test "a set that's on hold takes an arrival, but not in place of a reported copy" {
   with_server(() => {
-    shop = open_waiting_shop()
+    shop = open_shop(waiting)
     _ = take_up(add_member("bo"), "copies", shop.copies[1])
     shop.correct(2, `{"volume":3}`)
     expect set_of(shop.receive(2)) is none and set_of(shop.receive(3)) is none
@@ -225,7 +213,7 @@ test "a set that's on hold takes an arrival, but not in place of a reported copy
 
 test "a copy that's reported missing counts as a gap" {
   with_server(() => {
-    [first, second] = open_waiting_shops([[1, 2], [1, 2]]) else panic("two were offered")
+    [first, second] = open_shops(waiting, [[1, 2], [1, 2]]) else panic("two were offered")
     _ = take_up(add_member("bo"), "copies", first.copies[1])
     first.correct(2, `{"is_missing":true}`)
     expect set_of(first.receive(3)) == second.set and set_of(first.receive(3)) == first.set
@@ -234,7 +222,7 @@ test "a copy that's reported missing counts as a gap" {
 
 test "when three copies arrive at once for two sets, each set gets one" {
   with_server(() => {
-    [a, b] = open_waiting_shops([[1, 2], [1, 2]]) else panic("two were offered")
+    [a, b] = open_shops(waiting, [[1, 2], [1, 2]]) else panic("two were offered")
     homes = tasks.map_index(3, _ => set_of(a.receive(3)))
     expect homes.filter_map(home => home).sorted() == [a.set, b.set]
     expect [a, b].all(shop => shop.shown().text_at("label") == "complete")
@@ -244,7 +232,7 @@ test "when three copies arrive at once for two sets, each set gets one" {
 test "an arrival that races a reservation never leaves both done" {
   first = each(0..2)
   with_server(() => {
-    (shop, bo) = (open_waiting_shop(), add_member("bo"))
+    (shop, bo) = (open_shop(waiting), add_member("bo"))
     terms = shop.listing().json_at("terms")
     replies = tasks.map_index(2, i => if i == first {
       shop.receive(3)
@@ -263,15 +251,16 @@ fn Shop.is_empty_and_withdrawn(self) -> Bool {
 
 test "a sold-out set takes neither new stock nor another set's spare" {
   with_server(() => {
-    sold_out = open_waiting_shop()
+    sold_out = open_shop(waiting)
     for volume in [1, 2] { sold_out.sell(volume) }
     added = [1, 2, 3].map(volume => sold_out.receive(volume))
     expect added.all(reply => set_of(reply) is none) and sold_out.is_empty_and_withdrawn()
 
     copies = added.map(reply => reply.int_at("id"))
-    offered = offer_set(sold_out.seller, sold_out.edition, copies, "fill_or_withdraw")
+    plan = Plan { on_loss: "fill_or_withdraw" }
+    offered = offer_set(sold_out.seller, sold_out.edition, copies, plan)
     expect offered.status() == 201
-    live = Shop { ..sold_out, copies, set: offered.int_at("id") }
+    live = Shop { ..sold_out, set: offered.int_at("id"), volumes: [1, 2, 3], copies }
     expect set_of(live.receive(3, "good")) is none
     live.sell(3)
     expect live.shown().text_at("status") == "available"
@@ -282,7 +271,7 @@ test "a sold-out set takes neither new stock nor another set's spare" {
 test "an emptied set keeps its setting, and takes arrivals again once it's given a copy" {
   is_by_edit = each(false, true)
   with_server(() => {
-    shop = open_waiting_shop()
+    shop = open_shop(waiting)
     if is_by_edit { _ = shop.change(`{"copy_ids":[],"is_listed":false}`) }
     for id in shop.copies { expect shop.seller.delete("/copies/{id}").status() == 204 }
     expect takes_arrivals(shop.shown())
@@ -298,7 +287,7 @@ test "an emptied set keeps its setting, and takes arrivals again once it's given
 
 test "a copy that's found goes back to its set, unless all of the set went missing" {
   with_server(() => {
-    shop = open_waiting_shop()
+    shop = open_shop(waiting)
     shop.correct(1, `{"is_missing":true}`)
     shop.correct(1, `{"is_missing":false}`)
     expect ids_of(shop.shown(), "copies") == shop.copies

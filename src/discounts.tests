@@ -3,8 +3,8 @@ import json
 import keys { KeyChecks }
 import server/scenarios
 import ./scene {
-  add_member, is_refused, offer_set, open_fine_shop, stock, summary, take_up, test_keys,
-  with_server,
+  add_member, combine, fine_set, is_refused, offer_set, open_shop, stock, summary, take_up,
+  test_keys, with_server,
 }
 import ./shelf { BookSet }
 
@@ -13,14 +13,14 @@ with Keys, KeyChecks = test_keys()
 
 test "the asking price follows a set as it loses and gains copies" {
   with_server(() => {
-    shop = open_fine_shop()
+    shop = open_shop(fine_set)
     shop.sell(2)
     expect shop.market_price() == 30_000
     expect shop.shown().int_at("price") == 60_000 and shop.shown().int_at("asking_price") == 30_000
     shop.sell(3)
     expect shop.market_price() == 15_000
 
-    ids = [shop.copies[0], shop.copies[3], stock(shop.seller, shop.edition, 3, "fine")]
+    ids = [shop.copies[0], shop.spares[0], stock(shop.seller, shop.edition, 3, "fine")]
     expect summary(shop.change(json.object().put("copy_ids", ids[..2]).finish()))
       == "incomplete good"
     expect shop.market_price() == 30_000
@@ -31,7 +31,7 @@ test "the asking price follows a set as it loses and gains copies" {
 
 test "the asking price is rounded down once, and a discount of 0 isn't the same as none" {
   with_server(() => {
-    shop = open_fine_shop()
+    shop = open_shop(fine_set)
     shop.sell(2)
     for (discount, asked) in [("33", 446), ("0", 666), ("99", 6), ("null", 1000)] {
       edited = shop.change("\{\"price\":1000,\"broken_discount\":{discount}}")
@@ -56,8 +56,8 @@ test "the largest set at the highest price doesn't overflow" {
 
 test "a discount has to be a whole percentage under 100" {
   with_server(() => {
-    shop = open_fine_shop()
-    rest = "\"edition_id\":{shop.edition},\"copy_ids\":[{shop.copies[3]}],\"on_loss\":\"relabel\""
+    shop = open_shop(fine_set)
+    rest = "\"edition_id\":{shop.edition},\"copy_ids\":[{shop.spares[0]}],\"on_loss\":\"relabel\""
     for discount in ["100", "-1", "2.5", `"25"`] {
       setting = "\"price\":1,\"broken_discount\":{discount}"
       expect shop.change("\{{setting}}").status() == 400
@@ -71,20 +71,19 @@ test "a discount has to be a whole percentage under 100" {
 
 test "after combining, the set that remains keeps its own discount" {
   with_server(() => {
-    shop = open_fine_shop()
+    shop = open_shop(fine_set)
     shop.sell(2)
     shop.sell(3)
-    other = offer_set(shop.seller, shop.edition, [shop.copies[3]]).int_at("id")
+    other = offer_set(shop.seller, shop.edition, [shop.spares[0]]).int_at("id")
     _ = shop.seller.patch("/sets/{other}", `{"broken_discount":90}`)
-    body = json.object().put("other_set_id", other).put("price", 30_000).finish()
-    expect shop.seller.post("/sets/{shop.set}/combine", body).int_at("broken_discount") == 25
+    expect combine(shop.seller, shop.set, other, price: 30_000).int_at("broken_discount") == 25
     expect shop.market_price() == 15_000
   })
 }
 
 test "a reserved set that loses a volume is proposed for less, and keeps its discount" {
   with_server(() => {
-    (shop, bo) = (open_fine_shop(), add_member("bo"))
+    (shop, bo) = (open_shop(fine_set), add_member("bo"))
     path = "/reservations/{take_up(bo, "sets", shop.set).int_at("id")}"
     shop.correct(2, `{"is_missing":true}`)
     proposal = bo.get("{path}/proposal")
@@ -102,7 +101,7 @@ test "a reserved set that loses a volume is proposed for less, and keeps its dis
 
 test "a reserved set that turns out to be complete costs its buyer no more" {
   with_server(() => {
-    (shop, bo) = (open_fine_shop(), add_member("bo"))
+    (shop, bo) = (open_shop(fine_set), add_member("bo"))
     shop.sell(3)
     _ = stock(shop.seller, shop.edition, 1, "fine")
     reserved = take_up(bo, "sets", shop.set)

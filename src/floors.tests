@@ -3,8 +3,8 @@ import json
 import keys { KeyChecks }
 import server/scenarios
 import ./scene {
-  add_member, ids_of, offer_set, open_fine_shop, open_shop, stock, summary, take_up, test_keys,
-  with_server,
+  Plan, add_member, combine, fine_set, ids_of, offer_set, open_shop, stock, summary, take_up,
+  test_keys, with_server,
 }
 
 with scenarios
@@ -12,8 +12,8 @@ with Keys, KeyChecks = test_keys()
 
 test "a spare below the floor stays loose, until the seller adds it by hand" {
   with_server(() => {
-    shop = open_fine_shop()
-    (ann, spare) = (shop.seller, shop.copies[3])
+    shop = open_shop(fine_set)
+    (ann, spare) = (shop.seller, shop.spares[0])
     shop.sell(2)
     expect summary(shop.shown()) == "incomplete fine"
     expect ann.get("/copies/{spare}").json_at("set_id") == "null"
@@ -29,7 +29,7 @@ test "a spare below the floor stays loose, until the seller adds it by hand" {
 
 test "a spare that just reaches the floor is used" {
   with_server(() => {
-    shop = open_fine_shop("very_good")
+    shop = open_shop(Plan { ..fine_set, spares: [(2, "very_good")] })
     shop.sell(2)
     expect summary(shop.shown()) == "complete very_good" and shop.market_price() == 60_000
   })
@@ -37,7 +37,7 @@ test "a spare that just reaches the floor is used" {
 
 test "a set whose only spare is below the floor is withdrawn, if its seller chose that" {
   with_server(() => {
-    shop = open_fine_shop(on_loss: "fill_or_withdraw")
+    shop = open_shop(Plan { ..fine_set, on_loss: "fill_or_withdraw" })
     shop.sell(2)
     expect shop.shown().text_at("status") == "withdrawn"
   })
@@ -45,7 +45,7 @@ test "a set whose only spare is below the floor is withdrawn, if its seller chos
 
 test "the floor doesn't bind a set's own copies, however they're corrected" {
   with_server(() => {
-    shop = open_fine_shop()
+    shop = open_shop(fine_set)
     shop.correct(1, `{"condition":"poor"}`)
     expect summary(shop.shown()) == "complete poor" and shop.market_price() == 60_000
 
@@ -57,19 +57,18 @@ test "the floor doesn't bind a set's own copies, however they're corrected" {
 
 test "the floor doesn't bind combining, and the set that remains keeps its own" {
   with_server(() => {
-    shop = open_fine_shop()
+    shop = open_shop(fine_set)
     shop.sell(2)
-    other = offer_set(shop.seller, shop.edition, [shop.copies[3]]).int_at("id")
+    other = offer_set(shop.seller, shop.edition, [shop.spares[0]]).int_at("id")
     _ = shop.seller.patch("/sets/{other}", `{"spare_floor":"poor"}`)
-    body = json.object().put("other_set_id", other).put("price", 50_000).finish()
-    combined = shop.seller.post("/sets/{shop.set}/combine", body)
+    combined = combine(shop.seller, shop.set, other)
     expect summary(combined) == "complete good" and combined.text_at("spare_floor") == "very_good"
   })
 }
 
 test "a proposal follows the floor, which may change while the set is reserved" {
   with_server(() => {
-    (shop, bo) = (open_fine_shop(), add_member("bo"))
+    (shop, bo) = (open_shop(fine_set), add_member("bo"))
     path = "/reservations/{take_up(bo, "sets", shop.set).int_at("id")}/proposal"
     shop.correct(2, `{"is_missing":true}`)
     expect summary(bo.get(path), "offer.") == "incomplete fine"
@@ -87,11 +86,8 @@ test "a floor is null until it's given, outlasts other edits, and is cleared by 
     expect shop.change(`{"price":1}`).text_at("spare_floor") == "fine"
     expect shop.change(`{"spare_floor":null}`).json_at("spare_floor") == "null"
 
-    body = json.object()
-      .put("edition_id", shop.edition)
-      .put("copy_ids", [stock(shop.seller, shop.edition, 1)])
-      .put("price", 1)
-      .put("on_loss", "relabel")
-    expect shop.seller.post("/sets", body.put("spare_floor", "mint").finish()).status() == 400
+    spare = stock(shop.seller, shop.edition, 1)
+    expect offer_set(shop.seller, shop.edition, [spare], Plan { spare_floor: "mint" }).status()
+      == 400
   })
 }

@@ -1,5 +1,4 @@
 // Tests that cover the whole server.
-import json
 import sql
 import tasks
 import server/access_test { Customer }
@@ -7,8 +6,8 @@ import server/request_search
 import server/scenarios { Reply, TestClient, anonymous, becomes_true }
 import server/test_db
 import ./scene {
-  add_edition, add_member, add_work, admin, correct, is_refused, offer_set, open_shop, stock,
-  take_up, test_keys, with_distinct_ids, with_server, with_token,
+  add_edition, add_member, add_work, admin, combine, correct, is_refused, offer_set, open_shop,
+  stock, take_up, test_keys, with_distinct_ids, with_server, with_token,
 }
 
 with scenarios
@@ -144,8 +143,7 @@ fn set_up_traders(name: Str) -> Customer {
   ids = [1, 2, 3, 1, 2, 3, 3, 1, 1, 1, 2].map(volume => stock(seller, edition, volume))
   parts = ids[3..7].map(id => offer_set(seller, edition, [id]).int_at("id"))
   whole = offer_set(seller, edition, ids[..3]).int_at("id")
-  combination = json.object().put("other_set_id", parts[1]).put("price", 1).finish()
-  _ = seller.post("/sets/{parts[0]}/combine", combination)
+  _ = combine(seller, parts[0], parts[1])
   _ = (seller.post("/sets/{parts[2]}/sale", ""), seller.delete("/sets/{parts[3]}"))
   _ = buyer.post("/reservations/{take_up(buyer, "copies", ids[7]).int_at("id")}/cancel", "")
   _ = seller.post("/reservations/{take_up(buyer, "copies", ids[7]).int_at("id")}/sale", "")

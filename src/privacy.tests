@@ -1,11 +1,12 @@
 // Each test plays one scene in two worlds that differ in a secret. Outsiders then call every route,
 // and have to get the same replies in both. Ids come from counters, so both worlds add as many
 // rows.
-import json
 import keys { KeyChecks }
 import server/scenarios { TestClient }
 import server/two_worlds { Worlds }
-import ./scene { Shop, add_member, offer_set, open_shop, stock, take_up, test_keys, with_server }
+import ./scene {
+  Plan, Shop, add_member, combine, offer_set, open_shop, stock, take_up, test_keys, with_server,
+}
 
 with scenarios
 with Keys, KeyChecks = test_keys()
@@ -30,8 +31,7 @@ fn Rival.pry(self, edit worlds: Worlds, shop: Shop, copy_id: Int) {
   _ = @client.post("/reservations/1/sale", "")
   _ = @client.post("/reservations/1/reduction", `{"price":4500}`)
 
-  combination = json.object().put("other_set_id", shop.set).put("price", 1).finish()
-  _ = @client.post("/sets/{@set}/combine", combination)
+  _ = combine(@client, @set, shop.set)
   _ = offer_set(@client, shop.edition, [copy_id])
   worlds.also_get([
     "/sets/{@set}/completion",
@@ -79,7 +79,7 @@ test "nobody else can tell whether a listing is reserved or has been sold" {
   set_time_limit(10m)
   kind = each("sets", "copies")
   two_worlds.run(with_server, worlds => {
-    (shop, bo) = (open_shop("withdraw"), add_member("bo"))
+    (shop, bo) = (open_shop(Plan { on_loss: "withdraw" }), add_member("bo"))
     rival = add_rival(shop)
     id = if kind == "sets" { shop.set } else { shop.copies[1] }
     reservation = take_up(bo, kind, id).int_at("id")

@@ -4,7 +4,8 @@ import keys { KeyChecks }
 import tasks
 import server/scenarios { Reply, TestClient }
 import ./scene {
-  Shop, add_member, correct, is_refused, open_fine_shop, summary, take_up, test_keys, with_server,
+  Plan, Shop, add_member, correct, fine_set, is_refused, open_shop, summary, take_up, test_keys,
+  with_server,
 }
 
 with scenarios
@@ -47,7 +48,7 @@ fn settle_for_less(shop: Shop) -> Deal {
 
 test "a reduction never alters the set's own price" {
   with_server(() => {
-    shop = open_fine_shop()
+    shop = open_shop(fine_set)
     deal = settle_for_less(shop)
     expect shop.shown().int_at("price") == 60_000 and shop.shown().int_at("asking_price") == 60_000
     _ = deal.buyer.post("{deal.path}/cancel", "")
@@ -57,7 +58,7 @@ test "a reduction never alters the set's own price" {
 
 test "a proposal is at the lowest of the agreed price, the asking price and the last reduction" {
   with_server(() => {
-    shop = open_fine_shop()
+    shop = open_shop(fine_set)
     deal = settle_for_less(shop)
     shop.correct(1, `{"condition":"near_fine"}`)
     expect deal.proposed_price() == 45_000
@@ -76,8 +77,8 @@ test "a proposal is at the lowest of the agreed price, the asking price and the 
 
 test "a single copy can be reduced too, by its seller and while a report waits" {
   with_server(() => {
-    (shop, cy) = (open_fine_shop("fine"), add_member("cy"))
-    (ann, single) = (shop.seller, shop.copies[3])
+    (shop, cy) = (open_shop(Plan { ..fine_set, spares: [(2, "fine")] }), add_member("cy"))
+    (ann, single) = (shop.seller, shop.spares[0])
     correct(ann, single, `{"price":4000}`)
     deal = reserve(shop, "copies", single)
     expect is_refused(deal.reduce(2500), "nothing_to_accept")
@@ -105,7 +106,7 @@ test "a single copy can be reduced too, by its seller and while a report waits" 
 
 test "a set's reduction lapses when the last of its reports is taken back" {
   with_server(() => {
-    shop = open_fine_shop()
+    shop = open_shop(fine_set)
     deal = reserve(shop, "sets", shop.set)
     for volume in [1, 2] { shop.correct(volume, `{"condition":"good"}`) }
     _ = deal.reduce(0)
@@ -120,7 +121,7 @@ test "a set's reduction lapses when the last of its reports is taken back" {
 
 test "a reduction creates no offer, but applies to one that appears" {
   with_server(() => {
-    shop = open_fine_shop(on_loss: "fill_or_withdraw")
+    shop = open_shop(Plan { ..fine_set, on_loss: "fill_or_withdraw" })
     deal = reserve(shop, "sets", shop.set)
     shop.correct(2, `{"is_missing":true}`)
     expect deal.reduce(45_000).json_at("offer") == "null"
@@ -131,7 +132,7 @@ test "a reduction creates no offer, but applies to one that appears" {
 
 test "a buyer who accepts as the seller replaces a reduction pays just what they sent" {
   with_server(() => {
-    shop = open_fine_shop()
+    shop = open_shop(fine_set)
     deal = reserve(shop, "sets", shop.set)
     shop.correct(1, `{"condition":"good"}`)
     seen = deal.reduce(40_000).json_at("offer.terms")
@@ -149,7 +150,7 @@ test "a buyer who accepts as the seller replaces a reduction pays just what they
 
 test "a reduction that races the taking back of its report never outlasts it" {
   with_server(() => {
-    shop = open_fine_shop()
+    shop = open_shop(fine_set)
     deal = reserve(shop, "sets", shop.set)
     shop.correct(1, `{"condition":"good"}`)
     first = each(0..2)

@@ -3,7 +3,8 @@ import json
 import keys { KeyChecks }
 import server/scenarios
 import ./scene {
-  add_edition, add_member, add_work, correct, offer_set, open_shop, stock, test_keys, with_server,
+  Plan, add_edition, add_member, add_work, correct, offer_set, open_shop, stock, test_keys,
+  with_server,
 }
 
 with scenarios
@@ -26,7 +27,7 @@ test "each kind of loss is repaired as the seller chose" {
         work = add_work("{loss} {on_loss} {has_spare}")
         (edition, reprint) = (add_edition(work, 2), add_edition(work, 2, "Reprint"))
         (first, second) = (stock(ann, edition, 1), stock(ann, edition, 2))
-        set = offer_set(ann, edition, [first, second], on_loss).int_at("id")
+        set = offer_set(ann, edition, [first, second], Plan { on_loss }).int_at("id")
         if has_spare { _ = stock(ann, edition, 2, "fair") }
 
         path = "/copies/{second}"
@@ -70,7 +71,7 @@ test "a copy whose condition is corrected stays, and the set's condition follows
   with_server(() => {
     (ann, edition) = (add_member("ann"), add_edition(add_work("Emma"), 2))
     ids = [stock(ann, edition, 1), stock(ann, edition, 2)]
-    set = offer_set(ann, edition, ids, "withdraw").int_at("id")
+    set = offer_set(ann, edition, ids, Plan { on_loss: "withdraw" }).int_at("id")
     expect ann.patch("/copies/{ids[0]}", `{"condition":"poor"}`).int_at("set_id") == set
     shown = ann.get("/sets/{set}")
     expect shown.text_at("condition") == "poor" and shown.text_at("status") == "available"
@@ -91,7 +92,7 @@ test "a set that loses its last copy is withdrawn, whatever the seller chose" {
   with_server(() => {
     (ann, edition) = (add_member("ann"), add_edition(add_work("Emma"), 3))
     only = stock(ann, edition, 1)
-    set = offer_set(ann, edition, [only], "relabel").int_at("id")
+    set = offer_set(ann, edition, [only], Plan { on_loss: "relabel" }).int_at("id")
     _ = ann.post("/copies/{only}/sale", "")
     shown = ann.get("/sets/{set}")
     expect shown.text_at("status") == "withdrawn" and shown.json_at("condition") == "null"
@@ -101,7 +102,7 @@ test "a set that loses its last copy is withdrawn, whatever the seller chose" {
 test "two swapped volume numbers can be corrected as README.md says" {
   on_loss = each("fill_or_relabel", "fill_or_withdraw", "relabel", "withdraw")
   with_server(() => {
-    shop = open_shop(on_loss)
+    shop = open_shop(Plan { on_loss })
     _ = shop.change(`{"is_listed":false}`)
     shop.correct(1, `{"volume":2}`)
     shop.correct(2, `{"volume":1}`)

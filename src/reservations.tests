@@ -1,8 +1,8 @@
-import json
 import keys { KeyChecks }
 import server/scenarios { day, kill, start, wait }
 import ./scene {
-  add_member, ids_of, is_refused, offer_set, open_shop, stock, take_up, test_keys, with_server,
+  Plan, add_member, combine, ids_of, is_refused, offer_set, open_shop, stock, take_up, test_keys,
+  with_server,
 }
 
 with scenarios
@@ -51,7 +51,7 @@ test "reserving a copy puts its set on hold, and the sale repairs the set" {
 
 test "a listing that's withdrawn, sold or unknown is refused just as a reserved one is" {
   with_server(() => {
-    (shop, bo, cy) = (open_shop("withdraw"), add_member("bo"), add_member("cy"))
+    (shop, bo, cy) = (open_shop(Plan { on_loss: "withdraw" }), add_member("bo"), add_member("cy"))
     terms = take_up(bo, "copies", shop.copies[0]).json_at("terms")
     _ = shop.seller.post("/copies/{shop.copies[1]}/sale", "")
     ids = [shop.copies[0], shop.copies[1], 99]
@@ -84,8 +84,7 @@ test "a seller can't change a reserved set, and its buyer gets what they agreed 
     }
 
     for (into, from) in [(shop.set, other), (other, shop.set)] {
-      body = json.object().put("other_set_id", from).put("price", 1).finish()
-      expect is_refused(ann.post("/sets/{into}/combine", body), "reserved")
+      expect is_refused(combine(ann, into, from), "reserved")
     }
 
     expect is_refused(ann.delete(path), "reserved")

@@ -99,45 +99,86 @@ pub fn correct(seller: TestClient, copy_id: Int, body: Str) -> ignorable Reply {
   reply
 }
 
-// The set is on sale for 5000.
+// What a shop stocks, and how it offers a set. A setting that's none is left out of the request.
+pub data Plan {
+  volumes: List<Int> = [1, 2, 3],
+  condition: Text = "good",
+  copy_price: Int = 1000,
+  spares: List<(Int, Text)> = [],  // Each is a volume and its condition.
+  price: Int = 5000,
+  on_loss: Text = "fill_or_relabel",
+  spare_floor: Text? = none,
+  broken_discount: Int? = none,
+  takes_arrivals: Bool? = none,
+}
+
+// The spare is below the floor.
+pub const fine_set = Plan {
+  condition: "fine",
+  spares: [(2, "good")],
+  price: 60_000,
+  spare_floor: "very_good",
+  broken_discount: 25,
+}
+
 pub fn offer_set(
   seller: TestClient,
   edition_id: Int,
   copy_ids: [Int],
-  on_loss: Str = "fill_or_relabel",
+  plan: Plan = Plan {},
 ) -> Reply {
-  body = json.object().put("edition_id", edition_id).put("copy_ids", copy_ids).put("price", 5000)
-  seller.post("/sets", body.put("on_loss", on_loss).finish())
+  var body = json.object()
+    .put("edition_id", edition_id)
+    .put("copy_ids", copy_ids)
+    .put("price", plan.price)
+    .put("on_loss", plan.on_loss)
+  if plan.spare_floor is some(floor) { body = body.put("spare_floor", floor) }
+  if plan.broken_discount is some(discount) { body = body.put("broken_discount", discount) }
+  if plan.takes_arrivals is some(is_on) { body = body.put("takes_arrivals", is_on) }
+  seller.post("/sets", body.finish())
+}
+
+pub fn combine(seller: TestClient, id: Int, other_id: Int, price: Int = 8000) -> Reply {
+  body = json.object().put("other_set_id", other_id).put("price", price).finish()
+  seller.post("/sets/{id}/combine", body)
 }
 
 pub fn ids_of(reply: Reply, list: Str = "items") -> List<Int> {
   List.filled_by(reply.int_at("{list}.size"), i => reply.int_at("{list}.{i}.id"))
 }
 
-// Ann's shop, with a complete set of three good volumes, each of which is also on sale by itself.
-pub data Shop { seller: TestClient, edition: Int, copies: List<Int>, set: Int }
-
-pub fn open_shop(on_loss: Str = "fill_or_relabel") -> Shop {
-  (seller, edition) = (add_member("ann"), add_edition(add_work("Emma"), 3))
-  copies = [1, 2, 3].map(volume => stock(seller, edition, volume))
-  set = offer_set(seller, edition, copies, on_loss).int_at("id")
-  Shop { seller, edition, copies, set }
+// One of Ann's sets, of an edition that has three volumes. Each copy is also on sale by itself.
+pub data Shop {
+  seller: TestClient,
+  edition: Int,
+  set: Int,
+  volumes: List<Int>,
+  copies: List<Int>,  // The set was offered with these, one for each of `volumes`.
+  spares: List<Int>,
 }
 
-// Ann's three fine volumes, as a set at 60000 with a floor of very_good and a discount of 25. The
-// last of `copies` is her spare of volume 2.
-pub fn open_fine_shop(spare: Str = "good", on_loss: Str = "fill_or_relabel") -> Shop {
+// Ann offers a set for each list of volumes, which takes the place of the plan's. She adds all the
+// copies first, so that none joins a set by itself.
+pub fn open_shops(plan: Plan, sets: [List<Int>]) -> List<Shop> {
   (seller, edition) = (add_member("ann"), add_edition(add_work("Emma"), 3))
-  copies = [1, 2, 3].map(volume => stock(seller, edition, volume, "fine"))
-  body = json.object()
-    .put("edition_id", edition)
-    .put("copy_ids", copies)
-    .put("price", 60_000)
-    .put("on_loss", on_loss)
-    .put("spare_floor", "very_good")
-    .put("broken_discount", 25)
-  set = seller.post("/sets", body.finish()).int_at("id")
-  Shop { seller: copy seller, edition, copies: copies + [stock(seller, edition, 2, spare)], set }
+  stocked = sets.map(volumes => {
+    volumes.map(volume => stock(seller, edition, volume, plan.condition, plan.copy_price))
+  })
+
+  spares = plan.spares.map(((volume, condition)) => {
+    stock(seller, edition, volume, condition, plan.copy_price)
+  })
+
+  List.filled_by(sets.size, at => {
+    set = offer_set(seller, edition, stocked[at], plan).int_at("id")
+    Shop { seller, edition, set, volumes: sets[at], copies: stocked[at], spares }
+  })
+}
+
+pub fn open_shop(plan: Plan = Plan {}) -> Shop { open_shops(plan, [plan.volumes])[0] }
+
+fn Shop.copy_of(self, volume: Int) -> Int {
+  @copies[@volumes.find(volume) else panic("the set was offered without that volume")]
 }
 
 pub fn Shop.change(self, body: Str) -> Reply { @seller.patch("/sets/{@set}", body) }
@@ -145,11 +186,11 @@ pub fn Shop.change(self, body: Str) -> Reply { @seller.patch("/sets/{@set}", bod
 pub fn Shop.market_price(self) -> Int { admin().get("/listings/sets/{@set}").int_at("terms.price") }
 
 pub fn Shop.sell(self, volume: Int) {
-  expect @seller.post("/copies/{@copies[volume - 1]}/sale", "").status() == 204
+  expect @seller.post("/copies/{@copy_of(volume)}/sale", "").status() == 204
 }
 
 pub fn Shop.correct(self, volume: Int, body: Str) -> ignorable Reply {
-  correct(@seller, @copies[volume - 1], body)
+  correct(@seller, @copy_of(volume), body)
 }
 
 // Returns the label and the condition of a set or an offer, as in "complete fine".

@@ -2,8 +2,8 @@ import json
 import keys { KeyChecks }
 import server/scenarios { Reply, TestClient }
 import ./scene {
-  add_edition, add_member, add_work, correct, ids_of, is_refused, offer_set, stock, take_up,
-  test_keys, with_server,
+  add_edition, add_member, add_work, combine, correct, ids_of, is_refused, offer_set, stock,
+  take_up, test_keys, with_server,
 }
 
 with scenarios
@@ -71,11 +71,6 @@ test "a seller changes a set's copies, price and listing in one step" {
   })
 }
 
-fn combine(seller: TestClient, id: Int, other_id: Int) -> Reply {
-  body = json.object().put("other_set_id", other_id).put("price", 8000).finish()
-  seller.post("/sets/{id}/combine", body)
-}
-
 test "combined sets keep the better copy of each volume, and the rest become loose" {
   with_server(() => {
     (ann, edition) = (add_member("ann"), add_edition(add_work("Clarissa"), 4))
@@ -84,7 +79,7 @@ test "combined sets keep the better copy of each volume, and the rest become loo
     id = offer_set(ann, edition, these).int_at("id")
     other_id = offer_set(ann, edition, those).int_at("id")
 
-    combined = combine(ann, id, other_id)
+    combined = combine(ann, id, other_id, price: 8000)
     expect ids_of(combined, "copies") == [these[0], those[0], these[2], those[2]]
     expect combined.text_at("label") == "complete" and combined.int_at("price") == 8000
     expect ann.get("/sets/{other_id}").status() == 404

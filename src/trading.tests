@@ -9,7 +9,7 @@ import server/scenarios { Reply, TestClient }
 import ./books { Condition, Facts }
 import ./draws { some_command, volume_count }
 import ./model { Model }
-import ./scene { add_edition, add_member, add_work, ids_of, test_keys, with_server }
+import ./scene { add_edition, add_member, add_work, combine, ids_of, test_keys, with_server }
 import ./shelf { Command, Item, Listing, OnLoss, Terms }
 
 with scenarios
@@ -82,10 +82,7 @@ fn Town.send(self, seller: TestClient, command: Command) -> Reply {
       seller.post("/sets", body.finish())
     }
     :edit_set(id, change) => seller.patch("/sets/{id}", json.encode(change))
-    :combine_sets(id, other_id, price) => seller.post(
-      "/sets/{id}/combine",
-      json.object().put("other_set_id", other_id).put("price", price).finish(),
-    )
+    :combine_sets(id, other_id, price) => combine(seller, id, other_id, price)
     :sell_set(id) => seller.post("/sets/{id}/sale", "")
     :break_up_set(id) => seller.delete("/sets/{id}")
     :reserve(listing, buyer, terms) =>
