@@ -5,7 +5,7 @@ import tasks
 import server/scenarios { Reply, TestClient }
 import ./scene {
   Plan, Shop, add_edition, add_member, admin, combine, correct, ids_of, offer_set, open_shop,
-  open_shops, post_copy, stock, summary, take_up, test_keys, with_server,
+  open_shops, post_copy, stock, summary, test_keys, with_server,
 }
 
 with scenarios
@@ -68,7 +68,7 @@ test "after combining, the set that remains keeps its own setting" {
 test "the setting may change while the set is reserved" {
   with_server(() => {
     shop = open_shop(waiting)
-    _ = take_up(add_member("bo"), "sets", shop.set)
+    _ = shop.reserve_set()
     changed = shop.change(`{"takes_arrivals":false}`)
     expect changed.text_at("status") == "reserved" and not takes_arrivals(changed)
   })
@@ -179,22 +179,21 @@ test "a copy that's freed, or is missing still, isn't an arrival" {
 test "an arrival passes over a reserved set, which is sold as it was agreed" {
   with_server(() => {
     [held, other] = open_shops(waiting, [[1, 2], [1]]) else panic("two were offered")
-    reserved = take_up(add_member("bo"), "sets", held.set)
+    deal = held.reserve_set()
     expect set_of(held.receive(3)) == other.set and set_of(held.receive(3)) is none
-    sold = held.seller.post("/reservations/{reserved.int_at("id")}/sale", "")
-    expect sold.json_at("terms") == reserved.json_at("terms")
+    expect deal.sell().json_at("terms") == deal.first_terms
   })
 }
 
 test "a reserved copy that's found stays where it was" {
   with_server(() => {
-    (shop, bo) = (open_shop(Plan { ..waiting, takes_arrivals: none }), add_member("bo"))
+    shop = open_shop(Plan { ..waiting, takes_arrivals: none })
     added = shop.receive(3)
     _ = shop.change(`{"takes_arrivals":true}`)
-    path = "/reservations/{take_up(bo, "copies", added.int_at("id")).int_at("id")}"
+    deal = shop.reserve_copy(added.int_at("id"))
     correct(shop.seller, added.int_at("id"), `{"is_missing":true}`)
     expect set_of(correct(shop.seller, added.int_at("id"), `{"is_missing":false}`)) is none
-    expect bo.post("{path}/cancel", "").status() == 200
+    expect deal.cancel().status() == 200
     expect shop.market_price() == 30_000
   })
 }
@@ -202,7 +201,7 @@ test "a reserved copy that's found stays where it was" {
 test "a set that's on hold takes an arrival, but not in place of a reported copy" {
   with_server(() => {
     shop = open_shop(waiting)
-    _ = take_up(add_member("bo"), "copies", shop.copies[1])
+    _ = shop.reserve_copy(shop.copies[1])
     shop.correct(2, `{"volume":3}`)
     expect set_of(shop.receive(2)) is none and set_of(shop.receive(3)) is none
 
@@ -214,7 +213,7 @@ test "a set that's on hold takes an arrival, but not in place of a reported copy
 test "a copy that's reported missing counts as a gap" {
   with_server(() => {
     [first, second] = open_shops(waiting, [[1, 2], [1, 2]]) else panic("two were offered")
-    _ = take_up(add_member("bo"), "copies", first.copies[1])
+    _ = first.reserve_copy(first.copies[1])
     first.correct(2, `{"is_missing":true}`)
     expect set_of(first.receive(3)) == second.set and set_of(first.receive(3)) == first.set
   })

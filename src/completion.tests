@@ -1,7 +1,7 @@
 import keys { KeyChecks }
 import server/scenarios
 import ./scene {
-  add_edition, add_member, add_work, correct, ids_of, offer_set, open_shop, stock, take_up,
+  Deal, add_edition, add_member, add_work, correct, ids_of, offer_set, open_shop, stock, take_up,
   test_keys, with_server,
 }
 
@@ -50,13 +50,13 @@ test "a gap lists no copy of another seller's that's reserved, missing or from a
     (edition, reprint) = (add_edition(emma, 2), add_edition(emma, 2, "Reprint"))
     path = "/sets/{offer_set(ann, edition, [stock(ann, edition, 1)]).int_at("id")}/completion"
     (free, held) = (stock(bo, edition, 2, "poor"), stock(bo, edition, 2))
-    reservation = take_up(cy, "copies", held).int_at("id")
+    deal = Deal(bo, cy, "copies", held)
     _ = take_up(cy, "sets", offer_set(bo, edition, [stock(bo, edition, 2)]).int_at("id"))
     correct(bo, stock(bo, edition, 2), `{"is_missing":true}`)
     _ = (stock(bo, reprint, 2), stock(bo, edition, 1))
     expect ids_of(ann.get(path), "gaps.0.from_other_sellers") == [free]
 
-    _ = cy.post("/reservations/{reservation}/cancel", "")
+    _ = deal.cancel()
     expect ids_of(ann.get(path), "gaps.0.from_other_sellers") == [held, free]
   })
 }

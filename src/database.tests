@@ -67,7 +67,7 @@ test "the database refuses to let stock differ from an open reservation's terms"
 
 test "the database lets an agreed price fall, but never rise" {
   with_server(() => {
-    _ = take_up(add_member("bo"), "sets", open_shop().set)
+    _ = open_shop().reserve_set()
     expect not are_rejected([
       "update book_set set agreed_price = 10",
       `update reservation set terms = terms || '{"price":10}'`,
@@ -82,8 +82,7 @@ test "the database lets an agreed price fall, but never rise" {
 
 test "the database refuses to change a reservation that has ended" {
   with_server(() => {
-    (shop, bo) = (open_shop(), add_member("bo"))
-    _ = bo.post("/reservations/{take_up(bo, "sets", shop.set).int_at("id")}/cancel", "")
+    _ = open_shop().reserve_set().cancel()
     expect is_rejected("update reservation set state = 'sold'")
   })
 }

@@ -3,8 +3,7 @@ import json
 import keys { KeyChecks }
 import server/scenarios
 import ./scene {
-  add_member, combine, fine_set, is_refused, offer_set, open_shop, stock, summary, take_up,
-  test_keys, with_server,
+  combine, fine_set, is_refused, offer_set, open_shop, stock, summary, test_keys, with_server,
 }
 import ./shelf { BookSet }
 
@@ -83,41 +82,40 @@ test "after combining, the set that remains keeps its own discount" {
 
 test "a reserved set that loses a volume is proposed for less, and keeps its discount" {
   with_server(() => {
-    (shop, bo) = (open_shop(fine_set), add_member("bo"))
-    path = "/reservations/{take_up(bo, "sets", shop.set).int_at("id")}"
+    shop = open_shop(fine_set)
+    deal = shop.reserve_set()
     shop.correct(2, `{"is_missing":true}`)
-    proposal = bo.get("{path}/proposal")
+    proposal = deal.proposal()
     expect proposal.int_at("offer.terms.price") == 30_000
-    expect bo.get(path).int_at("terms.price") == 60_000
+    expect deal.shown().int_at("terms.price") == 60_000
     expect shop.shown().int_at("asking_price") == 60_000
     expect is_refused(shop.change(`{"broken_discount":50}`), "reserved")
     expect is_refused(shop.change(`{"broken_discount":null}`), "reserved")
     expect shop.change(`{"broken_discount":25}`).status() == 200
 
-    expect bo.post("{path}/accept", proposal.json_at("offer.terms")).status() == 200
-    expect shop.seller.post("{path}/sale", "").int_at("terms.price") == 30_000
+    expect deal.accept(proposal.json_at("offer.terms")).status() == 200
+    expect deal.sell().int_at("terms.price") == 30_000
   })
 }
 
 test "a reserved set that turns out to be complete costs its buyer no more" {
   with_server(() => {
-    (shop, bo) = (open_shop(fine_set), add_member("bo"))
+    shop = open_shop(fine_set)
     shop.sell(3)
     _ = stock(shop.seller, shop.edition, 1, "fine")
-    reserved = take_up(bo, "sets", shop.set)
-    expect reserved.int_at("terms.price") == 30_000
+    deal = shop.reserve_set()
+    expect json.parse(deal.first_terms).at("price").int() == 30_000
 
-    path = "/reservations/{reserved.int_at("id")}"
     shop.correct(1, `{"volume":3}`)
-    proposal = bo.get("{path}/proposal")
+    proposal = deal.proposal()
     expect summary(proposal, "offer.") == "complete fine"
     expect proposal.int_at("offer.terms.price") == 30_000
     if each(false, true) {
-      accepted = bo.post("{path}/accept", proposal.json_at("offer.terms"))
+      accepted = deal.accept(proposal.json_at("offer.terms"))
       expect accepted.int_at("terms.price") == 30_000
     }
 
-    _ = bo.post("{path}/cancel", "")
+    _ = deal.cancel()
     expect shop.market_price() == 60_000
   })
 }

@@ -3,8 +3,7 @@ import json
 import keys { KeyChecks }
 import server/scenarios
 import ./scene {
-  Plan, add_member, combine, fine_set, ids_of, offer_set, open_shop, stock, summary, take_up,
-  test_keys, with_server,
+  Plan, combine, fine_set, ids_of, offer_set, open_shop, stock, summary, test_keys, with_server,
 }
 
 with scenarios
@@ -68,12 +67,12 @@ test "the floor doesn't bind combining, and the set that remains keeps its own" 
 
 test "a proposal follows the floor, which may change while the set is reserved" {
   with_server(() => {
-    (shop, bo) = (open_shop(fine_set), add_member("bo"))
-    path = "/reservations/{take_up(bo, "sets", shop.set).int_at("id")}/proposal"
+    shop = open_shop(fine_set)
+    deal = shop.reserve_set()
     shop.correct(2, `{"is_missing":true}`)
-    expect summary(bo.get(path), "offer.") == "incomplete fine"
+    expect summary(deal.proposal(), "offer.") == "incomplete fine"
     expect shop.change(`{"spare_floor":"good"}`).text_at("status") == "reserved"
-    expect summary(bo.get(path), "offer.") == "complete good"
+    expect summary(deal.proposal(), "offer.") == "complete good"
   })
 }
 

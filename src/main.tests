@@ -6,8 +6,8 @@ import server/request_search
 import server/scenarios { Reply, TestClient, anonymous, becomes_true }
 import server/test_db
 import ./scene {
-  add_edition, add_member, add_work, admin, combine, correct, is_refused, offer_set, open_shop,
-  stock, take_up, test_keys, with_distinct_ids, with_server, with_token,
+  Deal, add_edition, add_member, add_work, admin, combine, correct, is_refused, offer_set,
+  open_shop, stock, take_up, test_keys, with_distinct_ids, with_server, with_token,
 }
 
 with scenarios
@@ -95,11 +95,11 @@ test "when two sets lose the same volume at once, only one gets the spare" {
 
 test "a sale that races a report of a missing volume never leaves both done" {
   with_server(() => {
-    (shop, bo) = (open_shop(), add_member("bo"))
-    id = take_up(bo, "sets", shop.set).int_at("id")
+    shop = open_shop()
+    deal = shop.reserve_set()
     first = each(0..2)
     statuses = tasks.map_index(2, i => if i == first {
-      shop.seller.post("/reservations/{id}/sale", "").status()
+      deal.sell().status()
     } else {
       shop.seller.patch("/copies/{shop.copies[0]}", `{"is_missing":true}`).status()
     })
@@ -145,15 +145,15 @@ fn set_up_traders(name: Str) -> Customer {
   whole = offer_set(seller, edition, ids[..3]).int_at("id")
   _ = combine(seller, parts[0], parts[1])
   _ = (seller.post("/sets/{parts[2]}/sale", ""), seller.delete("/sets/{parts[3]}"))
-  _ = buyer.post("/reservations/{take_up(buyer, "copies", ids[7]).int_at("id")}/cancel", "")
-  _ = seller.post("/reservations/{take_up(buyer, "copies", ids[7]).int_at("id")}/sale", "")
+  _ = Deal(seller, buyer, "copies", ids[7]).cancel()
+  _ = Deal(seller, buyer, "copies", ids[7]).sell()
   _ = (seller.post("/copies/{ids[8]}/sale", ""), seller.delete("/copies/{ids[9]}"))
 
-  path = "/reservations/{take_up(buyer, "sets", whole).int_at("id")}"
+  deal = Deal(seller, buyer, "sets", whole)
   correct(seller, ids[0], `{"condition":"poor"}`)
-  _ = buyer.post("{path}/accept", buyer.get("{path}/proposal").json_at("offer.terms"))
+  _ = deal.accept(deal.proposed_terms())
   correct(seller, ids[1], `{"is_missing":true}`)
-  _ = seller.post("{path}/reduction", `{"price":4000}`)
+  _ = deal.reduce(4000)
   _ = seller.get("/sets/{parts[0]}/completion")
 
   // An example has to work again later, so this one has a set that nothing else touches.

@@ -5,7 +5,7 @@ import keys { KeyChecks }
 import server/scenarios { TestClient }
 import server/two_worlds { Worlds }
 import ./scene {
-  Plan, Shop, add_member, combine, offer_set, open_shop, stock, take_up, test_keys, with_server,
+  Deal, Plan, Shop, add_member, combine, offer_set, open_shop, stock, test_keys, with_server,
 }
 
 with scenarios
@@ -82,15 +82,15 @@ test "nobody else can tell whether a listing is reserved or has been sold" {
     (shop, bo) = (open_shop(Plan { on_loss: "withdraw" }), add_member("bo"))
     rival = add_rival(shop)
     id = if kind == "sets" { shop.set } else { shop.copies[1] }
-    reservation = take_up(bo, kind, id).int_at("id")
+    deal = Deal(shop.seller, bo, kind, id)
     _ = worlds.secretly_either(
       owner: shop.seller,
       outsiders: [rival.client],
-      () => shop.seller.post("/reservations/{reservation}/sale", ""),
+      () => deal.sell(),
       () => shop.seller.patch("/copies/{shop.copies[1]}", `{"is_missing":true}`),
     )
 
-    _ = rival.client.post("/reservations/{reservation}/cancel", "")
+    _ = rival.client.post("{deal.path}/cancel", "")
     rival.pry(edit worlds, shop, shop.copies[1])
   })
 }
@@ -102,7 +102,7 @@ test "a buyer learns of no spare but the one that's proposed" {
     rival = add_rival(shop)
     _ = stock(shop.seller, shop.edition, 2, "fine", price: none)
     runner_up = stock(shop.seller, shop.edition, 2, "fair", price: none)
-    path = "/reservations/{take_up(rival.client, "sets", shop.set).int_at("id")}"
+    deal = Deal(shop.seller, rival.client, "sets", shop.set)
     shop.correct(2, `{"is_missing":true}`)
     _ = worlds.secretly(
       owner: shop.seller,
@@ -110,7 +110,7 @@ test "a buyer learns of no spare but the one that's proposed" {
       () => shop.seller.delete("/copies/{runner_up}"),
     )
 
-    expect rival.client.get("{path}/proposal").text_at("offer.label") == "complete"
+    expect deal.proposal().text_at("offer.label") == "complete"
     rival.pry(edit worlds, shop, runner_up)
   })
 }
@@ -120,23 +120,19 @@ test "nobody but its buyer learns of a reduction" {
   two_worlds.run(with_server, worlds => {
     (shop, bo) = (open_shop(), add_member("bo"))
     rival = add_rival(shop)
-    path = "/reservations/{take_up(bo, "copies", shop.copies[1]).int_at("id")}"
+    deal = Deal(shop.seller, bo, "copies", shop.copies[1])
     shop.correct(2, `{"condition":"poor"}`)
-    _ = worlds.secretly(
-      owner: shop.seller,
-      outsiders: [rival.client],
-      () => shop.seller.post("{path}/reduction", `{"price":700}`),
-    )
+    _ = worlds.secretly(owner: shop.seller, outsiders: [rival.client], () => deal.reduce(700))
 
     // Cy looks while it waits, once it's accepted, and when the copy is back on sale.
     rival.pry(edit worlds, shop, shop.copies[1])
-    terms = bo.get("{path}/proposal").json_at("offer.terms")
+    terms = deal.proposed_terms()
     for (action, body) in [("accept", terms[..]), ("cancel", "")] {
-      for page in [path[..], "{path}/proposal", "/listings/copies", "/listings/sets"] {
+      for page in [deal.path[..], "{deal.path}/proposal", "/listings/copies", "/listings/sets"] {
         _ = rival.client.get(page)
       }
 
-      expect bo.post("{path}/{action}", body).status() == 200
+      expect bo.post("{deal.path}/{action}", body).status() == 200
     }
   })
 }

@@ -1,46 +1,32 @@
 // A seller offers less while a report waits.
-import json
 import keys { KeyChecks }
 import tasks
-import server/scenarios { Reply, TestClient }
+import server/scenarios { Reply }
 import ./scene {
-  Plan, Shop, add_member, correct, fine_set, is_refused, open_shop, summary, take_up, test_keys,
+  Deal, Plan, Shop, add_member, correct, fine_set, is_refused, open_shop, summary, test_keys,
   with_server,
 }
 
 with scenarios
 with Keys, KeyChecks = test_keys()
 
-data Deal { seller: TestClient, buyer: TestClient, path: Text }
-
-fn reserve(shop: Shop, kind: Str, id: Int) -> Deal {
-  bo = add_member("bo")
-  path = "/reservations/{take_up(bo, kind, id).int_at("id")}"
-  Deal { seller: shop.seller, buyer: bo, path }
-}
-
-fn Deal.reduce(self, price: Int) -> Reply {
-  @seller.post("{@path}/reduction", json.object().put("price", price).finish())
-}
-
-fn Deal.proposal(self) -> Reply { @buyer.get("{@path}/proposal") }
 fn Deal.proposed_price(self) -> Int { @proposal().int_at("offer.terms.price") }
 
 fn Deal.accept_at(self, price: Int) -> Reply {
   copies = @proposal().json_at("offer.terms.copies")
-  @buyer.post("{@path}/accept", "\{\"price\":{price},\"copies\":{copies}}")
+  @accept("\{\"price\":{price},\"copies\":{copies}}")
 }
 
 // Bo accepts the good spare in place of a missing volume, for 45000.
 fn settle_for_less(shop: Shop) -> Deal {
-  deal = reserve(shop, "sets", shop.set)
+  deal = shop.reserve_set()
   shop.correct(2, `{"is_missing":true}`)
   _ = shop.change(`{"spare_floor":"good"}`)
   expect summary(deal.proposal(), "offer.") == "complete good" and deal.proposed_price() == 60_000
 
   reduced = deal.reduce(45_000)
   expect reduced.status() == 200 and reduced.body == deal.proposal().body
-  expect deal.buyer.get(deal.path).int_at("terms.price") == 60_000
+  expect deal.shown().int_at("terms.price") == 60_000
   expect is_refused(deal.accept_at(60_000), "terms_changed")
   expect deal.accept_at(45_000).int_at("terms.price") == 45_000
   deal
@@ -51,7 +37,7 @@ test "a reduction never alters the set's own price" {
     shop = open_shop(fine_set)
     deal = settle_for_less(shop)
     expect shop.shown().int_at("price") == 60_000 and shop.shown().int_at("asking_price") == 60_000
-    _ = deal.buyer.post("{deal.path}/cancel", "")
+    _ = deal.cancel()
     expect shop.market_price() == 60_000
   })
 }
@@ -70,8 +56,8 @@ test "a proposal is at the lowest of the agreed price, the asking price and the 
     expect deal.reduce(25_000).int_at("offer.terms.price") == 25_000
 
     expect deal.accept_at(25_000).status() == 200
-    expect shop.seller.post("{deal.path}/sale", "").text_at("state") == "sold"
-    expect deal.buyer.get(deal.path).int_at("terms.price") == 25_000
+    expect deal.sell().text_at("state") == "sold"
+    expect deal.shown().int_at("terms.price") == 25_000
   })
 }
 
@@ -80,7 +66,7 @@ test "a single copy can be reduced too, by its seller and while a report waits" 
     (shop, cy) = (open_shop(Plan { ..fine_set, spares: [(2, "fine")] }), add_member("cy"))
     (ann, single) = (shop.seller, shop.spares[0])
     correct(ann, single, `{"price":4000}`)
-    deal = reserve(shop, "copies", single)
+    deal = shop.reserve_copy(single)
     expect is_refused(deal.reduce(2500), "nothing_to_accept")
 
     correct(ann, single, `{"condition":"good"}`)
@@ -96,7 +82,7 @@ test "a single copy can be reduced too, by its seller and while a report waits" 
     _ = deal.reduce(2000)
     expect deal.accept_at(2000).status() == 200
 
-    _ = deal.buyer.post("{deal.path}/cancel", "")
+    _ = deal.cancel()
     listing = cy.get("/listings/copies/{single}")
     expect listing.text_at("terms.copies.0.condition") == "fair"
     expect listing.int_at("terms.price") == 4000
@@ -107,7 +93,7 @@ test "a single copy can be reduced too, by its seller and while a report waits" 
 test "a set's reduction lapses when the last of its reports is taken back" {
   with_server(() => {
     shop = open_shop(fine_set)
-    deal = reserve(shop, "sets", shop.set)
+    deal = shop.reserve_set()
     for volume in [1, 2] { shop.correct(volume, `{"condition":"good"}`) }
     _ = deal.reduce(0)
     shop.correct(1, `{"condition":"fine"}`)
@@ -122,7 +108,7 @@ test "a set's reduction lapses when the last of its reports is taken back" {
 test "a reduction creates no offer, but applies to one that appears" {
   with_server(() => {
     shop = open_shop(Plan { ..fine_set, on_loss: "fill_or_withdraw" })
-    deal = reserve(shop, "sets", shop.set)
+    deal = shop.reserve_set()
     shop.correct(2, `{"is_missing":true}`)
     expect deal.reduce(45_000).json_at("offer") == "null"
     _ = shop.change(`{"spare_floor":null}`)
@@ -133,17 +119,17 @@ test "a reduction creates no offer, but applies to one that appears" {
 test "a buyer who accepts as the seller replaces a reduction pays just what they sent" {
   with_server(() => {
     shop = open_shop(fine_set)
-    deal = reserve(shop, "sets", shop.set)
+    deal = shop.reserve_set()
     shop.correct(1, `{"condition":"good"}`)
     seen = deal.reduce(40_000).json_at("offer.terms")
     first = each(0..2)
     statuses = tasks.map_index(2, i => if i == first {
-      deal.buyer.post("{deal.path}/accept", seen).status()
+      deal.accept(seen).status()
     } else {
       deal.reduce(50_000).status()
     })
 
-    agreed = deal.buyer.get(deal.path).int_at("terms.price")
+    agreed = deal.shown().int_at("terms.price")
     expect (statuses[first], statuses[1 - first], agreed) is (200, 409, 40_000) | (409, 200, 60_000)
   })
 }
@@ -151,7 +137,7 @@ test "a buyer who accepts as the seller replaces a reduction pays just what they
 test "a reduction that races the taking back of its report never outlasts it" {
   with_server(() => {
     shop = open_shop(fine_set)
-    deal = reserve(shop, "sets", shop.set)
+    deal = shop.reserve_set()
     shop.correct(1, `{"condition":"good"}`)
     first = each(0..2)
     _ = tasks.map_index(2, i => if i == first {

@@ -1,8 +1,8 @@
 import keys { KeyChecks }
 import server/scenarios { day, kill, start, wait }
 import ./scene {
-  Plan, add_member, combine, ids_of, is_refused, offer_set, open_shop, stock, take_up, test_keys,
-  with_server,
+  Deal, Plan, add_member, combine, ids_of, is_refused, offer_set, open_shop, stock, take_up,
+  test_keys, with_server,
 }
 
 with scenarios
@@ -10,10 +10,10 @@ with Keys, KeyChecks = test_keys()
 
 test "reserving a set takes each of its copies off the market, until it's canceled" {
   with_server(() => {
-    (shop, bo, cy) = (open_shop(), add_member("bo"), add_member("cy"))
+    (shop, cy) = (open_shop(), add_member("cy"))
     single = "/listings/copies/{shop.copies[0]}"
     terms = cy.get(single).json_at("terms")
-    id = take_up(bo, "sets", shop.set).int_at("id")
+    deal = shop.reserve_set()
 
     expect ids_of(cy.get("/listings/copies")).is_empty()
       and ids_of(cy.get("/listings/sets")).is_empty()
@@ -21,19 +21,19 @@ test "reserving a set takes each of its copies off the market, until it's cancel
     expect is_refused(shop.seller.post("/copies/{shop.copies[0]}/sale", ""), "reserved")
     expect is_refused(shop.seller.delete("/copies/{shop.copies[0]}"), "reserved")
 
-    expect bo.post("/reservations/{id}/cancel", "").text_at("state") == "canceled"
+    expect deal.cancel().text_at("state") == "canceled"
     expect cy.post("{single}/reservation", terms).status() == 201
-    expect is_refused(bo.post("/reservations/{id}/cancel", ""), "already_ended")
+    expect is_refused(deal.cancel(), "already_ended")
   })
 }
 
 test "reserving a copy puts its set on hold, and the sale repairs the set" {
   with_server(() => {
-    (shop, bo, cy) = (open_shop(), add_member("bo"), add_member("cy"))
+    (shop, cy) = (open_shop(), add_member("cy"))
     spare = stock(shop.seller, shop.edition, 2, "fair")
     listing = "/listings/sets/{shop.set}"
     terms = cy.get(listing).json_at("terms")
-    id = take_up(bo, "copies", shop.copies[1]).int_at("id")
+    deal = shop.reserve_copy(shop.copies[1])
 
     expect shop.shown().text_at("status") == "on_hold" and cy.get(listing).status() == 404
     expect ids_of(cy.get("/listings/copies")) == [shop.copies[0], shop.copies[2], spare]
@@ -41,7 +41,7 @@ test "reserving a copy puts its set on hold, and the sale repairs the set" {
     expect is_refused(shop.seller.post("/sets/{shop.set}/sale", ""), "reserved")
     expect is_refused(shop.seller.patch("/copies/{shop.copies[1]}", `{"price":2000}`), "reserved")
 
-    expect shop.seller.post("/reservations/{id}/sale", "").text_at("state") == "sold"
+    expect deal.sell().text_at("state") == "sold"
     expect cy.get(listing).int_at("terms.copies.1.id") == spare
 
     // The set that cy looked at had a better second volume.
@@ -78,7 +78,7 @@ test "a seller can't change a reserved set, and its buyer gets what they agreed 
     (shop, bo) = (open_shop(), add_member("bo"))
     (ann, path) = (shop.seller, "/sets/{shop.set}")
     other = offer_set(ann, shop.edition, [stock(ann, shop.edition, 1, "fine")]).int_at("id")
-    reserved = take_up(bo, "sets", shop.set)
+    deal = Deal(ann, bo, "sets", shop.set)
     for change in [`{"price":1}`, `{"is_listed":false}`, `{"copy_ids":[1,2]}`] {
       expect is_refused(ann.patch(path, change), "reserved")
     }
@@ -91,9 +91,8 @@ test "a seller can't change a reserved set, and its buyer gets what they agreed 
       and is_refused(ann.post("{path}/sale", ""), "reserved")
     expect ann.patch(path, `{"on_loss":"withdraw"}`).text_at("status") == "reserved"
 
-    sold = ann.post("/reservations/{reserved.int_at("id")}/sale", "")
-    expect sold.json_at("terms") == reserved.json_at("terms")
-      and ids_of(sold, "terms.copies") == shop.copies
+    sold = deal.sell()
+    expect sold.json_at("terms") == deal.first_terms and ids_of(sold, "terms.copies") == shop.copies
     expect ann.get(path).status() == 404 and ann.get("/copies").int_at("items.size") == 1
     expect bo.get("/reservations?state=sold").json_at("items.0") == sold.body
     expect ids_of(bo.get("/reservations?state=open")).is_empty()
@@ -102,12 +101,12 @@ test "a seller can't change a reserved set, and its buyer gets what they agreed 
 
 test "only its two parties reach a reservation, and the seller can't cancel for seven days" {
   with_server(() => {
-    (shop, bo, cy) = (open_shop(), add_member("bo"), add_member("cy"))
+    (shop, cy) = (open_shop(), add_member("cy"))
     expect take_up(shop.seller, "sets", shop.set).status() == 403
-    path = "/reservations/{take_up(bo, "sets", shop.set).int_at("id")}"
+    Deal { buyer, path, .. } = shop.reserve_set()
     expect cy.get(path).status() == 404 and cy.post("{path}/cancel", "").status() == 404
     expect ids_of(cy.get("/reservations")).is_empty()
-    expect bo.post("{path}/sale", "").status() == 403
+    expect buyer.post("{path}/sale", "").status() == 403
 
     kill()  // Time passes quickest while the server is off.
     wait(day * 7 - 1m)

@@ -37,6 +37,23 @@ pub fn with_distinct_ids(scene: fn()) {
   )
 }
 
+// ## Replies
+
+pub fn is_refused(reply: Reply, code: Str) -> Bool {
+  reply.status() == 409 and reply.text_at("code") == code
+}
+
+pub fn ids_of(reply: Reply, list: Str = "items") -> List<Int> {
+  List.filled_by(reply.int_at("{list}.size"), i => reply.int_at("{list}.{i}.id"))
+}
+
+// Returns the label and the condition of a set or an offer, as in "complete fine".
+pub fn summary(reply: Reply, prefix: Str = "") -> Text {
+  "{reply.text_at("{prefix}label")} {reply.text_at("{prefix}condition")}"
+}
+
+// ## Accounts
+
 pub fn with_token(name: Str, token: Str) -> TestClient {
   as_user(name).with_header("authorization", "Bearer {token}")
 }
@@ -49,9 +66,7 @@ pub fn add_member(name: Str) -> TestClient {
   with_token(name, admin().post("/accounts/{id}/token", "").text_at("token"))
 }
 
-pub fn is_refused(reply: Reply, code: Str) -> Bool {
-  reply.status() == 409 and reply.text_at("code") == code
-}
+// ## The catalog and stock
 
 pub fn post_work(title: Str, author: Str = "Anon") -> Reply {
   admin().post("/works", json.object().put("title", title).put("author", author).finish())
@@ -143,9 +158,7 @@ pub fn combine(seller: TestClient, id: Int, other_id: Int, price: Int = 8000) ->
   seller.post("/sets/{id}/combine", body)
 }
 
-pub fn ids_of(reply: Reply, list: Str = "items") -> List<Int> {
-  List.filled_by(reply.int_at("{list}.size"), i => reply.int_at("{list}.{i}.id"))
-}
+// ## Shops
 
 // One of Ann's sets, of an edition that has three volumes. Each copy is also on sale by itself.
 pub data Shop {
@@ -193,15 +206,36 @@ pub fn Shop.correct(self, volume: Int, body: Str) -> ignorable Reply {
   correct(@seller, @copy_of(volume), body)
 }
 
-// Returns the label and the condition of a set or an offer, as in "complete fine".
-pub fn summary(reply: Reply, prefix: Str = "") -> Text {
-  "{reply.text_at("{prefix}label")} {reply.text_at("{prefix}condition")}"
-}
-
 pub fn Shop.shown(self) -> Reply { @seller.get("/sets/{@set}") }
+
+// ## Reservations
 
 // Looks at a listing of "copies" or "sets", and reserves it on the terms that it shows.
 pub fn take_up(buyer: TestClient, kind: Str, id: Int) -> Reply {
   listing = "/listings/{kind}/{id}"
   buyer.post("{listing}/reservation", buyer.get(listing).json_at("terms"))
+}
+
+// A reservation that has been made. Each of its methods acts as the party who's meant to.
+pub data Deal { seller: TestClient, buyer: TestClient, path: Text, first_terms: Text }
+
+pub fn Deal.new(seller: TestClient, buyer: TestClient, kind: Str, id: Int) -> Deal {
+  reserved = take_up(buyer, kind, id)
+  path = "/reservations/{reserved.int_at("id")}"
+  Deal { seller, buyer, path, first_terms: reserved.json_at("terms") }
+}
+
+// These two add a buyer, Bo.
+pub fn Shop.reserve_set(self) -> Deal { Deal(@seller, add_member("bo"), "sets", @set) }
+pub fn Shop.reserve_copy(self, id: Int) -> Deal { Deal(@seller, add_member("bo"), "copies", id) }
+
+pub fn Deal.shown(self) -> Reply { @buyer.get(@path) }
+pub fn Deal.proposal(self) -> Reply { @buyer.get("{@path}/proposal") }
+pub fn Deal.proposed_terms(self) -> Text { @proposal().json_at("offer.terms") }
+pub fn Deal.accept(self, terms: Str) -> Reply { @buyer.post("{@path}/accept", terms) }
+pub fn Deal.cancel(self) -> Reply { @buyer.post("{@path}/cancel", "") }
+pub fn Deal.sell(self) -> Reply { @seller.post("{@path}/sale", "") }
+
+pub fn Deal.reduce(self, price: Int) -> Reply {
+  @seller.post("{@path}/reduction", json.object().put("price", price).finish())
 }

@@ -2,8 +2,8 @@ import json
 import keys { KeyChecks }
 import server/scenarios { Reply, TestClient }
 import ./scene {
-  add_edition, add_member, add_work, combine, correct, ids_of, is_refused, offer_set, stock,
-  take_up, test_keys, with_server,
+  Deal, add_edition, add_member, add_work, combine, correct, ids_of, is_refused, offer_set, stock,
+  test_keys, with_server,
 }
 
 with scenarios
@@ -96,13 +96,13 @@ test "a set isn't combined while one of its copies is in question" {
     id = offer_set(ann, edition, [lost]).int_at("id")
     those = [stock(ann, edition, 1), stock(ann, edition, 2)]
     other_id = offer_set(ann, edition, those).int_at("id")
-    reservation = take_up(bo, "copies", lost).int_at("id")
+    deal = Deal(ann, bo, "copies", lost)
     correct(ann, lost, `{"is_missing":true}`)
 
     expect is_refused(combine(ann, id, other_id), "awaits_buyer")
     expect is_refused(combine(ann, other_id, id), "awaits_buyer")
 
-    _ = bo.post("/reservations/{reservation}/cancel", "")
+    _ = deal.cancel()
     expect ids_of(combine(ann, id, other_id), "copies") == those
   })
 }

@@ -18,9 +18,11 @@ with Keys, KeyChecks = test_keys()
 data Seller { id: Int, client: TestClient, model: Model = Model {}, steps: Int = 0 }
 
 // One reservation, which may have ended. The model numbers its buyers from 1.
-data Deal { id: Int, seller_id: Int, buyer: Int, listing: Listing, terms: Terms, state: Text }
+data ModelDeal { id: Int, seller_id: Int, buyer: Int, listing: Listing, terms: Terms, state: Text }
 
-data Town { sellers: List<Seller>, buyers: List<TestClient>, deals: List<Deal> = [] }
+fn ModelDeal.path(self) -> Text { "/reservations/{@id}" }
+
+data Town { sellers: List<Seller>, buyers: List<TestClient>, deals: List<ModelDeal> = [] }
 
 // All of the stock is of one work, in two editions.
 fn open_town() -> Town {
@@ -88,17 +90,15 @@ fn Town.send(self, seller: TestClient, command: Command) -> Reply {
     :reserve(listing, buyer, terms) =>
       @buyers[buyer - 1].post("{path_of(listing)}/reservation", json.encode(terms))
     :release(listing, buyer) =>
-      @buyers[buyer - 1].post("/reservations/{@deals[@open_deal(listing)].id}/cancel", "")
-    :accept(listing, buyer, terms) => @buyers[buyer - 1].post(
-      "/reservations/{@deals[@open_deal(listing)].id}/accept",
-      json.encode(terms),
-    )
+      @buyers[buyer - 1].post("{@deals[@open_deal(listing)].path()}/cancel", "")
+    :accept(listing, buyer, terms) =>
+      @buyers[buyer - 1].post("{@deals[@open_deal(listing)].path()}/accept", json.encode(terms))
     :sell_reserved(listing, buyer) | :reduce(listing, buyer, _) => {
       // A request can't name the wrong buyer, so that buyer tries to act as the seller instead.
       deal = @deals[@open_deal(listing)]
       caller = if deal.buyer == buyer { seller } else { @buyers[buyer - 1] }
-      :reduce(_, _, price) = command else return caller.post("/reservations/{deal.id}/sale", "")
-      caller.post("/reservations/{deal.id}/reduction", json.object().put("price", price).finish())
+      :reduce(_, _, price) = command else return caller.post("{deal.path()}/sale", "")
+      caller.post("{deal.path()}/reduction", json.object().put("price", price).finish())
     }
   }
 }
@@ -127,7 +127,7 @@ fn Town.obey(edit self, at: Int, drawn: Command) -> Bool {
   expect (command, reply.status()) is (_, 200 | 201 | 204)
   @sellers[at].model = next
   match command {
-    :reserve(listing, buyer, terms) => @deals.push(Deal {
+    :reserve(listing, buyer, terms) => @deals.push(ModelDeal {
       id: reply.int_at("id"),
       seller_id: @sellers[at].id,
       buyer,
@@ -328,8 +328,8 @@ fn Seller.expect_completions(self, other: Seller) {
 
 // ## Reservations
 
-fn Seller.expect_deal(self, buyer: TestClient, deal: Deal) {
-  path = "/reservations/{deal.id}"
+fn Seller.expect_deal(self, buyer: TestClient, deal: ModelDeal) {
+  path = deal.path()
   ids = deal.terms.copies.map(item => item.id).sorted()
   reported = ids.filter(id => deal.state == "open" and @model.tomes[id].pending is not none)
   shown = buyer.get(path)
