@@ -1,22 +1,66 @@
 // Who may add which accounts, and issue which tokens.
-import json
 import keys { KeyChecks }
-import server/scenarios { Reply, TestClient }
+import server/scenarios { Reply, TestClient, anonymous }
 import server/test_db
-import ./scene { admin, is_refused, test_keys, with_server, with_token }
+import ./scene {
+  add_member, admin, ask_for_token, is_refused, post_account, test_keys, with_server, with_token,
+}
 
 with scenarios
 with Keys, KeyChecks = test_keys()
 
-fn add_as(caller: TestClient, role: Role) -> Reply {
-  caller.post("/accounts", json.object().put("name", "Someone").put("role", role).finish())
-}
-
-fn ask_for_token(caller: TestClient, id: Int) -> Reply { caller.post("/accounts/{id}/token", "") }
+fn add_as(caller: TestClient, role: Role) -> Reply { post_account(caller, "Someone", role.name) }
 
 fn holder_of(issued: Reply) -> TestClient { with_token("holder", issued.text_at("token")) }
 
 fn is_signed_in(client: TestClient) -> Bool { client.get("/works").status() == 200 }
+
+// The first that's added is account 2.
+fn add_staff() -> TestClient {
+  holder_of(ask_for_token(admin(), add_as(admin(), :staff).int_at("id")))
+}
+
+test "only staff hand out tokens, and a new token ends the last one" {
+  with_server(() => {
+    ann = add_member("ann")
+    work = `{"title":"Middlemarch","author":"George Eliot"}`
+    expect anonymous().post("/works", work).status() == 401
+    expect ann.post("/works", work).status() == 201
+    expect add_as(ann, :staff).status() == 403
+    expect ask_for_token(ann, 2).status() == 403
+    expect ask_for_token(admin(), 2).status() == 201
+    expect ann.post("/works", work).status() == 401
+  })
+}
+
+test "the admin's token is a setting, so a request can't replace it" {
+  with_server(() => {
+    expect is_refused(ask_for_token(admin(), 1), "token_is_a_setting")
+  })
+}
+
+test "whoever asks for whose token, each account is left with just one that works" {
+  with_server(() => {
+    everyone = [admin(), add_staff(), add_member("ann")]
+    (caller, owner) = (each(0..3), each(0..3))
+
+    reply = ask_for_token(everyone[caller], owner + 1)
+    is_replaced = reply.status() == 201
+    if is_replaced { expect is_signed_in(holder_of(reply)) }
+
+    for at, client in everyone {
+      expect client.get("/works").status() == if is_replaced and at == owner { 401 } else { 200 }
+    }
+  })
+}
+
+test "a member can look up another's name, and nothing more" {
+  with_server(() => {
+    (ann, _) = (add_member("ann"), add_member("bo"))
+    expect ann.get("/accounts/3").body == `{"id":3,"name":"bo"}`
+    expect ann.get("/accounts/4").status() == 404
+  })
+}
 
 test "staff manage members, but only the admin manages staff" {
   with_server(() => {
@@ -52,7 +96,7 @@ fn staff_rows() -> List<List<Text?>> {
 
 test "whatever anyone tries, the powers of staff only come from the admin" (attempts: [Attempt]) {
   with_server(() => {
-    sam = holder_of(ask_for_token(admin(), add_as(admin(), :staff).int_at("id")))
+    sam = add_staff()
     var holders: List<Holder> = [admin(), sam].map(client => Holder { client, is_from_admin: true })
     var last_id = 2
     for attempt in attempts {

@@ -5,8 +5,8 @@ import server/scenarios
 import server/test_db
 import ./main
 import ./scene {
-  add_edition, add_member, admin, ids_of, is_refused, open_shop, post_edition, post_work, stock,
-  take_up, test_keys, with_server, with_token,
+  add_edition, add_member, admin, ask_for_token, ids_of, is_refused, open_shop, post_edition,
+  post_work, stock, take_up, test_keys, with_server, with_token,
 }
 
 with scenarios
@@ -121,7 +121,7 @@ test "what an earlier build reserved is sold at the price that was agreed" {
 
   // These are the steps before add_spare_floor.
   test_db.run(main.main, Migrations.steps[..19], inserts: inserts, () => {
-    ann = with_token("ann", admin().post("/accounts/2/token", "").text_at("token"))
+    ann = with_token("ann", ask_for_token(admin(), 2).text_at("token"))
     set = ann.get("/sets/1")
     expect set.text_at("label") == "incomplete" and set.json_at("spare_floor") == "null"
     expect set.json_at("broken_discount") == "null" and set.int_at("asking_price") == 60_000

@@ -3,61 +3,15 @@ import sql
 import tasks
 import server/access_test { Customer }
 import server/request_search
-import server/scenarios { Reply, TestClient, anonymous, becomes_true }
+import server/scenarios { Reply, TestClient, becomes_true }
 import server/test_db
 import ./scene {
-  Deal, add_edition, add_member, add_work, admin, combine, correct, is_refused, offer_set,
-  open_shop, stock, take_up, test_keys, with_distinct_ids, with_server, with_token,
+  Deal, add_edition, add_member, add_work, combine, correct, offer_set, open_shop, stock, take_up,
+  test_keys, with_distinct_ids, with_server,
 }
 
 with scenarios
 with Keys, KeyChecks = test_keys()
-
-test "only staff hand out tokens, and a new token ends the last one" {
-  with_server(() => {
-    ann = add_member("ann")
-    work = `{"title":"Middlemarch","author":"George Eliot"}`
-    expect anonymous().post("/works", work).status() == 401
-    expect ann.post("/works", work).status() == 201
-    expect ann.post("/accounts", `{"name":"Eve","role":"staff"}`).status() == 403
-    expect ann.post("/accounts/2/token", "").status() == 403
-    expect admin().post("/accounts/2/token", "").status() == 201
-    expect ann.post("/works", work).status() == 401
-  })
-}
-
-test "the admin's token is a setting, so a request can't replace it" {
-  with_server(() => {
-    expect is_refused(admin().post("/accounts/1/token", ""), "token_is_a_setting")
-  })
-}
-
-test "whoever asks for whose token, each account is left with just one that works" {
-  with_server(() => {
-    _ = admin().post("/accounts", `{"name":"sam","role":"staff"}`)
-    sam = with_token("sam", admin().post("/accounts/2/token", "").text_at("token"))
-    everyone = [admin(), sam, add_member("ann")]
-    (caller, owner) = (each(0..3), each(0..3))
-
-    reply = everyone[caller].post("/accounts/{owner + 1}/token", "")
-    is_replaced = reply.status() == 201
-    if is_replaced {
-      expect with_token("new", reply.text_at("token")).get("/works").status() == 200
-    }
-
-    for at, client in everyone {
-      expect client.get("/works").status() == if is_replaced and at == owner { 401 } else { 200 }
-    }
-  })
-}
-
-test "a member can look up another's name, and nothing more" {
-  with_server(() => {
-    (ann, _) = (add_member("ann"), add_member("bo"))
-    expect ann.get("/accounts/3").body == `{"id":3,"name":"bo"}`
-    expect ann.get("/accounts/4").status() == 404
-  })
-}
 
 fn reserve_on(buyer: TestClient, listing: Str, terms: Str) -> Reply {
   buyer.post("{listing}/reservation", terms)

@@ -60,10 +60,17 @@ pub fn with_token(name: Str, token: Str) -> TestClient {
 
 pub fn admin() -> TestClient { with_token("admin", admin_token) }
 
+pub fn ask_for_token(caller: TestClient, id: Int) -> Reply {
+  caller.post("/accounts/{id}/token", "")
+}
+
+pub fn post_account(caller: TestClient, name: Str, role: Str) -> Reply {
+  caller.post("/accounts", json.object().put("name", name).put("role", role).finish())
+}
+
 pub fn add_member(name: Str) -> TestClient {
-  body = json.object().put("name", name).put("role", "member").finish()
-  id = admin().post("/accounts", body).int_at("id")
-  with_token(name, admin().post("/accounts/{id}/token", "").text_at("token"))
+  id = post_account(admin(), name, "member").int_at("id")
+  with_token(name, ask_for_token(admin(), id).text_at("token"))
 }
 
 // ## The catalog and stock
