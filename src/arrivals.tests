@@ -5,7 +5,7 @@ import tasks
 import server/scenarios { Reply, TestClient }
 import ./scene {
   Plan, Shop, add_edition, add_member, admin, combine, correct, ids_of, offer_set, open_shop,
-  open_shops, post_copy, stock, summary, test_keys, with_server,
+  open_shops, plain_fine_set, post_copy, stock, summary, test_keys, with_server,
 }
 
 with scenarios
@@ -13,9 +13,8 @@ with Keys, KeyChecks = test_keys()
 
 // The set lacks volume 3.
 const waiting = Plan {
+  ..plain_fine_set,
   volumes: [1, 2],
-  condition: "fine",
-  price: 60_000,
   on_loss: "relabel",
   spare_floor: "good",
   broken_discount: 25,
@@ -216,6 +215,19 @@ test "a copy that's reported missing counts as a gap" {
     _ = first.reserve_copy(first.copies[1])
     first.correct(2, `{"is_missing":true}`)
     expect set_of(first.receive(3)) == second.set and set_of(first.receive(3)) == first.set
+  })
+}
+
+test "a set whose only copy is reserved and reported missing still takes another volume" {
+  with_server(() => {
+    shop = open_shop(Plan { ..plain_fine_set, volumes: [1], takes_arrivals: true })
+    deal = shop.reserve_copy(shop.copies[0])
+    shop.correct(1, `{"is_missing":true}`)
+    expect set_of(shop.receive(2)) == shop.set
+
+    _ = deal.cancel()
+    expect shop.shown().text_at("status") == "available"
+    expect shop.shown().json_at("missing_volumes") == "[1,3]"
   })
 }
 

@@ -62,6 +62,28 @@ test "a search finds each word, whatever its case, accents and apostrophes" {
   })
 }
 
+test "ß is ss and ø is an accented o, but æ isn't ae" {
+  with_server(() => {
+    _ = post_work("Die Straße", "Anon")
+    _ = post_work("Enten-Eller", "Søren Kierkegaard")
+    _ = post_work("Fables", "Æsop")
+    expect ids_found_by("STRASSE") == [1] and ids_found_by("soren\tenten") == [2]
+    expect ids_found_by("æsop") == [3] and ids_found_by("aesop").is_empty()
+    expect is_refused(post_work("DIE STRASSE", "Anon"), "already_cataloged")
+    expect post_work("Enten-Eller", "Soren Kierkegaard").status() == 201
+  })
+}
+
+test "a search's pages have just its matches, in the order that they were added" {
+  with_server(() => {
+    ids = ["Poems I", "Essays", "Poems II", "Poems III"].map(title => post_work(title).int_at("id"))
+    first = admin().get("/works?search=poems&limit=2")
+    expect ids_of(first) == [ids[0], ids[2]]
+    rest = admin().get("/works?search=poems&limit=2&after={first.text_at("next").percent_encode()}")
+    expect ids_of(rest) == [ids[3]] and not rest.body.contains("next")
+  })
+}
+
 test "an edition belongs to a work, and has 1 to 500 volumes" {
   with_server(() => {
     ann = add_member("ann")

@@ -90,3 +90,19 @@ test "a floor is null until it's given, outlasts other edits, and is cleared by 
       == 400
   })
 }
+
+test "clearing the floor repairs nothing, then or when the rest of the set is sold" {
+  with_server(() => {
+    shop = open_shop(Plan { ..fine_set, spare_floor: "fine" })
+    shop.sell(2)
+    cleared = shop.change(`{"spare_floor":null}`)
+    expect cleared.text_at("label") == "incomplete" and cleared.int_at("asking_price") == 30_000
+    expect shop.seller.get("/sets/{shop.set}/completion").json_at("spares_complete_it") == "true"
+
+    for volume in [1, 3] { shop.sell(volume) }
+    emptied = shop.shown()
+    expect emptied.text_at("status") == "withdrawn" and emptied.json_at("condition") == "null"
+    expect emptied.int_at("price") == 60_000 and emptied.int_at("asking_price") == 0
+    expect shop.seller.get("/copies/{shop.spares[0]}").json_at("set_id") == "null"
+  })
+}

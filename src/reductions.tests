@@ -1,10 +1,10 @@
 // A seller offers less while a report waits.
 import keys { KeyChecks }
 import tasks
-import server/scenarios { Reply }
+import server/scenarios { Reply, wait }
 import ./scene {
-  Deal, Plan, Shop, add_member, correct, fine_set, is_refused, open_shop, summary, test_keys,
-  with_server,
+  Deal, Plan, Shop, add_member, correct, fine_set, is_refused, open_shop, plain_fine_set, summary,
+  test_keys, with_server,
 }
 
 with scenarios
@@ -148,5 +148,22 @@ test "a reduction that races the taking back of its report never outlasts it" {
 
     shop.correct(1, `{"condition":"good"}`)
     expect deal.proposed_price() == 60_000
+  })
+}
+
+test "accepting leaves firm_until alone, and a reservation that has ended refuses its buyer too" {
+  with_server(() => {
+    shop = open_shop(plain_fine_set)
+    deal = shop.reserve_set()
+    firm_until = deal.shown().text_at("firm_until")
+    wait(1m)
+    shop.correct(1, `{"condition":"good"}`)
+    expect deal.accept(deal.proposed_terms()).text_at("firm_until") == firm_until
+
+    refusal = deal.buyer.post("{deal.path}/reduction", `{"price":1}`)
+    expect refusal.status() == 403 and refusal.text_at("code") == "not_the_seller"
+    expect deal.sell().text_at("state") == "sold"
+    expect is_refused(deal.buyer.post("{deal.path}/reduction", `{"price":1}`), "already_ended")
+    expect is_refused(deal.buyer.post("{deal.path}/sale", ""), "already_ended")
   })
 }

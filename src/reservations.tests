@@ -1,8 +1,9 @@
+import json
 import keys { KeyChecks }
 import server/scenarios { day, kill, start, wait }
 import ./scene {
-  Deal, Plan, add_member, combine, ids_of, is_refused, offer_set, open_shop, stock, take_up,
-  test_keys, with_server,
+  Deal, Plan, add_member, combine, ids_of, is_refused, offer_set, open_shop, plain_fine_set, stock,
+  summary, take_up, test_keys, with_server,
 }
 
 with scenarios
@@ -114,5 +115,19 @@ test "only its two parties reach a reservation, and the seller can't cancel for 
     expect shop.seller.post("{path}/cancel", "").text_at("code") == "still_firm"
     wait(1m)
     expect shop.seller.post("{path}/cancel", "").text_at("state") == "canceled"
+  })
+}
+
+test "swapping a reserved copy out puts its set back on sale, and the copy is sold as agreed" {
+  with_server(() => {
+    shop = open_shop(Plan { ..plain_fine_set, spares: [(2, "good")] })
+    deal = shop.reserve_copy(shop.copies[1])
+    expect shop.shown().text_at("status") == "on_hold"
+
+    ids = [shop.copies[0], shop.spares[0], shop.copies[2]]
+    swapped = shop.change(json.object().put("copy_ids", ids).finish())
+    expect swapped.text_at("status") == "available" and summary(swapped) == "complete good"
+    expect deal.sell().json_at("terms") == deal.first_terms
+    expect shop.shown().body == swapped.body
   })
 }

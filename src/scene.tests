@@ -134,11 +134,12 @@ pub data Plan {
   takes_arrivals: Bool? = none,
 }
 
+pub const plain_fine_set = Plan { condition: "fine", copy_price: 9000, price: 60_000 }
+
 // The spare is below the floor.
 pub const fine_set = Plan {
-  condition: "fine",
+  ..plain_fine_set,
   spares: [(2, "good")],
-  price: 60_000,
   spare_floor: "very_good",
   broken_discount: 25,
 }

@@ -2,8 +2,8 @@ import json
 import keys { KeyChecks }
 import server/scenarios { Reply, TestClient }
 import ./scene {
-  Deal, add_edition, add_member, add_work, combine, correct, ids_of, is_refused, offer_set, stock,
-  test_keys, with_server,
+  Deal, add_edition, add_member, add_work, combine, correct, ids_of, is_refused, offer_set,
+  open_shops, plain_fine_set, stock, test_keys, with_server,
 }
 
 with scenarios
@@ -104,6 +104,21 @@ test "a set isn't combined while one of its copies is in question" {
 
     _ = deal.cancel()
     expect ids_of(combine(ann, id, other_id), "copies") == those
+  })
+}
+
+test "combining moves no reserved copy, and leaves a withdrawn set withdrawn" {
+  with_server(() => {
+    [a, b] = open_shops(plain_fine_set, [[1, 2], [3]]) else panic("two were offered")
+    _ = a.change(`{"is_listed":false}`)
+    deal = b.reserve_copy(b.copies[0])
+    expect is_refused(combine(a.seller, a.set, b.set, price: 70_000), "reserved")
+    expect b.shown().text_at("status") == "on_hold" and a.shown().int_at("price") == 60_000
+
+    _ = deal.cancel()
+    combined = combine(a.seller, a.set, b.set, price: 70_000)
+    expect combined.text_at("label") == "complete" and combined.text_at("status") == "withdrawn"
+    expect combined.int_at("price") == 70_000
   })
 }
 
