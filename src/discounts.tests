@@ -5,7 +5,7 @@ import server/scenarios
 import ./scene {
   combine, fine_set, is_refused, offer_set, open_shop, stock, summary, test_keys, with_server,
 }
-import ./shelf { BookSet }
+import ./shelf { BookSet, Settings }
 
 with scenarios
 with Keys, KeyChecks = test_keys()
@@ -41,15 +41,16 @@ test "the asking price is rounded down once, and a discount of 0 isn't the same 
 }
 
 test "the largest set at the highest price doesn't overflow" {
-  set = BookSet {
-    edition_id: 1,
-    volume_count: 500,
+  settings = Settings {
     price: 1_000_000_000_000,
     on_loss: :relabel,
     is_listed: true,
+    spare_floor: none,
     broken_discount: 1,
+    takes_arrivals: false,
   }
 
+  set = BookSet { edition_id: 1, volume_count: 500, settings }
   expect set.asking_price(499) == 988_020_000_000
 }
 

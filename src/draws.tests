@@ -2,7 +2,7 @@
 import random { Rng }
 import ./books { Condition, Discount, Facts, Price, Volume }
 import ./model { Model }
-import ./shelf { Command, Listing, OnLoss, SetEdit, Terms }
+import ./shelf { Command, Listing, OnLoss, Settings, Terms }
 
 // There are two editions, of three volumes and of two, so that commands often overlap.
 pub fn volume_count(edition_id: Int) -> Volume {
@@ -64,8 +64,7 @@ fn seller_command(edit rng: Rng, model: Model, new_id: Int) -> Command {
     12..=14 => {
       edition_id = some_facts(edit rng).edition_id
       copy_ids = some_books(edit rng, model, edition_id)
-      details = SetEdit {
-        copy_ids,
+      settings = Settings {
         price: 50,
         on_loss,
         is_listed: true,
@@ -74,7 +73,7 @@ fn seller_command(edit rng: Rng, model: Model, new_id: Int) -> Command {
         takes_arrivals,
       }
 
-      :add_set(new_id, edition_id, volume_count(edition_id), details)
+      :add_set(new_id, edition_id, volume_count(edition_id), copy_ids, settings)
     }
     15 | 16 => {
       lot = model.lots.get(set_id) else return :break_up_set(set_id)
@@ -84,8 +83,7 @@ fn seller_command(edit rng: Rng, model: Model, new_id: Int) -> Command {
         some_books(edit rng, model, lot.edition_id)
       }
 
-      :edit_set(set_id, SetEdit {
-        copy_ids,
+      :edit_set(set_id, copy_ids, Settings {
         price: one_of<Price>(edit rng, [50, 50, 60]),
         on_loss,
         is_listed: rng.below(6) > 0,

@@ -1,7 +1,7 @@
 // A slow, plain model of a shelf, written from SPEC.md and NOTES.md. It shares the shelf's types
 // for commands, but calls none of its functions.
 import ./books { Condition, Discount, Facts, Price }
-import ./shelf { Command, Item, Listing, OnLoss, SetEdit, Terms }
+import ./shelf { Command, Item, Listing, OnLoss, Settings, Terms }
 
 pub data Tome { facts: Facts, price: Price?, pending: Facts? = none }
 
@@ -244,17 +244,9 @@ pub fn Model.apply(edit self, command: Command) fails Refused {
       need(@tomes.has(id) and not @is_held(id))
       @learn([(id, none)])
     }
-    :add_set(id, edition_id, volume_count, details) => {
-      SetEdit {
-        copy_ids,
-        price,
-        on_loss,
-        is_listed,
-        spare_floor,
-        broken_discount,
-        takes_arrivals,
-      } = details
-
+    :add_set(id, edition_id, volume_count, copy_ids, settings) => {
+      Settings { price, on_loss, is_listed, spare_floor, broken_discount, takes_arrivals } =
+        settings
       need(not (is_listed and copy_ids.is_empty()))
       @lots[id] = Lot {
         edition_id,
@@ -270,12 +262,12 @@ pub fn Model.apply(edit self, command: Command) fails Refused {
 
       @fill(id, copy_ids)
     }
-    :edit_set(id, change) => {
-      need(@lots.has(id) and not (change.is_listed and change.copy_ids.is_empty()))
+    :edit_set(id, copy_ids, change) => {
+      need(@lots.has(id) and not (change.is_listed and copy_ids.is_empty()))
       was = copy @lots[id]
       @lots[id] = Lot { ..copy was, price: change.price, is_listed: change.is_listed }
       @lots[id].broken_discount = change.broken_discount
-      @fill(id, change.copy_ids)
+      @fill(id, copy_ids)
       need(not @has_hold(:set(id)) or @lots[id] == was)
       @lots[id].on_loss = change.on_loss
       @lots[id].spare_floor = change.spare_floor

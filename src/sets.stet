@@ -7,7 +7,8 @@ import server/verbs { Verbs }
 import ./access { SetRow }
 import ./books { Condition, Discount, Price, Volume }
 import ./catalog { Paging }
-import ./shelf { BookSet, Command, CopyIds, Item, Label, OnLoss, SetEdit, Shelf, Status }
+import ./set_requests { NewSet, SetEdit }
+import ./shelf { Command, Item, Label, OnLoss, Shelf, Status }
 import ./store
 
 pub fn add_routes(edit router: http.Router<Text>) {
@@ -47,12 +48,12 @@ fn view(stock: Shelf, work_id: Int, id: Int) -> SetView {
     work_id,
     edition_id: set.edition_id,
     volume_count: set.volume_count,
-    price: set.price,
+    price: set.settings.price,
     asking_price: set.asking_price(described.items.size),
-    on_loss: set.on_loss,
-    spare_floor: set.spare_floor,
-    broken_discount: set.broken_discount,
-    takes_arrivals: set.takes_arrivals,
+    on_loss: set.settings.on_loss,
+    spare_floor: set.settings.spare_floor,
+    broken_discount: set.settings.broken_discount,
+    takes_arrivals: set.settings.takes_arrivals,
     status: stock.set_status(id),
     label: described.label,
     condition: described.condition,
@@ -70,32 +71,10 @@ fn with_own_books(edit tx: Tx, seller: SignedIn<Text>, rows: [SetRow]) -> Map<In
   store.with_their_books(edit tx, rows, access.book_rows_of(seller.owner()))
 }
 
-data NewSet is Json {
-  edition_id: Int,
-  copy_ids: CopyIds,
-  price: Price,
-  on_loss: OnLoss,
-  spare_floor: Condition?,
-  broken_discount: Discount?,
-  takes_arrivals: Bool = false,
-}
-
 fn add_set(seller: SignedIn<Text>, edit tx: Tx, new: NewSet) -> Created<SetView> {
-  NewSet { edition_id, copy_ids, price, on_loss, spare_floor, broken_discount, takes_arrivals } =
-    new
-  edition = catalog.edition_named(edit tx, edition_id)
-  details = SetEdit {
-    copy_ids,
-    price,
-    on_loss,
-    is_listed: true,
-    spare_floor,
-    broken_discount,
-    takes_arrivals,
-  }
-
+  edition = catalog.edition_named(edit tx, new.edition_id)
   id = store.new_set_id(edit tx)
-  command = Command.add_set(id, edition_id, edition.volume_count, details)
+  command = Command.add_set(id, new.edition_id, edition.volume_count, new.copy_ids, new.settings())
   saved = store.change(edit tx, seller.owner(), edition.work_id, command)
   Created(view(saved, edition.work_id, id))
 }
@@ -122,19 +101,10 @@ fn show_set(seller: SignedIn<Text>, edit tx: Tx, id: Int) -> SetView {
 
 fn edit_set(seller: SignedIn<Text>, edit tx: Tx, id: Int, patch: http.Patch<SetEdit>) -> SetView {
   row = own_set(edit tx, seller, id)
-  BookSet { price, on_loss, is_listed, spare_floor, broken_discount, takes_arrivals, .. } = row.set
   copy_ids = with_own_books(edit tx, seller, [row])[id].books.keys()
-  change = patch.applied_to(SetEdit {
-    copy_ids,
-    price,
-    on_loss,
-    is_listed,
-    spare_floor,
-    broken_discount,
-    takes_arrivals,
-  })
-
-  view(store.change(edit tx, seller.owner(), row.work_id, :edit_set(id, change)), row.work_id, id)
+  edited = patch.applied_to(SetEdit.of(copy_ids, row.set.settings))
+  command = Command.edit_set(id, edited.copy_ids, edited.settings())
+  view(store.change(edit tx, seller.owner(), row.work_id, command), row.work_id, id)
 }
 
 // The price is required, or the whole would go on sale at the price of a part.

@@ -3,7 +3,7 @@ import keys { KeyChecks }
 import server/scenarios { Reply, TestClient }
 import ./scene {
   Deal, add_edition, add_member, add_work, combine, correct, ids_of, is_refused, offer_set,
-  open_shops, plain_fine_set, stock, test_keys, with_server,
+  open_shop, open_shops, plain_fine_set, stock, test_keys, with_server,
 }
 
 with scenarios
@@ -68,6 +68,13 @@ test "a seller changes a set's copies, price and listing in one step" {
 
     expect ann.patch(path, `{"is_listed":false}`).text_at("status") == "withdrawn"
     expect ann.patch(path, `{"is_listed":true}`).body == edited.body
+  })
+}
+
+test "an edit with several mistakes is refused for a known field's first" {
+  with_server(() => {
+    refusal = open_shop().change(`{"colour":"red","takes_arrivals":1,"price":"low"}`)
+    expect refusal.status() == 400 and refusal.text_at("field") == "price"
   })
 }
 

@@ -33,17 +33,23 @@ pub data Book is Row {
 
 pub fn Book.latest_facts(self) -> Facts { @report?.value else @facts }
 
+// All that a seller chooses about a set, apart from its books. None has a default, so that code
+// which builds these can't forget one.
+pub data Settings is Row {
+  price: Price,
+  on_loss: OnLoss,
+  is_listed: Bool,
+  spare_floor: Condition?,     // The worst spare or arrival that may join it.
+  broken_discount: Discount?,  // With one, `price` is the price when it's complete.
+  takes_arrivals: Bool,
+}
+
 // A set's label, condition and asking price aren't stored. They're worked out from its books, so
 // they can't be out of date.
 pub data BookSet is Row {
   edition_id: Int,
   volume_count: Volume,  // The edition's, which never changes.
-  price: Price,
-  on_loss: OnLoss,
-  is_listed: Bool,
-  spare_floor: Condition? = none,     // The worst spare or arrival that may join it.
-  broken_discount: Discount? = none,  // With one, `price` is the price when it's complete.
-  takes_arrivals: Bool = false,
+  settings: Settings,
   hold: Hold = Hold {},
 }
 
@@ -55,8 +61,8 @@ pub type Command =
   | edit_book(id: Int, facts: Facts, price: Price?)
   | sell_book(id: Int)
   | remove_book(id: Int)
-  | add_set(id: Int, edition_id: Int, volume_count: Volume, details: SetEdit)
-  | edit_set(id: Int, change: SetEdit)
+  | add_set(id: Int, edition_id: Int, volume_count: Volume, book_ids: CopyIds, settings: Settings)
+  | edit_set(id: Int, book_ids: CopyIds, settings: Settings)
   | combine_sets(id: Int, other_id: Int, price: Price)
   | sell_set(id: Int)
   | break_up_set(id: Int)
@@ -227,9 +233,9 @@ pub fn Shelf.apply(edit self, command: Command) {
     :edit_book(id, facts, price) => @edit_book(id, facts, price)
     :sell_book(id) => @sell_book(id)
     :remove_book(id) => @remove_book(id)
-    :add_set(id, edition_id, volume_count, details) =>
-      @add_set(id, edition_id, volume_count, details)
-    :edit_set(id, change) => @edit_set(id, change)
+    :add_set(id, edition_id, volume_count, book_ids, settings) =>
+      @add_set(id, edition_id, volume_count, book_ids, settings)
+    :edit_set(id, book_ids, settings) => @edit_set(id, book_ids, settings)
     :combine_sets(id, other_id, price) => @combine_sets(id, other_id, price)
     :sell_set(id) => @sell_set(id)
     :break_up_set(id) => @break_up_set(id)

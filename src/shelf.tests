@@ -21,10 +21,11 @@ fn expect_same(stock: Shelf, model: Model) {
   }
 
   for id, lot in model.lots {
-    (set, described) = (stock.sets[id], stock.describe(id))
-    expect (set.price, set.on_loss, set.is_listed) == (lot.price, lot.on_loss, lot.is_listed)
-    expect (set.spare_floor, set.broken_discount) == (lot.spare_floor, lot.broken_discount)
-    expect set.takes_arrivals == lot.takes_arrivals
+    (chosen, described) = (stock.sets[id].settings, stock.describe(id))
+    expect (chosen.price, chosen.on_loss, chosen.is_listed)
+      == (lot.price, lot.on_loss, lot.is_listed)
+    expect (chosen.spare_floor, chosen.broken_discount) == (lot.spare_floor, lot.broken_discount)
+    expect chosen.takes_arrivals == lot.takes_arrivals
     expect stock.set_terms(id).price == model.asks(lot)
     expect described.items == model.items(lot.members)
     expect ("{described.label}", described.condition) == model.summary(lot)
@@ -66,7 +67,15 @@ test "a full shelf takes no more copies" {
 
 test "a full shelf takes no more sets" {
   var stock = Shelf {}
-  details = SetEdit { copy_ids: [], price: 1, on_loss: :relabel, is_listed: false }
-  for id in 0..max_sets { stock.apply(:add_set(id, 1, 3, copy details)) }
-  expect stock.apply(:add_set(max_sets, 1, 3, details)) fails :shelf_full
+  settings = Settings {
+    price: 1,
+    on_loss: :relabel,
+    is_listed: false,
+    spare_floor: none,
+    broken_discount: none,
+    takes_arrivals: false,
+  }
+
+  for id in 0..max_sets { stock.apply(:add_set(id, 1, 3, [], settings)) }
+  expect stock.apply(:add_set(max_sets, 1, 3, [], settings)) fails :shelf_full
 }

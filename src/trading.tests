@@ -10,7 +10,7 @@ import ./books { Condition, Facts }
 import ./draws { some_command, volume_count }
 import ./model { Model }
 import ./scene { add_edition, add_member, add_work, combine, ids_of, test_keys, with_server }
-import ./shelf { Command, Item, Listing, OnLoss, Terms }
+import ./shelf { Command, Item, Listing, OnLoss, Settings, Terms }
 
 with scenarios
 with Keys, KeyChecks = test_keys()
@@ -54,6 +54,17 @@ fn Town.open_deal(self, listing: Listing) -> Int {
     else panic("only an open reservation is drawn")
 }
 
+// The members that offering a set and editing it have in common.
+fn set_body(copy_ids: [Int], settings: Settings) -> json.Writer {
+  json.object()
+    .put("copy_ids", copy_ids)
+    .put("price", settings.price)
+    .put("on_loss", settings.on_loss)
+    .put("spare_floor", settings.spare_floor)
+    .put("broken_discount", settings.broken_discount)
+    .put("takes_arrivals", settings.takes_arrivals)
+}
+
 fn Town.send(self, seller: TestClient, command: Command) -> Reply {
   match command {
     :add_book(_, facts, price) => {
@@ -72,18 +83,12 @@ fn Town.send(self, seller: TestClient, command: Command) -> Reply {
     )
     :sell_book(id) => seller.post("/copies/{id}/sale", "")
     :remove_book(id) => seller.delete("/copies/{id}")
-    :add_set(_, edition_id, _, details) => {
-      body = json.object()
-        .put("edition_id", edition_id)
-        .put("copy_ids", details.copy_ids)
-        .put("price", details.price)
-        .put("on_loss", details.on_loss)
-        .put("spare_floor", details.spare_floor)
-        .put("broken_discount", details.broken_discount)
-        .put("takes_arrivals", details.takes_arrivals)
-      seller.post("/sets", body.finish())
+    :add_set(_, edition_id, _, copy_ids, settings) =>
+      seller.post("/sets", set_body(copy_ids, settings).put("edition_id", edition_id).finish())
+    :edit_set(id, copy_ids, settings) => {
+      body = set_body(copy_ids, settings).put("is_listed", settings.is_listed)
+      seller.patch("/sets/{id}", body.finish())
     }
-    :edit_set(id, change) => seller.patch("/sets/{id}", json.encode(change))
     :combine_sets(id, other_id, price) => combine(seller, id, other_id, price)
     :sell_set(id) => seller.post("/sets/{id}/sale", "")
     :break_up_set(id) => seller.delete("/sets/{id}")
@@ -108,8 +113,8 @@ fn with_id_from(reply: Reply, take command: Command) -> Command {
   if reply.status() != 201 { return command }
   match command {
     :add_book(_, facts, price) => :add_book(reply.int_at("id"), facts, price)
-    :add_set(_, edition_id, count, details) =>
-      :add_set(reply.int_at("id"), edition_id, count, details)
+    :add_set(_, edition_id, count, copy_ids, settings) =>
+      :add_set(reply.int_at("id"), edition_id, count, copy_ids, settings)
     else => command
   }
 }

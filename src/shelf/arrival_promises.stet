@@ -19,7 +19,8 @@ spec fn Shelf.gap_count(self, set_id: Int, set: BookSet) -> Int {
 }
 
 spec fn BookSet.welcomes(self, facts: Facts) -> Bool {
-  @takes_arrivals and if @spare_floor is some(floor) { facts.condition.rank >= floor.rank }
+  @settings.takes_arrivals
+    and if @settings.spare_floor is some(floor) { facts.condition.rank >= floor.rank }
 }
 
 spec fn Shelf.has_books(self, set_id: Int) -> Bool {

@@ -69,7 +69,10 @@ pub fn Shelf.terms_after(self, earlier: Hold, listing: Listing) -> Terms? {
 fn Shelf.reserve(edit self, listing: Listing, buyer_id: Int, agreed: Terms, earlier: Hold) {
   proved require @is_sound()
   claim if succeeds { @is_sound() and keeps_reserved(old self, self, except: none) }
-  claim if succeeds and listing is :set(id) { @sets.get(id) is some(set) and set.is_listed }
+  claim if succeeds and listing is :set(id) {
+    @sets.get(id) is some(set) and set.settings.is_listed
+  }
+
   claim if succeeds { reserves_nothing(old self, self, except: listing) }
   claim if succeeds { keeps_descriptions(old self, self) }
   claim if succeeds {
@@ -166,7 +169,10 @@ fn Shelf.accept(edit self, listing: Listing, buyer_id: Int, agreed: Terms) {
     @is_sound() and keeps_reserved(old self, self, except: listing)
   }
 
-  claim if succeeds and listing is :set(id) { @sets.get(id) is some(set) and set.is_listed }
+  claim if succeeds and listing is :set(id) {
+    @sets.get(id) is some(set) and set.settings.is_listed
+  }
+
   claim if succeeds { reserves_nothing(old self, self, except: listing) }
   claim if succeeds { keeps_descriptions(old self, self) }
   claim if succeeds { keeps_reductions(old self, self, except: listing) }

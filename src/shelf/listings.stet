@@ -47,11 +47,12 @@ pub fn BookSet.asking_price(self, copy_count: Size) -> Price {
   claim result == @asks(copy_count)
 
   // A gap never makes a set dearer.
-  claim result <= @price
+  claim result <= @settings.price
 
-  discount = @broken_discount else return @price
-  if copy_count >= @volume_count { return @price }
-  @price * copy_count * (100 - discount) / (@volume_count * 100)
+  Settings { price, broken_discount, .. } = @settings
+  discount = broken_discount else return price
+  if copy_count >= @volume_count { return price }
+  price * copy_count * (100 - discount) / (@volume_count * 100)
 }
 
 pub fn Shelf.set_terms(self, id: Int) -> Terms {
@@ -177,6 +178,6 @@ pub fn Shelf.set_status(self, id: Int) -> Status {
   require @sets.has(id)
 
   if @sets[id].hold.buyer_id is not none { return :reserved }
-  if not @sets[id].is_listed { return :withdrawn }
+  if not @sets[id].settings.is_listed { return :withdrawn }
   if @has_reserved_part(id) { :on_hold } else { :available }
 }

@@ -18,12 +18,12 @@ spec fn is_same_deal(was: Hold, now: Hold) -> Bool {
 spec fn keeps_set(before: Shelf, after: Shelf, id: Int) -> Bool {
   before.sets.get(id) is some(was)
     and after.sets.get(id) is some(now)
-    and now == BookSet {
-      ..was,
-      on_loss: now.on_loss,
-      spare_floor: now.spare_floor,
-      takes_arrivals: now.takes_arrivals,
-      hold: now.hold,
+    and now == BookSet { ..was, settings: now.settings, hold: now.hold }
+    and now.settings == Settings {
+      ..was.settings,
+      on_loss: now.settings.on_loss,
+      spare_floor: now.settings.spare_floor,
+      takes_arrivals: now.settings.takes_arrivals,
     }
     and is_same_deal(was.hold, now.hold)
     and has_books_of(before, after, id)
@@ -134,7 +134,7 @@ spec fn Book.is_loose_as(self, set: BookSet, volume: Int) -> Bool {
 
 spec fn Book.is_spare_for(self, set: BookSet, volume: Int) -> Bool {
   @is_loose_as(set, volume)
-    and if set.spare_floor is some(floor) { @facts.condition.rank >= floor.rank }
+    and if set.settings.spare_floor is some(floor) { @facts.condition.rank >= floor.rank }
 }
 
 // Each book has the price and the latest facts that its seller last gave it.
@@ -168,7 +168,7 @@ spec fn Shelf.is_on_sale(self, listing: Listing) -> Bool {
   is_offered = match listing {
     :book(id) =>
       @books.get(id) is some(book) and book.price is not none and not book.facts.is_missing
-    :set(id) => @sets.get(id) is some(set) and set.is_listed and set.hold.buyer_id is none
+    :set(id) => @sets.get(id) is some(set) and set.settings.is_listed and set.hold.buyer_id is none
   }
 
   is_offered and every id, book in @books {
@@ -181,7 +181,7 @@ spec fn Shelf.is_on_sale(self, listing: Listing) -> Bool {
 
 // The market's SQL looks for reserved sets among the listed ones.
 spec fn Shelf.lists_reserved_sets(self) -> Bool {
-  every _, set in @sets { set.hold.buyer_id is none or set.is_listed }
+  every _, set in @sets { set.hold.buyer_id is none or set.settings.is_listed }
 }
 
 // Nothing has a buyer that it didn't have before, apart from one listing if that's given.
@@ -209,10 +209,10 @@ spec fn Command.reserves(self) -> Listing? {
 // What the set asks when it has this many books.
 spec fn BookSet.asks(self, copies: Int) -> Int {
   opaque
-  if @broken_discount is some(discount) and copies < @volume_count {
-    (@price * copies * (100 - discount)).floor_div(@volume_count * 100)
+  if @settings.broken_discount is some(discount) and copies < @volume_count {
+    (@settings.price * copies * (100 - discount)).floor_div(@volume_count * 100)
   } else {
-    @price
+    @settings.price
   }
 }
 
@@ -305,7 +305,8 @@ spec fn keeps_best_of_both(before: Shelf, after: Shelf, set_id: Int, other_id: I
 }
 
 spec fn only_reprices(before: Shelf, after: Shelf, set_id: Int, price: Price) -> Bool {
-  before.sets.get(set_id) is some(was) and after.sets.get(set_id) == BookSet { ..was, price }
+  before.sets.get(set_id) is some(was)
+    and after.sets.get(set_id) == BookSet { ..was, settings: Settings { ..was.settings, price } }
 }
 
 // ## Sales
@@ -355,7 +356,7 @@ spec fn accounts_for_stock(before: Shelf, after: Shelf, command: Command) -> Boo
       == if before.sets.has(id) {
         not command.ends(id)
       } else {
-        command is :add_set(new_id, _, _, _) and new_id == id
+        command is :add_set(new_id, _, _, _, _) and new_id == id
       }
   }
 }

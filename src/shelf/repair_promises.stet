@@ -10,11 +10,14 @@ spec fn Shelf.is_member(self, id: Int, set_id: Int) -> Bool {
   @books.get(id) is some(book) and book.set_id == set_id
 }
 
-spec fn BookSet.wants_spares(self) -> Bool { @on_loss is :fill_or_relabel | :fill_or_withdraw }
+spec fn BookSet.wants_spares(self) -> Bool {
+  @settings.on_loss is :fill_or_relabel | :fill_or_withdraw
+}
 
 // Whether the set has to be withdrawn if it's left with a new gap.
 spec fn Shelf.bears_no_gap(self, set_id: Int, set: BookSet) -> Bool {
-  set.on_loss is :fill_or_withdraw | :withdraw or every _, book in @books { book.set_id != set_id }
+  set.settings.on_loss is :fill_or_withdraw | :withdraw
+    or every _, book in @books { book.set_id != set_id }
 }
 
 spec fn Shelf.has_no_spare(self, set: BookSet, volume: Int) -> Bool {
@@ -83,8 +86,9 @@ spec fn is_listed_as_chosen(before: Shelf, after: Shelf, set_id: Int, set: BookS
     was.set_id == set_id and not after.has_volume(set_id, was.facts.volume)
   }
 
-  is_listed = set.is_listed and not (has_new_gap and after.bears_no_gap(set_id, set))
-  after.sets.get(set_id) is some(now) and now == BookSet { ..set, is_listed, hold: now.hold }
+  is_listed = set.settings.is_listed and not (has_new_gap and after.bears_no_gap(set_id, set))
+  settings = Settings { ..set.settings, is_listed }
+  after.sets.get(set_id) is some(now) and now == BookSet { ..set, settings, hold: now.hold }
 }
 
 // For a set that has lost nothing, this says that it hasn't changed.
@@ -113,7 +117,7 @@ spec fn Command.may_lose_a_book(self) -> Bool {
 
 // Whether the seller is editing this set, merging another into it, or ending it.
 spec fn Command.rearranges(self, set_id: Int) -> Bool {
-  @ends(set_id) or (self is :edit_set(id, _) | :combine_sets(id, _, _) and id == set_id)
+  @ends(set_id) or (self is :edit_set(id, _, _) | :combine_sets(id, _, _) and id == set_id)
 }
 
 // The set has the same books, price and choice, and is no more or less withdrawn.
@@ -133,7 +137,7 @@ spec fn leaves_other_sets(before: Shelf, after: Shelf, command: Command) -> Bool
 // Each book that has joined a set reaches that set's floor, unless the seller was arranging it.
 spec fn heeds_floors(before: Shelf, after: Shelf, command: Command) -> Bool {
   every set_id, set in before.sets {
-    if set.spare_floor is some(floor) and not command.rearranges(set_id) {
+    if set.settings.spare_floor is some(floor) and not command.rearranges(set_id) {
       every id, now in after.books {
         if now.set_id == set_id {
           before.is_member(id, set_id) or now.facts.condition.rank >= floor.rank

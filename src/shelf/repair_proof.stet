@@ -63,10 +63,8 @@ spec fn is_filled(before: Shelf, after: Shelf, gap: Vacancy) -> Bool {
 spec fn withdraws_as_due(before: Shelf, after: Shelf, vacancies: [Vacancy]) -> Bool {
   every id, set in before.sets {
     has_gap = any gap in vacancies { gap.set_id == id and not after.has_volume(id, gap.volume) }
-    after.sets.get(id) == BookSet {
-      ..set,
-      is_listed: set.is_listed and not (has_gap and after.bears_no_gap(id, set)),
-    }
+    is_listed = set.settings.is_listed and not (has_gap and after.bears_no_gap(id, set))
+    after.sets.get(id) == BookSet { ..set, settings: Settings { ..set.settings, is_listed } }
   }
 }
 

@@ -106,7 +106,7 @@ pub fn Shelf.spares(self, edition_id: Int, volume: Int) -> List<Item> {
 
 // Whether a repair or an arrival may put this spare in the set.
 pub fn BookSet.would_take(self, spare: Item) -> Bool {
-  floor = @spare_floor else return true
+  floor = @settings.spare_floor else return true
   spare.condition.rank >= floor.rank
 }
 
@@ -119,7 +119,7 @@ fn Shelf.fill(edit self, vacancy: Vacancy) {
   spec has_spare = any _, book in old @books { book.is_spare_for(was, vacancy.volume) }
 
   // The gap is filled just when the seller chose that.
-  claim if is_gap and has_spare and was.on_loss is :fill_or_relabel | :fill_or_withdraw {
+  claim if is_gap and has_spare and was.settings.on_loss is :fill_or_relabel | :fill_or_withdraw {
     @has_exactly_one(vacancy.set_id, vacancy.volume)
   } else {
     @books == old @books
@@ -143,7 +143,7 @@ fn Shelf.fill(edit self, vacancy: Vacancy) {
 
   Vacancy { set_id, volume, .. } = vacancy
   set = @sets[set_id]
-  if not set.on_loss.fills or @holder(set_id, volume) is not none { return }
+  if not set.settings.on_loss.fills or @holder(set_id, volume) is not none { return }
   if @spares(set.edition_id, volume).first() is some(best) and set.would_take(best) {
     @books[best.id].set_id = set_id
   }
@@ -157,12 +157,16 @@ fn Shelf.withdraw_if_due(edit self, vacancy: Vacancy) {
 
   spec was = old @sets[vacancy.set_id]
   spec is_due = (old self).holder(vacancy.set_id, vacancy.volume) is none
-    and (was.on_loss is :fill_or_withdraw | :withdraw or (old self).is_empty_set(vacancy.set_id))
-  claim @sets.get(vacancy.set_id) == BookSet { ..was, is_listed: was.is_listed and not is_due }
+    and (was.settings.on_loss is :fill_or_withdraw | :withdraw
+      or (old self).is_empty_set(vacancy.set_id))
+  spec settings = Settings { ..was.settings, is_listed: was.settings.is_listed and not is_due }
+  claim @sets.get(vacancy.set_id) == BookSet { ..was, settings }
 
   Vacancy { set_id, volume, .. } = vacancy
   if @holder(set_id, volume) is not none { return }
-  if @sets[set_id].on_loss.withdraws or @is_empty_set(set_id) { @sets[set_id].is_listed = false }
+  if @sets[set_id].settings.on_loss.withdraws or @is_empty_set(set_id) {
+    @sets[set_id].settings.is_listed = false
+  }
 }
 
 // A book that turned out to be another volume goes back, if its set lacks that one. That comes

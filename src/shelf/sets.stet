@@ -44,75 +44,67 @@ fn Shelf.arrange(edit self, set_id: Int, book_ids: [Int]) {
   }
 }
 
-fn Shelf.add_set(edit self, id: Int, edition_id: Int, volume_count: Volume, details: SetEdit) {
+fn Shelf.add_set(
+  edit self,
+  id: Int,
+  edition_id: Int,
+  volume_count: Volume,
+  book_ids: CopyIds,
+  settings: Settings,
+) {
   proved require @is_sound()
   claim if succeeds { @is_sound() and keeps_reserved(old self, self, except: none) }
   claim if succeeds { reserves_nothing(old self, self, except: none) }
   claim if succeeds { keeps_reductions(old self, self, except: none) }
   claim if succeeds { keeps_descriptions(old self, self) }
   claim if succeeds {
-    leaves_other_sets(old self, self, :add_set(id, edition_id, volume_count, details))
+    leaves_other_sets(old self, self, :add_set(id, edition_id, volume_count, book_ids, settings))
   }
 
   claim if succeeds {
-    accounts_for_stock(old self, self, :add_set(id, edition_id, volume_count, details))
+    accounts_for_stock(old self, self, :add_set(id, edition_id, volume_count, book_ids, settings))
   }
 
   if @sets.has(id) { panic("a new set's id is already in use") }
   if @sets.size >= max_sets { fail Refusal.shelf_full }
-  SetEdit { price, on_loss, is_listed, .. } = details
-  @sets[id] = BookSet { edition_id, volume_count, price, on_loss, is_listed }
-  @edit_set(id, details)
+  @sets[id] = BookSet { edition_id, volume_count, settings }
+  @edit_set(id, book_ids, settings)
 }
 
 pub type CopyIds = List<Int> where it.size <= max_volumes
 
-// All that a seller may change about a set.
-pub data SetEdit {
-  copy_ids: CopyIds,
-  price: Price,
-  on_loss: OnLoss,
-  is_listed: Bool,
-  spare_floor: Condition? = none,
-  broken_discount: Discount? = none,
-  takes_arrivals: Bool = false,
+// A reservation freezes these settings. The others are only about which books may join the set
+// later, so they may still change.
+fn Settings.frozen_part(self) -> (Price, Discount?, Bool) { (@price, @broken_discount, @is_listed) }
+
+// Whether an edit would change what a buyer of the set has agreed to.
+fn Shelf.alters_offer(self, id: Int, book_ids: [Int], settings: Settings) -> Bool {
+  require @sets.has(id)
+
+  settings.frozen_part() != @sets[id].settings.frozen_part()
+    or Set.of(book_ids) != Set.of(@items_in(id).map(item => item.id))
 }
 
-pub SetEdit is Json { writes_null = true }
-
-fn Shelf.edit_set(edit self, id: Int, change: SetEdit) {
+fn Shelf.edit_set(edit self, id: Int, book_ids: CopyIds, settings: Settings) {
   proved require @is_sound()
   claim if succeeds { @is_sound() and keeps_reserved(old self, self, except: none) }
   claim if succeeds { reserves_nothing(old self, self, except: none) }
   claim if succeeds { keeps_reductions(old self, self, except: none) }
   claim if succeeds { keeps_descriptions(old self, self) }
-  claim if succeeds { leaves_other_sets(old self, self, :edit_set(id, change)) }
+  claim if succeeds {
+    leaves_other_sets(old self, self, :edit_set(id, book_ids, settings))
+  }
+
   claim if succeeds { has_same_stock(old self, self) }
 
-  SetEdit { copy_ids, price, on_loss, is_listed, spare_floor, broken_discount, takes_arrivals } =
-    change
-  set = @set(id)
-  if set.hold.buyer_id is not none {
-    // These are only about which copies may join the set later, so they may still change.
-    @sets[id] = BookSet { ..set, on_loss, spare_floor, takes_arrivals }
-    has_same_books = Set.of(copy_ids) == Set.of(@items_in(id).map(item => item.id))
-    has_same_price = price == set.price and broken_discount == set.broken_discount
-    if has_same_books and has_same_price and is_listed == set.is_listed { return }
-    fail Refusal.reserved
+  if @set(id).hold.buyer_id is not none {
+    if @alters_offer(id, book_ids, settings) { fail Refusal.reserved }
+  } else {
+    if settings.is_listed and book_ids.is_empty() { fail Refusal.empty_set }
+    @arrange(id, book_ids)
   }
 
-  if is_listed and copy_ids.is_empty() { fail Refusal.empty_set }
-  @sets[id] = BookSet {
-    ..set,
-    price,
-    on_loss,
-    is_listed,
-    spare_floor,
-    broken_discount,
-    takes_arrivals,
-  }
-
-  @arrange(id, copy_ids)
+  @sets[id].settings = settings
 }
 
 // Moves the other set's books into this one, and ends the other. If both have a volume, this set
@@ -156,7 +148,7 @@ fn Shelf.combine_sets(edit self, id: Int, other_id: Int, price: Price) {
       and (now.set_id == was.set_id or now.set_id == id or now.set_id is none)
   }
 
-  @sets[id].price = price
+  @sets[id].settings.price = price
 }
 
 // Each of these loose books joins the set, unless the set has one that's at least as good.
