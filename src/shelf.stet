@@ -117,7 +117,7 @@ fn Shelf.has_sound_sets(self) -> Bool {
 }
 
 fn Shelf.has_no_overdue_report(self) -> Bool {
-  every _, book in @books { book.report is none or @is_reserved(book) }
+  every id, book in @books { book.report is none or @is_reserved(id, book) }
 }
 
 pub fn Shelf.is_sound(self) -> Bool { @has_sound_sets() and @has_no_overdue_report() }
@@ -269,17 +269,16 @@ fn Shelf.holder(self, set_id: Int, volume: Int) -> Int? {
 
 fn Shelf.is_empty_set(self, set_id: Int) -> Bool { @books.all((_, book) => book.set_id != set_id) }
 
-// Returns the listing through which a buyer has reserved the book.
+// Returns the listing through which a buyer has reserved the book, which is its own or its set's.
 fn Shelf.reserved_as(self, id: Int, book: Book) -> Listing? {
+  claim (result is not none) == @is_held(book)
+
   if book.hold.buyer_id is not none { return :book(id) }
   whole = Listing.set(try book.set_id)
   if @buyer_of(whole) is none { none } else { whole }
 }
 
-// Whether a buyer has reserved the book, by itself or in its set.
-pub fn Shelf.is_reserved(self, book: Book) -> Bool {
-  book.hold.buyer_id is not none or (book.set_id is some(id) and @buyer_of(:set(id)) is not none)
-}
+fn Shelf.is_reserved(self, id: Int, book: Book) -> Bool { @reserved_as(id, book) is not none }
 
 fn Shelf.has_reserved_part(self, set_id: Int) -> Bool {
   @books.any((_, book) => book.set_id == set_id and book.hold.buyer_id is not none)

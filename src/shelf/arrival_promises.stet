@@ -54,7 +54,7 @@ spec fn Shelf.is_home_for(self, facts: Facts, home: Int?) -> Bool {
 // A reserved book stays where it was. Any other goes to its home, by its new description.
 spec fn houses_arrival(before: Shelf, after: Shelf, id: Int) -> Bool {
   now = after.books.get(id) else return false
-  if before.books.get(id) is some(was) and before.is_reserved(was) {
+  if before.books.get(id) is some(was) and before.is_held(was) {
     now.set_id == was.set_id
   } else {
     before.is_home_for(now.facts, now.set_id)

@@ -44,7 +44,7 @@ pub fn Shelf.available_terms(self, listing: Listing) -> Terms? {
   match listing {
     :book(id) => {
       book = try @books.get(id)
-      if book.facts.is_missing or @is_reserved(book) { none } else { book.terms(id) }
+      if book.facts.is_missing or @is_reserved(id, book) { none } else { book.terms(id) }
     }
     :set(id) => if @sets.has(id) and @set_status(id) is :available { @set_terms(id) } else { none }
   }
@@ -235,7 +235,7 @@ fn Shelf.sell_reserved(edit self, listing: Listing, buyer_id: Int) {
   if not @reported_in(listing).is_empty() { fail Refusal.awaits_buyer }
   @release(listing, buyer_id)
   prove only_frees(old self, self, listing)
-  prove if listing is :book(id) { @books.get(id) is some(book) and not @is_reserved(book) }
+  prove if listing is :book(id) { @books.get(id) is some(book) and not @is_held(book) }
   match listing {
     :book(id) => {
       spec freed = self

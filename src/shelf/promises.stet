@@ -10,6 +10,12 @@ spec fn has_books_of(one: Shelf, other: Shelf, set_id: Int) -> Bool {
   }
 }
 
+// A buyer has reserved the book, by itself or in its set.
+spec fn Shelf.is_held(self, book: Book) -> Bool {
+  book.hold.buyer_id is not none
+    or (book.set_id is some(id) and @sets.get(id) is some(set) and set.hold.buyer_id is not none)
+}
+
 spec fn is_same_deal(was: Hold, now: Hold) -> Bool {
   now.buyer_id == was.buyer_id and now.agreed_price == was.agreed_price
 }

@@ -271,3 +271,24 @@ proof fn freeing_keeps_repairs(before: Shelf, freed: Shelf, after: Shelf, sold_i
   prove every id, set in before.sets { uses_its_spares(before, after, id, set) }
   prove every id, set in before.sets { is_listed_as_chosen(before, after, id, set) }
 }
+
+// Books' prices make no difference to a repair.
+proof fn repricing_keeps_repairs(before: Shelf, repriced: Shelf, after: Shelf) {
+  require identical(repriced.sets, before.sets), has_same_stock(before, repriced)
+  require every id, was in before.books {
+    repriced.books.get(id) is some(now) and now == Book { ..was, price: now.price }
+  }
+
+  require repairs_every_set(repriced, after)
+  claim repairs_every_set(before, after)
+
+  prove every id, now in repriced.books {
+    before.books.get(id) is some(was) and now == Book { ..was, price: now.price }
+  }
+
+  prove every id, set in before.sets { is_repaired(repriced, after, id, set) }
+  prove every id, set in before.sets { keeps_its_own(before, after, id, set) }
+  prove every id, set in before.sets { takes_only_best_spares(before, after, id, set) }
+  prove every id, set in before.sets { uses_its_spares(before, after, id, set) }
+  prove every id, set in before.sets { is_listed_as_chosen(before, after, id, set) }
+}
