@@ -1,5 +1,4 @@
 // Tells a seller which loose copies would complete one of their sets.
-import error
 import json { Json }
 import server/db { Tx }
 import server/http { SignedIn }
@@ -7,6 +6,7 @@ import server/verbs { Verbs }
 import ./access { BookRow, SetRow }
 import ./books { Condition }
 import ./market { CopyListing }
+import ./sets
 import ./shelf { Item }
 import ./store
 
@@ -22,7 +22,7 @@ data Gap { volume: Int, spares: List<Item>, from_other_sellers: List<CopyListing
 data Completion is Json { spares_complete_it: Bool, gaps: List<Gap> }
 
 fn show_completion(seller: SignedIn<Text>, edit tx: Tx, id: Int) -> Completion {
-  row = error.found(tx.find<SetRow>(access.sets_of(seller.owner()), id))
+  row = sets.own_set(edit tx, seller, id)
   stock = store.load(edit tx, seller.owner(), row.work_id)
   volumes = stock.describe(id).missing_volumes
   offers = offers_elsewhere(edit tx, row, volumes)
@@ -34,7 +34,7 @@ fn show_completion(seller: SignedIn<Text>, edit tx: Tx, id: Int) -> Completion {
       .map(market.copy_listing),
   })
 
-  spares_complete_it = gaps.all(gap => gap.spares.any(spare => row.set.would_take(spare)))
+  spares_complete_it = gaps.all(gap => gap.spares.any(spare => row.set.floor_admits(spare)))
   Completion { spares_complete_it, gaps }
 }
 

@@ -63,7 +63,7 @@ fn view(stock: Shelf, work_id: Int, id: Int) -> SetView {
 }
 
 // Someone else's set gets 404, as if it didn't exist.
-fn own_set(edit tx: Tx, seller: SignedIn<Text>, id: Int) -> SetRow {
+pub fn own_set(edit tx: Tx, seller: SignedIn<Text>, id: Int) -> SetRow {
   error.found(tx.find<SetRow>(access.sets_of(seller.owner()), id))
 }
 

@@ -13,7 +13,7 @@ fn Shelf.gaps_if_waiting(self, set_id: Int, id: Int) -> Size? {
   claim if result is some(count) { count == @gap_count(set_id, @sets[set_id]) }
 
   (set, item) = (@sets[set_id], @books[id].as_item(id))
-  if not set.settings.takes_arrivals or not set.would_take(item) { return none }
+  if not set.settings.takes_arrivals or not set.floor_admits(item) { return none }
   if @is_empty_set(set_id) or @objection(id, set_id) is not none { return none }
 
   // One of its books may have been reported to be this volume.

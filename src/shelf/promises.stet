@@ -130,7 +130,8 @@ spec fn Shelf.lacks(self, set_id: Int, volume: Int) -> Bool {
   }
 }
 
-spec fn Book.is_loose_as(self, set: BookSet, volume: Int) -> Bool {
+// Leaving the floor aside, the book is free to become this volume of the set.
+spec fn Book.may_join_as(self, set: BookSet, volume: Int) -> Bool {
   @set_id is none
     and @hold.buyer_id is none
     and not @facts.is_missing
@@ -139,7 +140,7 @@ spec fn Book.is_loose_as(self, set: BookSet, volume: Int) -> Bool {
 }
 
 spec fn Book.is_spare_for(self, set: BookSet, volume: Int) -> Bool {
-  @is_loose_as(set, volume)
+  @may_join_as(set, volume)
     and if set.settings.spare_floor is some(floor) { @facts.condition.rank >= floor.rank }
 }
 
@@ -192,13 +193,13 @@ spec fn Shelf.lists_reserved_sets(self) -> Bool {
 
 // Nothing has a buyer that it didn't have before, apart from one listing if that's given.
 spec fn reserves_nothing(before: Shelf, after: Shelf, except: Listing?) -> Bool {
-  spares_sets = every id, set in after.sets {
+  reserves_no_set = every id, set in after.sets {
     set.hold.buyer_id is none
       or except == Listing.set(id)
       or before.buyer_of(:set(id)) == set.hold.buyer_id
   }
 
-  spares_sets and every id, book in after.books {
+  reserves_no_set and every id, book in after.books {
     book.hold.buyer_id is none
       or except == Listing.book(id)
       or before.buyer_of(:book(id)) == book.hold.buyer_id

@@ -44,7 +44,7 @@ spec fn admits_fairly(before: Shelf, after: Shelf, vacancies: [Vacancy]) -> Bool
 spec fn is_put_back(before: Shelf, after: Shelf, vacancies: [Vacancy], gap: Vacancy) -> Bool {
   if before.books.get(gap.book_id) is some(book)
       and before.sets.get(gap.set_id) is some(set)
-      and book.is_loose_as(set, book.facts.volume)
+      and book.may_join_as(set, book.facts.volume)
       and set.suits(book.facts) {
     any id, now in after.books {
       now.set_id == gap.set_id

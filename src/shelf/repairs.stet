@@ -104,8 +104,8 @@ pub fn Shelf.spares(self, edition_id: Int, volume: Int) -> List<Item> {
   ranked
 }
 
-// Whether a repair or an arrival may put this spare in the set.
-pub fn BookSet.would_take(self, spare: Item) -> Bool {
+// Whether the spare is good enough for a repair or an arrival to put it in the set.
+pub fn BookSet.floor_admits(self, spare: Item) -> Bool {
   floor = @settings.spare_floor else return true
   spare.condition.rank >= floor.rank
 }
@@ -144,7 +144,7 @@ fn Shelf.fill(edit self, vacancy: Vacancy) {
   Vacancy { set_id, volume, .. } = vacancy
   set = @sets[set_id]
   if not set.settings.on_loss.fills or @holder(set_id, volume) is not none { return }
-  if @spares(set.edition_id, volume).first() is some(best) and set.would_take(best) {
+  if @spares(set.edition_id, volume).first() is some(best) and set.floor_admits(best) {
     @books[best.id].set_id = set_id
   }
 }
