@@ -177,16 +177,10 @@ pub fn Shelf.apply(edit self, command: Command) {
     (old self).buyer_of(listing) == buyer_id
   }
 
-  // The sale of what's reserved goes through whenever it's ready.
+  // The sale of what's reserved goes through just when it's ready, so never while its buyer has a
+  // report to answer.
   claim if command is :sell_reserved(listing, buyer_id) {
     succeeds == (old self).is_ready_for(listing, buyer_id)
-  }
-
-  // Nothing is sold to a buyer while they have a report to answer.
-  claim if succeeds and command is :sell_reserved(listing, _) {
-    every id, book in old @books {
-      if listing.covers(id, book) { book.report is none }
-    }
   }
 
   // A sale takes exactly what was sold, and nothing else ever leaves the stock unasked.

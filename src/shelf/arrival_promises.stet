@@ -7,7 +7,7 @@ spec fn Command.arrival(self, before: Shelf) -> Int? {
     :add_book(id, _, _) => id
     :edit_book(id, facts, _) => {
       was = before.books.get(id) else return none
-      if (was.report?.value else was.facts).is_missing and not facts.is_missing { id } else { none }
+      if was.last_word().is_missing and not facts.is_missing { id } else { none }
     }
     else => none
   }

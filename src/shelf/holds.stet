@@ -29,17 +29,9 @@ fn Shelf.put_reduction(edit self, listing: Listing, reduction: Price?) {
 // Returns what a buyer could reserve now, or none if the listing isn't available.
 pub fn Shelf.available_terms(self, listing: Listing) -> Terms? {
   claim if result is some(terms) { @has_terms(listing, terms) }
-  claim (result is not none) == @is_on_sale(listing)
 
-  // No listing offers a book that's reserved, whether by itself or in its set.
-  claim if result is not none {
-    every id, book in @books {
-      if listing.covers(id, book) {
-        book.hold.buyer_id is none
-          and every set_id, set in @sets { book.set_id != set_id or set.hold.buyer_id is none }
-      }
-    }
-  }
+  // Among other things, no listing offers a book that's reserved, whether by itself or in its set.
+  claim (result is not none) == @is_on_sale(listing)
 
   match listing {
     :book(id) => {

@@ -58,6 +58,18 @@ spec fn keeps_reserved(before: Shelf, after: Shelf, except: Listing?) -> Bool {
   }
 }
 
+// No reservation is made, ended or changed, and nor is any reduction.
+spec fn keeps_deals(before: Shelf, after: Shelf) -> Bool {
+  keeps_reserved(before, after, except: none)
+    and reserves_nothing(before, after, except: none)
+    and keeps_reductions(before, after, except: none)
+}
+
+// What has to hold when a seller only sells, removes or rearranges stock.
+spec fn keeps_deals_and_descriptions(before: Shelf, after: Shelf) -> Bool {
+  keeps_deals(before, after) and keeps_descriptions(before, after)
+}
+
 // The listing has no buyer now, and the books and sets are otherwise as they were.
 spec fn only_frees(before: Shelf, after: Shelf, listing: Listing) -> Bool {
   keeps_sets = every id, set in before.sets {
@@ -117,9 +129,13 @@ spec fn Shelf.has_exactly_one(self, set_id: Int, volume: Int) -> Bool {
   }
 }
 
+// What the seller last said of the book. The code has its own `latest_facts`, so that one slip
+// can't change both.
+spec fn Book.last_word(self) -> Facts { @report?.value else @facts }
+
 // The seller's last word is that the book is this volume, and isn't missing.
 spec fn Book.is_known_as(self, edition_id: Int, volume: Int) -> Bool {
-  facts = @report?.value else @facts
+  facts = @last_word()
   facts.edition_id == edition_id and facts.volume == volume and not facts.is_missing
 }
 
@@ -150,21 +166,19 @@ spec fn records_descriptions(before: Shelf, after: Shelf, command: Command) -> B
     if command is :add_book(named, facts, price) | :edit_book(named, facts, price) and named == id {
       now.is_described_as(facts, price)
     } else {
-      before.books.get(id) is some(was)
-        and now.is_described_as(was.report?.value else was.facts, was.price)
+      before.books.get(id) is some(was) and now.is_described_as(was.last_word(), was.price)
     }
   }
 }
 
 spec fn keeps_descriptions(before: Shelf, after: Shelf) -> Bool {
   every id, now in after.books {
-    before.books.get(id) is some(was)
-      and now.is_described_as(was.report?.value else was.facts, was.price)
+    before.books.get(id) is some(was) and now.is_described_as(was.last_word(), was.price)
   }
 }
 
 spec fn Book.is_described_as(self, facts: Facts, price: Price?) -> Bool {
-  (@report?.value else @facts) == facts and @price == price
+  @last_word() == facts and @price == price
 }
 
 // ## What's on sale
@@ -291,7 +305,7 @@ spec fn Shelf.has_as_good(self, set_id: Int, facts: Facts) -> Bool {
   any _, book in @books {
     book.set_id == set_id
       and book.is_known_as(facts.edition_id, facts.volume)
-      and (book.report?.value else book.facts).condition.rank >= facts.condition.rank
+      and book.last_word().condition.rank >= facts.condition.rank
   }
 }
 
@@ -302,7 +316,7 @@ spec fn keeps_best_of_both(before: Shelf, after: Shelf, set_id: Int, other_id: I
   }
 
   has_no_others and every _, was in before.books {
-    facts = was.report?.value else was.facts
+    facts = was.last_word()
     if (was.set_id == set_id or was.set_id == other_id)
         and before.sets.get(set_id) is some(set)
         and set.suits(facts) {

@@ -128,6 +128,11 @@ spec fn leaves_set_alone(before: Shelf, after: Shelf, id: Int, set: BookSet) -> 
     and has_books_of(after, before, id)
 }
 
+spec fn leaves_sets_alone(before: Shelf, after: Shelf, except: Int) -> Bool {
+  every id, set in before.sets { id == except or leaves_set_alone(before, after, id, set) }
+}
+
+// Only the sets that the command rearranges may have changed.
 spec fn leaves_other_sets(before: Shelf, after: Shelf, command: Command) -> Bool {
   every id, set in before.sets {
     command.rearranges(id) or leaves_set_alone(before, after, id, set)

@@ -136,7 +136,7 @@ proof fn mending_repairs(before: Shelf, opened: Shelf, after: Shelf, vacancies: 
 
 // The book once its report has been taken as true.
 spec fn Book.restated(self) -> Book {
-  facts = @report?.value else @facts
+  facts = @last_word()
   set_id = if is_same_volume(@facts, facts) { @set_id } else { none }
   Book { ..self, facts, set_id, report: none }
 }

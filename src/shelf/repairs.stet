@@ -176,9 +176,7 @@ fn Shelf.repair_all(edit self, vacancies: [Vacancy]) {
   proved require @is_sound() and every vacancy in vacancies { @may_repair(vacancy) }
   proved require are_in_one_set(vacancies)
 
-  claim @is_sound() and keeps_reserved(old self, self, except: none)
-  claim reserves_nothing(old self, self, except: none)
-  claim keeps_reductions(old self, self, except: none)
+  claim @is_sound() and keeps_deals(old self, self)
   claim only_places_books(old self, self)
   claim if vacancies.is_empty() { identical(self, old self) }
   claim mends(old self, self, vacancies)

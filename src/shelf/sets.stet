@@ -24,11 +24,8 @@ fn Shelf.join(edit self, id: Int, set_id: Int) {
 // Makes these the set's books. Any others that it had become loose.
 fn Shelf.arrange(edit self, set_id: Int, book_ids: [Int]) {
   proved require @is_sound() and @buyer_of(:set(set_id)) is none
-  claim if succeeds { @is_sound() and keeps_reserved(old self, self, except: none) }
-  claim if succeeds { reserves_nothing(old self, self, except: none) }
-  claim if succeeds { keeps_reductions(old self, self, except: none) }
-  claim if succeeds { keeps_descriptions(old self, self) }
-  claim if succeeds { leaves_other_sets(old self, self, :break_up_set(set_id)) }
+  claim if succeeds { @is_sound() and keeps_deals_and_descriptions(old self, self) }
+  claim if succeeds { leaves_sets_alone(old self, self, except: set_id) }
   claim if succeeds { has_same_stock(old self, self) }
   claim if succeeds and book_ids.is_empty() { only_loosens(old self, self, set_id) }
 
@@ -53,10 +50,7 @@ fn Shelf.add_set(
   settings: Settings,
 ) {
   proved require @is_sound()
-  claim if succeeds { @is_sound() and keeps_reserved(old self, self, except: none) }
-  claim if succeeds { reserves_nothing(old self, self, except: none) }
-  claim if succeeds { keeps_reductions(old self, self, except: none) }
-  claim if succeeds { keeps_descriptions(old self, self) }
+  claim if succeeds { @is_sound() and keeps_deals_and_descriptions(old self, self) }
   claim if succeeds {
     leaves_other_sets(old self, self, :add_set(id, edition_id, volume_count, book_ids, settings))
   }
@@ -87,10 +81,7 @@ fn Shelf.alters_offer(self, id: Int, book_ids: [Int], settings: Settings) -> Boo
 
 fn Shelf.edit_set(edit self, id: Int, book_ids: CopyIds, settings: Settings) {
   proved require @is_sound()
-  claim if succeeds { @is_sound() and keeps_reserved(old self, self, except: none) }
-  claim if succeeds { reserves_nothing(old self, self, except: none) }
-  claim if succeeds { keeps_reductions(old self, self, except: none) }
-  claim if succeeds { keeps_descriptions(old self, self) }
+  claim if succeeds { @is_sound() and keeps_deals_and_descriptions(old self, self) }
   claim if succeeds {
     leaves_other_sets(old self, self, :edit_set(id, book_ids, settings))
   }
@@ -111,10 +102,7 @@ fn Shelf.edit_set(edit self, id: Int, book_ids: CopyIds, settings: Settings) {
 // gets the better copy, or keeps its own in a tie, and the one that's left over becomes loose.
 fn Shelf.combine_sets(edit self, id: Int, other_id: Int, price: Price) {
   proved require @is_sound()
-  claim if succeeds { @is_sound() and keeps_reserved(old self, self, except: none) }
-  claim if succeeds { reserves_nothing(old self, self, except: none) }
-  claim if succeeds { keeps_reductions(old self, self, except: none) }
-  claim if succeeds { keeps_descriptions(old self, self) }
+  claim if succeeds { @is_sound() and keeps_deals_and_descriptions(old self, self) }
   claim if succeeds {
     leaves_other_sets(old self, self, :combine_sets(id, other_id, price))
   }
@@ -176,10 +164,7 @@ fn Shelf.admit_better(edit self, set_id: Int, newcomers: [Item]) {
 
 fn Shelf.sell_set(edit self, id: Int) {
   proved require @is_sound()
-  claim if succeeds { @is_sound() and keeps_reserved(old self, self, except: none) }
-  claim if succeeds { reserves_nothing(old self, self, except: none) }
-  claim if succeeds { keeps_reductions(old self, self, except: none) }
-  claim if succeeds { keeps_descriptions(old self, self) }
+  claim if succeeds { @is_sound() and keeps_deals_and_descriptions(old self, self) }
   claim if succeeds { leaves_other_sets(old self, self, :sell_set(id)) }
   claim succeeds
     == ((old @sets).get(id) is some(set)
@@ -198,10 +183,7 @@ fn Shelf.sell_set(edit self, id: Int) {
 // The set's books stay in stock, as loose ones.
 fn Shelf.break_up_set(edit self, id: Int) {
   proved require @is_sound()
-  claim if succeeds { @is_sound() and keeps_reserved(old self, self, except: none) }
-  claim if succeeds { reserves_nothing(old self, self, except: none) }
-  claim if succeeds { keeps_reductions(old self, self, except: none) }
-  claim if succeeds { keeps_descriptions(old self, self) }
+  claim if succeeds { @is_sound() and keeps_deals_and_descriptions(old self, self) }
   claim if succeeds { leaves_other_sets(old self, self, :break_up_set(id)) }
   claim if succeeds { accounts_for_stock(old self, self, :break_up_set(id)) }
   claim if succeeds { only_loosens(old self, self, id) }

@@ -3,9 +3,7 @@ part of shelf
 
 fn Shelf.add_book(edit self, id: Int, facts: Facts, price: Price?) {
   proved require @is_sound()
-  claim if succeeds { @is_sound() and keeps_reserved(old self, self, except: none) }
-  claim if succeeds { reserves_nothing(old self, self, except: none) }
-  claim if succeeds { keeps_reductions(old self, self, except: none) }
+  claim if succeeds { @is_sound() and keeps_deals(old self, self) }
   claim if succeeds {
     records_descriptions(old self, self, :add_book(id, facts, price))
   }
@@ -77,9 +75,7 @@ fn Shelf.report(edit self, listing: Listing, id: Int, facts: Facts) {
 // Corrects a book that nobody has reserved. That may leave a gap in its set, or make it an arrival.
 fn Shelf.correct(edit self, id: Int, facts: Facts) {
   proved require @is_sound() and @books.get(id) is some(book) and not @is_held(book)
-  claim @is_sound() and keeps_reserved(old self, self, except: none)
-  claim reserves_nothing(old self, self, except: none)
-  claim keeps_reductions(old self, self, except: none)
+  claim @is_sound() and keeps_deals(old self, self)
   claim has_same_stock(old self, self)
   claim records_descriptions(old self, self, :edit_book(id, facts, old @books[id].price))
   claim if old @books[id].facts.is_missing and not facts.is_missing {
@@ -102,10 +98,7 @@ fn Shelf.correct(edit self, id: Int, facts: Facts) {
 
 fn Shelf.sell_book(edit self, id: Int) {
   proved require @is_sound()
-  claim if succeeds { @is_sound() and keeps_reserved(old self, self, except: none) }
-  claim if succeeds { reserves_nothing(old self, self, except: none) }
-  claim if succeeds { keeps_reductions(old self, self, except: none) }
-  claim if succeeds { keeps_descriptions(old self, self) }
+  claim if succeeds { @is_sound() and keeps_deals_and_descriptions(old self, self) }
   claim succeeds
     == ((old @books).get(id) is some(book)
       and not (old self).is_held(book)
@@ -119,10 +112,7 @@ fn Shelf.sell_book(edit self, id: Int) {
 
 fn Shelf.remove_book(edit self, id: Int) {
   proved require @is_sound()
-  claim if succeeds { @is_sound() and keeps_reserved(old self, self, except: none) }
-  claim if succeeds { reserves_nothing(old self, self, except: none) }
-  claim if succeeds { keeps_reductions(old self, self, except: none) }
-  claim if succeeds { keeps_descriptions(old self, self) }
+  claim if succeeds { @is_sound() and keeps_deals_and_descriptions(old self, self) }
   claim succeeds == ((old @books).get(id) is some(book) and not (old self).is_held(book))
   claim if succeeds { repairs_every_set(old self, self) }
   claim if succeeds { accounts_for_stock(old self, self, :remove_book(id)) }
