@@ -1,9 +1,11 @@
 // A shelf is one seller's stock of one work, in all of its editions. No sale or correction reaches
 // beyond one shelf, so the rules are plain functions on this value, and `Shelf.apply` is the only
-// way to change it.
+// way to change it. The parts that end in promises have the terms of its claims, and those that end
+// in proof have the lemmas.
 part shelf/stock, shelf/sets, shelf/repairs, shelf/arrivals, shelf/listings, shelf/holds
 part shelf/promises, shelf/repair_promises, shelf/arrival_promises
-part shelf/repair_proof, shelf/combine_proof
+part shelf/repair_proof, shelf/arrival_proof, shelf/combine_proof, shelf/listing_proof
+part shelf/hold_proof
 
 import json { AsText, Json }
 import sql { Row }
