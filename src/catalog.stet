@@ -47,25 +47,48 @@ fn list_works(_: SignedIn<Text>, filter: WorkFilter, paging: Paging) -> Page<Wor
   db.page<Work>(rows, "id", paging.page())
 }
 
-// A work is passed over at the first word that it lacks. So that a long search stays prompt, the
-// words that rule out a sample of the catalog go first. Without `coalesce`, Postgres expects few
-// matches, and reads on after the page is full.
+// Without `coalesce`, Postgres expects few matches, and reads on after the page is full.
 fn has_each_word_of(search: Str) -> sql.Where<Works> {
-  patterns = unicode.words(search).map(word => "%{db.escape_like(word)}%")
+  patterns = rarest_first(patterns_of(search))
+  "coalesce(search_text like all (array(select pattern from {patterns} ordered)), false)"
+}
+
+// It's for `like`, and matches a work's search_text if that has one word of a search.
+data Pattern is Row { pattern: Text }
+
+// Words that only differ in how they're typed give one pattern.
+fn patterns_of(search: Str) -> sql.Rows<Pattern> {
+  typed = unicode.words(search).map(word => "%{db.escape_like(word)}%")
+  "select distinct search_form(word) as pattern from unnest({typed}::text[]) word"
+}
+
+// The order never changes what's found. But a work is passed over at the first word that it lacks,
+// so a long search only stays prompt if the words that rule works out are tried early. Those that a
+// sampled work lacks go first. After that the longer go first, since fewer works tend to have them.
+fn rarest_first(patterns: sql.Rows<Pattern>) -> sql.Rows<Pattern> {
+  """
+    with wanted as (select pattern from {patterns} given), lacked as (
+      select (select pattern from wanted where sampled.search_text not like pattern limit 1)
+      from {catalog_sample()} sampled
+    )
+    select pattern from wanted
+    order by pattern in (select * from lacked) desc nulls last, length(pattern) desc
+    """
+}
+
+// Each sampled work may be tried against every word, so there can't be many. This many still take
+// in any run of similar titles that's over about 2% of the catalog. The exact number isn't
+// critical.
+const sample_size = 64
+
+data SampledWork is Row { search_text: Text? }
+
+// The works are evenly spaced by id, so that an index finds them.
+fn catalog_sample() -> sql.Rows<SampledWork> {
   works = access.works().read_only()
   """
-    coalesce(search_text like all (array(
-      with wanted as (
-        select distinct search_form(typed) as pattern from unnest({patterns}::text[]) typed
-      ), sampled as (
-        select search_text from {works} where id = any (array(
-          select generate_series(1, max(id), max(id) / 64 + 1) from {works}))
-      ), lacked as (
-        select (select pattern from wanted where sampled.search_text not like pattern limit 1)
-        from sampled
-      )
-      select pattern from wanted
-      order by pattern in (select * from lacked) desc nulls last, length(pattern) desc)), false)
+    select search_text from {works} where id = any (array(
+      select generate_series(1, max(id), max(id) / {sample_size} + 1) from {works}))
     """
 }
 
