@@ -23,7 +23,7 @@ pub Role is Row
 // The first migration adds this account, which is staff.
 pub const admin_id = 1
 
-data TokenOwner is Row { id: Int, role: Role }
+data AccountRole is Row { id: Int, role: Role }
 
 // The admin's token is a setting. Every other is stored, as its hash.
 pub fn sign_in(request: http.SignInRequest, admin_token: keys.Key) -> auth.SignIn<Text> {
@@ -36,7 +36,7 @@ pub fn sign_in(request: http.SignInRequest, admin_token: keys.Key) -> auth.SignI
   }
 
   auth.by_hash(request.bearer(), hash => {
-    owner = Accounts.whole().find_by_token<TokenOwner>("token_hash", hash) else return :unknown
+    owner = Accounts.whole().find_by_token<AccountRole>("token_hash", hash) else return :unknown
     :found("{owner.id}", Int(owner.role))
   })
 }
@@ -66,7 +66,7 @@ pub fn accounts_to_manage(staff: Staff<Text>, role: Role) -> sql.Writable<Accoun
 }
 
 pub fn role_of(edit tx: Tx, staff: Staff<Text>, id: Int) -> Role? {
-  tx.find<TokenOwner>(Accounts.whole().for_staff(staff), id)?.role
+  tx.find<AccountRole>(Accounts.whole().for_staff(staff), id)?.role
 }
 
 pub data Member is Json, Row { id: Int, name: Text }
@@ -90,11 +90,13 @@ pub Editions is row_ids.Table {
   fn column() -> row_ids.Column { Editions.whole().ids_in("id") }
 }
 
-// The database's own function that a search calls. It reads no table.
-pub const functions = tables.views_and_functions(["search_form"])
+// The database's own functions that a statement may call. The search needs this one.
+pub const callable_sql_functions = tables.views_and_functions(["search_form"])
 
 // All members share the catalog. Any of them may add to it.
 pub fn works() -> sql.Writable<Works, sql.Everyone> {
+  // Nothing checks whose rows a database's function reaches, so `callable_sql_functions` only
+  // counts with this opt-out. It's safe because search_form reads no table.
   tables.any_views_and_functions()
   Works.rows()
 }

@@ -7,11 +7,11 @@ import sql { Row }
 import unicode
 import server/db { Page, Tx }
 import server/http { Created, SignedIn }
-import server/owned
 import server/row_ids { Id }
 import server/verbs { Verbs }
 import ./access { Editions, Works }
 import ./books { Volume }
+import ./lists { Paging }
 
 pub fn add_routes(edit router: http.Router<Text>) {
   router.change("POST /works", add_work)
@@ -19,9 +19,6 @@ pub fn add_routes(edit router: http.Router<Text>) {
   router.change("POST /works/:id/editions", add_edition)
   router.query("GET /works/:id/editions", list_editions)
 }
-
-// A list's `after` and `limit`, from the query string.
-pub type Paging = owned.Wanted<100>
 
 // Two of these have to fit in one entry of a Postgres index, which holds about 2,700 bytes.
 type Line = Text

@@ -7,7 +7,8 @@ import server/http { Created, SignedIn }
 import server/verbs { Verbs }
 import ./access { BookRow }
 import ./books { Condition, Facts, Price, Volume }
-import ./catalog { Paging }
+import ./catalog
+import ./lists { Paging }
 import ./store
 
 pub fn add_routes(edit router: http.Router<Text>) {

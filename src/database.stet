@@ -10,7 +10,7 @@ pub type Migrations {}
 // At startup the server runs any of these that it hasn't run before. To change a table, add a step
 // at the end, and never edit one that has run.
 pub Migrations is db.Schema {
-  plain = access.functions
+  plain = access.callable_sql_functions
   steps = [
     // Another app has another id, so neither starts on the other's database.
     db.app_id("bf9da93c7f48b20c"),

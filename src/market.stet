@@ -6,7 +6,7 @@ import server/http { SignedIn }
 import server/verbs { Verbs }
 import ./access { BookRow, SetRow }
 import ./books { Condition, Volume }
-import ./catalog { Paging }
+import ./lists { Paging }
 import ./shelf { Label, Terms }
 import ./store
 

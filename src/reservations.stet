@@ -11,7 +11,7 @@ import server/row
 import server/verbs { Verbs }
 import ./access { BookRow, SetRow }
 import ./books { Condition, Facts, Price }
-import ./catalog { Paging }
+import ./lists { Paging }
 import ./shelf { Command, Description, Hold, Label, Listing, Shelf, Terms }
 import ./store
 

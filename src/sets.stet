@@ -6,7 +6,8 @@ import server/http { Created, SignedIn }
 import server/verbs { Verbs }
 import ./access { SetRow }
 import ./books { Condition, Discount, Price, Volume }
-import ./catalog { Paging }
+import ./catalog
+import ./lists { Paging }
 import ./set_requests { NewSet, SetEdit }
 import ./shelf { Command, Item, Label, OnLoss, Shelf, Status }
 import ./store
