@@ -1,4 +1,18 @@
-// The tables, and the rules that the database keeps by itself.
+// The tables, and the rules that the database keeps by itself. The migrations are a history, and
+// some undo others. Besides the keys and the checks on columns, these rules are in force today:
+// - A set has no repeated, missing or foreign copy: one_of_each_volume, not_missing_from_set and
+//   from_the_sets_edition.
+// - A copy is a volume that its edition has: volume_is_in_edition.
+// - A reservation is of one listing, which has no other that's open: of_one_listing,
+//   copy_reserved_once and set_reserved_once.
+// - Reserved stock has an agreed price, and matches its open reservation's terms:
+//   copy_hold_has_price, set_hold_has_price, copy_is_held_as_agreed and set_is_held_as_agreed.
+// - A reserved listing keeps its own price and discount: held_copy_keeps_its_price,
+//   held_set_keeps_its_price and held_set_keeps_its_discount.
+// - A reservation's price never rises, and it never changes once it has ended:
+//   agreed_price_never_rises and ended_reservation_is_final.
+// - The admin has no stored token: admin_token_is_a_setting.
+// - No new catalog entry repeats another: work_cataloged_once and edition_cataloged_once.
 import server/db
 import server/db_group
 import server/db_rules
@@ -140,7 +154,8 @@ pub Migrations is db.Schema {
       "volume <= (select volume_count from edition where edition.id = book.edition_id)",
     ),
 
-    // A reservation's row isn't part of the shelf, so these two tie it to the stock that it holds.
+    // A reservation's row isn't part of the shelf, so these two tied it to the stock that it holds.
+    // Later steps replace them with set_is_held_as_agreed and copy_is_held_as_agreed.
     db_rules.always(
       "reserved_set_is_as_agreed",
       "reservation",
@@ -218,8 +233,8 @@ pub Migrations is db.Schema {
     ),
     db.step("check_set_holds", "alter table book_set validate constraint set_hold_has_price"),
 
-    // These take over from the two rules above, which tied a reservation to its listing's own
-    // price.
+    // These take over from reserved_set_is_as_agreed and reserved_copy_is_as_agreed, which tied a
+    // reservation to its listing's own price.
     db_rules.always(
       "set_is_held_as_agreed",
       "reservation",

@@ -87,14 +87,20 @@ test "the database refuses to change a reservation that has ended" {
   })
 }
 
+// Returns the migrations of a build from before the database had this column, constraint or
+// function.
+fn steps_before_adding(name: Str) -> List<db.Step> {
+  at = Migrations.steps.find_where(step => step.statement().with_placeholders().contains(name))
+  copy Migrations.steps[..at else panic("no migration adds that")]
+}
+
 test "a token that an earlier build stored for the admin is revoked, and the others are kept" {
   inserts: [Sql] = [
     "update account set token_hash = 'one'",
     "insert into account (name, role, token_hash) values ('sam', 'staff', 'two')",
   ]
 
-  // These are the steps before admin_has_no_stored_token.
-  test_db.run(main.main, Migrations.steps[..17], inserts: inserts, () => {
+  test_db.run(main.main, steps_before_adding("admin_token_is_a_setting"), inserts: inserts, () => {
     expect is_rejected("update account set token_hash = 'one' where id = 1")
     expect test_db.rows("select name from account where token_hash is not null") == [[some("sam")]]
   })
@@ -119,8 +125,7 @@ test "what an earlier build reserved is sold at the price that was agreed" {
       """,
   ]
 
-  // These are the steps before add_spare_floor.
-  test_db.run(main.main, Migrations.steps[..19], inserts: inserts, () => {
+  test_db.run(main.main, steps_before_adding("spare_floor"), inserts: inserts, () => {
     ann = with_token("ann", ask_for_token(admin(), 2).text_at("token"))
     set = ann.get("/sets/1")
     expect set.text_at("label") == "incomplete" and set.json_at("spare_floor") == "null"
@@ -144,8 +149,7 @@ test "what an earlier build cataloged is found and sold, even its duplicates, bu
       """,
   ]
 
-  // These are the steps before create_text_forms.
-  test_db.run(main.main, Migrations.steps[..36], inserts: inserts, () => {
+  test_db.run(main.main, steps_before_adding("search_form"), inserts: inserts, () => {
     bo = add_member("bo")
     found = bo.get("/works?search=bronte")
     expect ids_of(found) == [1, 3]

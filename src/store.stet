@@ -21,6 +21,8 @@ pub fn change(edit tx: Tx, seller: Owner, work_id: Int, command: Command) -> She
   (sets, books) = access.stock_to_change(seller)
   key = db_group.owned_tables(sets).with_table(books).key(["{work_id}"])
   (_, saved) = db_group.update(edit tx, key, Shelf {}, shelf_tables, Shelf.is_sound, shelf => {
+    // allow(slow-guard): The proofs assume that a stored shelf is sound, and only this guard checks
+    // that. The shelf's size is limited, and test/largest.py runs a full one.
     shelf.apply(command) catch refusal { fail as_error(refusal) }
   })
 

@@ -90,7 +90,7 @@ def most_waiting_sets(seller):
     first = call(seller, "POST", "/copies", new_copy(edition, 1))["id"]
     oldest = call(seller, "POST", "/sets", {**new_set(edition, [first]), "takes_arrivals": True})["id"]
 
-    # The last set is empty, which leaves room for one more copy.
+    # The last set is empty, which leaves room for one more copy. So it's the only one not waiting.
     run_sql(f"""
         insert into book_set
             (seller_id, work_id, edition_id, volume_count, price, is_listed, takes_arrivals)

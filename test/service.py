@@ -14,7 +14,9 @@ PORTS = [int(os.environ["PORT"]), int(os.environ["PORT"]) + 1]
 def send(token, method, path, body=None, port=PORTS[0]):
     connection = http.client.HTTPConnection("127.0.0.1", port, timeout=60)
     headers = {"authorization": f"Bearer {token}", "content-type": "application/json"}
-    connection.request(method, path, None if body is None else json.dumps(body, indent=4), headers)
+    # Indenting nearly doubles the largest set's terms, which still have to fit the limit on a body.
+    sent = None if body is None else json.dumps(body, indent=4)
+    connection.request(method, path, sent, headers)
     response = connection.getresponse()
     text = response.read()
     connection.close()
