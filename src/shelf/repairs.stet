@@ -204,7 +204,11 @@ fn Shelf.repair_all(edit self, vacancies: [Vacancy]) {
     invariant every gap in vacancies { is_put_back(old self, self, vacancies, gap) }
     invariant every gap in vacancies[..at] { is_filled(old self, self, gap) }
 
+    spec unfilled = self
     @fill(vacancy)
+
+    // Filling makes no new spare, so those that were chosen earlier are still the best.
+    prove every id, now in @books { now.set_id is not none or unfilled.books.get(id) == now }
   }
 
   spec filled = self

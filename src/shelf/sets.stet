@@ -137,6 +137,13 @@ fn Shelf.combine_sets(edit self, id: Int, other_id: Int, price: Price) {
   }
 
   @sets[id].settings.price = price
+
+  // Neither set was reserved, so any that was is one of the others.
+  prove every set_id, set in old @sets {
+    if set.hold.buyer_id is not none {
+      set_id != id and set_id != other_id and leaves_set_alone(old self, self, set_id, set)
+    }
+  }
 }
 
 // Each of these loose books joins the set, unless the set has one that's at least as good.
