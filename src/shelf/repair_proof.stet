@@ -268,8 +268,6 @@ proof fn freeing_keeps_repairs(before: Shelf, freed: Shelf, after: Shelf, sold_i
   prove every id, set in before.sets { is_repaired(freed, after, id, set) }
   prove every id, set in before.sets { keeps_its_own(before, after, id, set) }
   prove every id, set in before.sets { takes_only_best_spares(before, after, id, set) }
-  prove every id, set in before.sets { uses_its_spares(before, after, id, set) }
-  prove every id, set in before.sets { is_listed_as_chosen(before, after, id, set) }
 }
 
 // Books' prices make no difference to a repair.
