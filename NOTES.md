@@ -25,7 +25,6 @@ The owner has accepted the exceptions to rules 6 and 7 that are among README.md'
 
 ## Other rules
 ### Copies and sets
-- A copy is in at most one set.
 - A correction can move a copy to another edition of its work. For another work, remove the copy and
   add it again.
 - A withdrawn set keeps its copies, so they aren't spares until it's broken up.
