@@ -1,5 +1,5 @@
-// A slow, plain model of a shelf, written from SPEC.md and NOTES.md. It shares the shelf's types
-// for commands, but calls none of its functions.
+// A slow, plain model of a shelf, written from SPEC.md, README.md and NOTES.md. It shares the
+// shelf's types for commands, but calls none of its functions.
 import ./books { Condition, Discount, Facts, Price }
 import ./shelf { Command, Item, Listing, OnLoss, Settings, Terms }
 
